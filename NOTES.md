@@ -1,0 +1,20 @@
+# Notes
+
+## Open questions about the spec
+The spec is a brief, so these were decided here. Someone who knows the river should check them.
+- **How soon does a sounding expire?** After 14 days, everywhere. A fast reach may need less.
+- **What makes a shallow reading credible?** Every reading is, unless other boats consistently
+  contradict its boat *and* a trusted boat has sounded the same cell since. So a sounder that reads
+  too shallow lowers the stated depths until the next boat passes, which is the safer mistake.
+- **Which gauge speaks for a place?** The nearest in a straight line. At a confluence that may be on
+  the other river, and tides aren't modeled.
+- **Who may read routes?** Anyone. A route shows where and when boats have passed, without names.
+
+## Rules that must always hold
+1. My route never crosses water that nobody has measured, or whose soundings have expired.
+2. A credible shallow reading is never averaged away, however many deeper ones there are.
+3. The depth that I'm told is exactly that of my route's shallowest cell.
+4. No other measured way between my landings has more water, and if there is a way, I'm given one.
+5. Depths are for the river as it stands now, and not as it stood when they were sounded.
+6. Once the server has confirmed my upload, it isn't lost, and sending it again changes nothing.
+7. Only a boat can report soundings, and only a gauge its level, each under its own name.
