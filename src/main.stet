@@ -1,0 +1,41 @@
+// channel --listen HOST:PORT [--data DIR]
+//
+// Collects riverboats' soundings and gauges' levels, and finds the deepest way between landings.
+import cli
+import net
+import system
+import tasks
+import server/listener
+import server/saved_state
+import ./access { Credentials }
+import ./state { database }
+import ./talk
+
+data Options is cli.Cli {
+  listen: net.Address,  // where clients connect
+  data: cli.File?,      // the folder that holds the evidence (data by default)
+}
+
+fn serve(address: net.Address, credentials: Credentials) {
+  has_listened = listener.serve(
+    address.host,
+    address.port,
+    talk.options,
+    port => Console.line("listening on {address.line_with_port(port)}"),
+    connection => talk.handle_connection(edit connection, credentials),
+    talk.send_goodbye,
+  )
+  if not has_listened { tasks.quit(1) }
+}
+
+// The exit code is 2 for a bad setting, 3 if the data is in use, 4 if it's damaged, and 1 for any
+// other failure.
+fn main() {
+  system.private_file_modes()  // so that this machine's other users can't read what it saves
+  options = cli.read<Options>("channel")
+  credentials = Credentials.from_env()
+  data: Path = options.data?.path() else "data"
+  with saved_state.Store = database.open_in(data) {
+    database.upkeep().run(() => serve(options.listen, credentials))
+  }
+}

@@ -1,0 +1,92 @@
+// These tests run the real main on a simulated network, disk and clock, which starts just after
+// 09:00 UTC on 2027-03-01.
+import server/scenarios { checkpoint, send_sigterm, set_disk_fault, write_bytes }
+
+with scenarios
+
+const boats = ["ana", "bela", "cida"]
+const gauges = ["manaus", "itacoatiara"]
+
+fn token_of(name: Str) -> Text { "0123456789abcdef-{name}" }
+
+fn token_list(names: [Str]) -> Text { names.map(name => "{name}:{token_of(name)}").join(",") }
+
+fn with_server(scene: fn()) {
+  scenarios.run(
+    main,
+    settings: [
+      "--listen",
+      "127.0.0.1:8090",
+      "BOAT_TOKENS={token_list(boats)}",
+      "GAUGE_TOKENS={token_list(gauges)}",
+    ],
+    scene,
+  )
+}
+
+// Sends a request on the named connection, which stays open. Returns the reply, which is empty if
+// there wasn't one.
+fn send(connection: Str, request: Str) -> Text {
+  write_bytes(connection, "{request}\n", 10s).bytes().utf8_lossy().trim_end()
+}
+
+// Signs in a boat or a gauge, on a connection that has its name.
+fn sign_in(name: Str) {
+  role = if gauges.has(name) { "GAUGE" } else { "BOAT" }
+  expect send(name, "{role} {token_of(name)}") == "OK 0"
+}
+
+test "only a gauge can report a level" {
+  with_server(() => {
+    report = "LEVEL 2027-03-01T09:00:00Z 21.50"
+    expect send("stranger", report) == "ERR denied"
+    sign_in("ana")
+    expect send("ana", report) == "ERR denied"
+    sign_in("manaus")
+    expect send("manaus", report) == "OK 0"
+  })
+}
+
+test "a level that can't be right is refused, and the gauge can go on" {
+  with_server(() => {
+    sign_in("manaus")
+    expect send("manaus", "LEVEL 2027-03-01T09:06:00Z 21.50") == "ERR future"
+    expect send("manaus", "LEVEL 2027-01-30T09:00:00Z 21.50") == "ERR expired"
+    expect send("manaus", "LEVEL yesterday 21.50") == "ERR bad"
+    expect send("manaus", "LEVEL 2027-03-01T09:00:00Z 500.01") == "ERR bad"
+    expect send("manaus", "LEVEL 2027-03-01T05:04:00-04:00 -0.5") == "OK 0"
+  })
+}
+
+test "a wrong token or a line that isn't a command closes the connection" {
+  with_server(() => {
+    (line, expected) = each(
+      ("BOAT guess", "ERR token\n"),
+      ("GAUGE {token_of("ana")}", "ERR token\n"),
+      ("HELLO", "ERR unknown\n"),
+      ("x".repeat(513), "ERR unknown\n"),
+    )
+    reply = write_bytes("stranger", "{line}\nBOAT {token_of("ana")}\n", 1s)
+    expect reply.bytes() == expected
+    expect reply.is_closed()
+  })
+}
+
+test "a level that can't be saved isn't confirmed" {
+  with_server(() => {
+    sign_in("manaus")
+    set_disk_fault(:full)
+    expect send("manaus", "LEVEL 2027-03-01T09:00:00Z 21.50") == "ERR down"
+  })
+}
+
+test "a shutdown doesn't wait for an idle client" {
+  with_server(() => {
+    sign_in("ana")
+    since = checkpoint()
+    send_sigterm()
+    expect since.exit_codes() == [0]
+    elapsed_ms = checkpoint().at - since.at
+    expect elapsed_ms < 1000
+  })
+}

@@ -1,0 +1,76 @@
+// Handles one connection. A report gets its reply only once it's safely on disk.
+import error
+import net
+import server/listener
+import server/rules
+import ./access { Caller, Credentials }
+import ./protocol
+import ./refusal { Refusal }
+import ./state { database }
+
+const max_line_size = 512
+
+pub const options: listener.Options = listener.Options { idle_timeout: 5m, shutdown_timeout: 4s }
+
+pub fn handle_connection(edit connection: listener.Connection, credentials: Credentials) {
+  var caller = Caller.anonymous
+  loop {
+    connection.mark_idle()  // A shutdown doesn't wait for a connection that is between requests.
+    lines = answer_request(edit connection, edit caller, credentials) catch e {
+      match e {
+        Refusal(reason) => {
+          connection.send("ERR {reason.name}\n")
+          if ends_connection(reason) { return }
+          continue
+        }
+        error.Error(failure) => {
+          Log.line("can't save a report: {failure}")
+          return connection.send("ERR down\n")
+        }
+        listener.EndReason(reason) => fail reason
+      }
+    }
+
+    send_reply(edit connection, lines)
+  }
+}
+
+// The client may be speaking another protocol or guessing tokens, so its later lines mustn't run.
+fn ends_connection(reason: Refusal) -> Bool { reason is :unknown | :token }
+
+// Reads one request, carries it out, and returns the lines of its reply.
+fn answer_request(
+  edit connection: listener.Connection,
+  edit caller: Caller,
+  credentials: Credentials,
+) -> List<Text> {
+  match protocol.parse_request(connection.read_line(max_line_size)) {
+    :login(role, token) => {
+      caller = :anonymous  // If this fails, later reports mustn't go under the earlier name.
+      caller = credentials.sign_in(connection.socket, role, token)
+      []
+    }
+    :level(taken, height) => {
+      :gauge(gauge) = caller else fail Refusal.denied
+      database.change(rules.no_caller(), (state, tx) => {
+        state.record_level(gauge, taken, height, tx.now)
+      })
+
+      []
+    }
+  }
+}
+
+fn send_reply(edit connection: listener.Connection, lines: [Text]) {
+  var reply = "OK {lines.size}\n"
+  for line in lines { reply.add("{line}\n") }
+  connection.send(reply)
+}
+
+pub fn send_goodbye(socket: net.Conn, reason: listener.EndReason) {
+  match reason {
+    :full => _ = Net.write(socket, "ERR busy\n")
+    :too_long => _ = Net.write(socket, "ERR unknown\n")
+    :draining | :idle | :stopped(_) | :closed | :aborted => {}
+  }
+}
