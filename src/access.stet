@@ -3,6 +3,7 @@ import net
 import server/auth_throttle
 import server/config
 import ./refusal { Refusal }
+import ./river { River }
 import ./units { Name }
 
 pub type Role = boat | gauge
@@ -10,16 +11,22 @@ pub type Caller = anonymous | boat(Name) | gauge(Name)
 
 pub type Credentials { boats: config.Tokens, gauges: config.Tokens }
 
-pub fn Credentials.from_env() -> Credentials {
+pub fn Credentials.from_env(river: River) -> Credentials {
   boats = config.tokens_from_env("BOAT_TOKENS")
   gauges = config.tokens_from_env("GAUGE_TOKENS")
   if boats.overlaps(gauges) {
     fail config.exit_error(2, "a boat and a gauge share a token")
   }
 
-  for name in boats.names() + gauges.names() {
+  for name in boats.names() {
     if Name.of(name) is none {
       fail config.exit_error(2, "the name {name} isn't 1 to 40 of a-z, 0-9, _ and -")
+    }
+  }
+
+  for name in gauges.names() {
+    if not river.has_gauge(name) {
+      fail config.exit_error(2, "the river file has no gauge {name}")
     }
   }
 

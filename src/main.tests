@@ -1,11 +1,26 @@
 // These tests run the real main on a simulated network, disk and clock, which starts just after
 // 09:00 UTC on 2027-03-01.
-import server/scenarios { checkpoint, send_sigterm, set_disk_fault, write_bytes }
+import server/scenarios { checkpoint, send_sigterm, set_disk_fault, start, write_bytes }
 
 with scenarios
 
 const boats = ["ana", "bela", "cida"]
 const gauges = ["manaus", "itacoatiara"]
+
+// The three landings are along one row of cells, whose centers are 0.0005 degrees apart.
+const river_file = """
+  \{
+    "gauges": \{
+      "manaus": \{"latitude": -3.14, "longitude": -60.03},
+      "itacoatiara": \{"latitude": -3.15, "longitude": -58.44}
+    },
+    "landings": \{
+      "west": \{"latitude": -3.00075, "longitude": -60.00225},
+      "east": \{"latitude": -3.00075, "longitude": -60.00075},
+      "far": \{"latitude": -3.00075, "longitude": -59.99025}
+    }
+  }
+  """
 
 fn token_of(name: Str) -> Text { "0123456789abcdef-{name}" }
 
@@ -17,9 +32,12 @@ fn with_server(scene: fn()) {
     settings: [
       "--listen",
       "127.0.0.1:8090",
+      "--river",
+      "river.json",
       "BOAT_TOKENS={token_list(boats)}",
       "GAUGE_TOKENS={token_list(gauges)}",
     ],
+    files: [("river.json", river_file)],
     scene,
   )
 }
@@ -34,6 +52,17 @@ fn send(connection: Str, request: Str) -> Text {
 fn sign_in(name: Str) {
   role = if gauges.has(name) { "GAUGE" } else { "BOAT" }
   expect send(name, "{role} {token_of(name)}") == "OK 0"
+}
+
+test "anyone can list the landings" {
+  with_server(() => {
+    expect send("captain", "LANDINGS") == """
+      OK 3
+      west -3.00075 -60.00225
+      east -3.00075 -60.00075
+      far -3.00075 -59.99025
+      """
+  })
 }
 
 test "only a gauge can report a level" {
@@ -88,5 +117,20 @@ test "a shutdown doesn't wait for an idle client" {
     expect since.exit_codes() == [0]
     elapsed_ms = checkpoint().at - since.at
     expect elapsed_ms < 1000
+  })
+}
+
+test "the server doesn't start with tokens that it couldn't use" {
+  with_server(() => {
+    send_sigterm()
+    since = checkpoint()
+    start([
+      each(
+        "GAUGE_TOKENS=obidos:{token_of("obidos")}",
+        "GAUGE_TOKENS=manaus:{token_of("ana")}",
+        "BOAT_TOKENS=Boa Viagem:{token_of("ana")}",
+      ),
+    ])
+    expect since.exit_codes() == [2]
   })
 }

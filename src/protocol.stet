@@ -4,7 +4,7 @@ import ./access { Role }
 import ./refusal { Refusal }
 import ./units { Height, Meters }
 
-pub type Request = login(role: Role, token: Text) | level(taken: Moment, height: Height)
+pub type Request = login(role: Role, token: Text) | level(taken: Moment, height: Height) | landings
 
 pub fn parse_request(line: [u8]) -> Request {
   text = line.utf8() else fail Refusal.unknown
@@ -12,6 +12,7 @@ pub fn parse_request(line: [u8]) -> Request {
     ["BOAT", token] => :login(:boat, token)
     ["GAUGE", token] => :login(:gauge, token)
     ["LEVEL", taken, height] => :level(parse_time(taken), parse_height(height))
+    ["LANDINGS"] => :landings
     else => fail Refusal.unknown
   }
 }

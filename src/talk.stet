@@ -5,18 +5,24 @@ import server/listener
 import server/rules
 import ./access { Caller, Credentials }
 import ./protocol
+import ./queries
 import ./refusal { Refusal }
+import ./river { River }
 import ./state { database }
 
 const max_line_size = 512
 
 pub const options: listener.Options = listener.Options { idle_timeout: 5m, shutdown_timeout: 4s }
 
-pub fn handle_connection(edit connection: listener.Connection, credentials: Credentials) {
+pub fn handle_connection(
+  edit connection: listener.Connection,
+  river: River,
+  credentials: Credentials,
+) {
   var caller = Caller.anonymous
   loop {
     connection.mark_idle()  // A shutdown doesn't wait for a connection that is between requests.
-    lines = answer_request(edit connection, edit caller, credentials) catch e {
+    lines = answer_request(edit connection, edit caller, river, credentials) catch e {
       match e {
         Refusal(reason) => {
           connection.send("ERR {reason.name}\n")
@@ -42,6 +48,7 @@ fn ends_connection(reason: Refusal) -> Bool { reason is :unknown | :token }
 fn answer_request(
   edit connection: listener.Connection,
   edit caller: Caller,
+  river: River,
   credentials: Credentials,
 ) -> List<Text> {
   match protocol.parse_request(connection.read_line(max_line_size)) {
@@ -58,6 +65,7 @@ fn answer_request(
 
       []
     }
+    :landings => queries.landings(river)
   }
 }
 

@@ -1,0 +1,76 @@
+// Divides the map into cells about 55 m square, laid like bricks. In a plain grid, a slanting track
+// can pass from one cell to another at a corner, and a route that did that could slip between two
+// shoals. Bricks that touch always share an edge.
+
+pub type Degrees = Decimal(9)
+pub type Latitude = Degrees where -90 <= it <= 90
+pub type Longitude = Degrees where -180 <= it <= 180
+pub data Position { latitude: Latitude, longitude: Longitude }
+
+const half_cell = 250_000  // in billionths of a degree
+
+// A row is a whole cell high. The column is the longitude of the cell's center in half cells, so
+// it's odd in even rows and even in odd ones.
+pub data Cell { row: Int, column: Int }
+pub Cell is Ordered
+
+pub fn Position.cell(self) -> Cell {
+  // The position is within half a cell of the center.
+  claim 0 <= @latitude.units - 2 * result.row * half_cell < 2 * half_cell
+  claim -half_cell <= @longitude.units - result.column * half_cell < half_cell
+
+  row = @latitude.units.floor_div(2 * half_cell)
+  shift = row.floor_mod(2)
+  brick = (@longitude.units - shift * half_cell).floor_div(2 * half_cell)
+  Cell { row, column: 2 * brick + shift + 1 }
+}
+
+// Whether two cells share an edge.
+pub spec fn touches(a: Cell, b: Cell) -> Bool {
+  rows = a.row - b.row
+  columns = a.column - b.column
+  (rows == 0 and (columns == 2 or columns == -2))
+    or ((rows == 1 or rows == -1) and (columns == 1 or columns == -1))
+}
+
+pub fn Cell.neighbors(self) -> [Cell; 6] {
+  claim every other: Cell { result.has(other) == touches(self, other) }
+
+  [
+    Cell { row: @row, column: @column - 2 },
+    Cell { row: @row, column: @column + 2 },
+    Cell { row: @row - 1, column: @column - 1 },
+    Cell { row: @row - 1, column: @column + 1 },
+    Cell { row: @row + 1, column: @column - 1 },
+    Cell { row: @row + 1, column: @column + 1 },
+  ]
+}
+
+// A boat that takes a sounding every half cell leaves an unbroken chain, whatever its heading.
+pub proof fn close_soundings_connect(a: Position, b: Position) {
+  require -half_cell <= a.latitude.units - b.latitude.units <= half_cell
+  require -half_cell <= a.longitude.units - b.longitude.units <= half_cell
+  claim a.cell() == b.cell() or touches(a.cell(), b.cell())
+}
+
+// In half cells. It takes a degree to be as wide as it's high, which is true near the equator.
+pub fn Cell.squared_distance(self, other: Cell) -> Int {
+  north = 2 * (@row - other.row)
+  east = @column - other.column
+  north * north + east * east
+}
+
+// The latitude and longitude of the cell's center, as the protocol writes them.
+pub fn Cell.center_text(self) -> Text { "{degrees_text(2 * @row + 1)} {degrees_text(@column)}" }
+
+type PrintedDegrees = Decimal(5)
+
+fn degrees_text(half_cells: Int) -> Text {
+  PrintedDegrees.units(half_cells * (half_cell / 10_000)).text()
+}
+
+expect Position { latitude: 0, longitude: 0 }.cell().center_text() == "0.00025 0.00025"
+expect Position { latitude: -0.0001, longitude: -0.0001 }.cell().center_text() == "-0.00025 0.00000"
+
+expect Position { latitude: -3.1387, longitude: -60.0272 }.cell().center_text()
+  == "-3.13875 -60.02725"
