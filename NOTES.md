@@ -18,3 +18,11 @@ The spec is a brief, so these were decided here. Someone who knows the river sho
 5. Depths are for the river as it stands now, and not as it stood when they were sounded.
 6. Once the server has confirmed my upload, it isn't lost, and sending it again changes nothing.
 7. Only a boat can report soundings, and only a gauge its level, each under its own name.
+
+## Other rules
+- Between two reports at most 48 hours apart, a gauge's level is interpolated. Elsewhere it's the
+  nearest report, give or take 2 cm for each whole hour, and the end that means less water is used.
+- A level is refused if it differs from the gauge's report before or after it by more than 1 m plus
+  10 cm for each whole hour between them. A report for the same time replaces the earlier one.
+- A sender's clock may be 5 minutes ahead. A later time is refused.
+- A failed sign-in also ends the one before it on that connection.

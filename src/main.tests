@@ -1,6 +1,6 @@
 // These tests run the real main on a simulated network, disk and clock, which starts just after
 // 09:00 UTC on 2027-03-01.
-import server/scenarios { checkpoint, send_sigterm, set_disk_fault, start, write_bytes }
+import server/scenarios { checkpoint, move_clock, send_sigterm, set_disk_fault, start, write_bytes }
 
 with scenarios
 
@@ -84,6 +84,20 @@ test "a level that can't be right is refused, and the gauge can go on" {
     expect send("manaus", "LEVEL yesterday 21.50") == "ERR bad"
     expect send("manaus", "LEVEL 2027-03-01T09:00:00Z 500.01") == "ERR bad"
     expect send("manaus", "LEVEL 2027-03-01T05:04:00-04:00 -0.5") == "OK 0"
+  })
+}
+
+test "a mistyped level is refused, a corrected one replaces the first, and an old one goes silent" {
+  with_server(() => {
+    sign_in("manaus")
+    expect send("manaus", "LEVEL 2027-03-01T07:30:00Z 21.50") == "OK 0"
+    expect send("manaus", "LEVEL 2027-03-01T08:00:00Z 31.50") == "ERR jump"
+    expect send("manaus", "LEVEL 2027-03-01T07:00:00Z 2.15") == "ERR jump"
+    expect send("manaus", "LEVEL 2027-03-01T07:30:00Z 12.50") == "OK 0"
+    expect send("captain", "GAUGES") == "OK 2\nmanaus 12.50 1h30m\nitacoatiara silent"
+
+    move_clock(47h)
+    expect send("captain", "GAUGES") == "OK 2\nmanaus silent\nitacoatiara silent"
   })
 }
 

@@ -1,18 +1,21 @@
 // Parses the lines that clients send. README.md lists the commands.
 import time
 import ./access { Role }
+import ./levels { Report }
 import ./refusal { Refusal }
 import ./units { Height, Meters }
 
-pub type Request = login(role: Role, token: Text) | level(taken: Moment, height: Height) | landings
+pub type Request = login(role: Role, token: Text) | level(Report) | landings | gauges
 
 pub fn parse_request(line: [u8]) -> Request {
   text = line.utf8() else fail Refusal.unknown
   match text.words().list() {
     ["BOAT", token] => :login(:boat, token)
     ["GAUGE", token] => :login(:gauge, token)
-    ["LEVEL", taken, height] => :level(parse_time(taken), parse_height(height))
+    ["LEVEL", taken, height] =>
+      :level(Report { taken: parse_time(taken), height: parse_height(height) })
     ["LANDINGS"] => :landings
+    ["GAUGES"] => :gauges
     else => fail Refusal.unknown
   }
 }

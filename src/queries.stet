@@ -1,6 +1,23 @@
 // Answers captains' questions, as the lines of a reply. Nothing here waits or changes anything.
 import ./river { River }
+import ./state { State }
 
 pub fn landings(river: River) -> List<Text> {
   river.landings.map(landing => "{landing.name} {landing.cell.center_text()}")
+}
+
+pub fn gauges(state: State, river: River, now: Moment) -> List<Text> {
+  river.gauges.map(gauge => {
+    if state.latest_report(gauge.name) is some(latest) and latest.is_current(now) {
+      "{gauge.name} {latest.height} {age_text(latest.taken, now)}"
+    } else {
+      "{gauge.name} silent"
+    }
+  })
+}
+
+// An age is rounded down to the minute. A sender's clock may be a little ahead, which shows as 0.
+fn age_text(time: Moment, now: Moment) -> Text {
+  minutes = max(now - time, 0s) / 1m
+  "{minutes / 60}h{(minutes % 60).zero_pad(2)}m"
 }

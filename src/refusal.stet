@@ -6,5 +6,6 @@ pub type Refusal =
   | denied   // The client hasn't signed in as the kind of sender that this takes.
   | future   // The time hasn't come yet.
   | expired  // The time is too long ago to be of use.
+  | jump     // The level is too far from the gauge's neighboring reports.
   | full     // The sender's quota, or the server's, is used up.
   | busy     // The server can't do it now, and the client should try again.

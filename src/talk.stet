@@ -57,15 +57,16 @@ fn answer_request(
       caller = credentials.sign_in(connection.socket, role, token)
       []
     }
-    :level(taken, height) => {
+    :level(report) => {
       :gauge(gauge) = caller else fail Refusal.denied
       database.change(rules.no_caller(), (state, tx) => {
-        state.record_level(gauge, taken, height, tx.now)
+        state.record_level(gauge, report, tx.now)
       })
 
       []
     }
     :landings => queries.landings(river)
+    :gauges => queries.gauges(database.state(), river, Clock.now())
   }
 }
 

@@ -1,0 +1,34 @@
+fn at(time: Duration) -> Moment { Moment.epoch() + time }
+
+fn report(time: Duration, height: Height) -> Report { Report { taken: at(time), height } }
+
+test "between two reports, the level is on the line from one to the other" {
+  history = History { reports: [report(0h, 20), report(48h, 21), report(51h, 20.9)] }
+  expect history.level_at(at(0h)) == Level { low: 20, high: 20 }
+  expect history.level_at(at(12h)) == Level { low: 20.25, high: 20.25 }
+  expect history.level_at(at(48h)) == Level { low: 21, high: 21 }
+  expect history.level_at(at(49h)) == Level { low: 20.96, high: 20.97 }
+  expect history.level_at(at(51h)) == Level { low: 20.9, high: 20.9 }
+}
+
+test "outside the reports, or in a long gap, the level is less sure with each hour" {
+  history = History { reports: [report(0h, 20), report(100h, 22)] }
+  expect history.level_at(at(-10h)) == Level { low: 19.8, high: 20.2 }
+  expect history.level_at(at(40h)) == Level { low: 19.2, high: 20.8 }
+  expect history.level_at(at(90h)) == Level { low: 21.8, high: 22.2 }
+  expect history.level_at(at(100h + 59m)) == Level { low: 22, high: 22 }
+  expect history.level_at(at(101h)) == Level { low: 21.98, high: 22.02 }
+}
+
+test "a gauge has to have reported in the last two days" {
+  expect History.if_current([], at(0h)) is none
+  expect History.if_current([report(0h, 20)], at(48h)) is not none
+  expect History.if_current([report(0h, 20)], at(48h + 1s)) is none
+}
+
+test "a river can move a meter, and 10 cm more each hour" {
+  expect is_plausible(report(0h, 20), report(1m, 21))
+  expect not is_plausible(report(0h, 20), report(1m, 21.01))
+  expect is_plausible(report(10h, 18), report(0h, 20))
+  expect not is_plausible(report(10h, 17.99), report(0h, 20))
+}
