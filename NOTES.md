@@ -24,5 +24,6 @@ The spec is a brief, so these were decided here. Someone who knows the river sho
   nearest report, give or take 2 cm for each whole hour, and the end that means less water is used.
 - A level is refused if it differs from the gauge's report before or after it by more than 1 m plus
   10 cm for each whole hour between them. A report for the same time replaces the earlier one.
+- A sounding is dated from the start of its ten minutes, so it can expire that much early.
 - A sender's clock may be 5 minutes ahead. A later time is refused.
 - A failed sign-in also ends the one before it on that connection.

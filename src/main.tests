@@ -76,6 +76,38 @@ test "only a gauge can report a level" {
   })
 }
 
+test "only a boat can upload soundings" {
+  with_server(() => {
+    sign_in("manaus")
+    upload = "UPLOAD 1\n2027-03-01T09:00:00Z -3 -60 5"
+    for stranger in ["manaus", "captain"] { expect send(stranger, upload) == "ERR denied" }
+    sign_in("ana")
+    expect send("ana", upload) == "OK 0"
+  })
+}
+
+test "an upload's reply lists the lines that were skipped" {
+  with_server(() => {
+    sign_in("ana")
+    upload = """
+      UPLOAD 10
+      2027-03-01T09:04:00Z -3.123456789 -60 5
+      2027-03-01T09:06:00Z -3 -60 5
+      2027-02-15T09:09:59Z -3 -60 5
+      2027-02-15T09:10:00Z -3 -60 0
+      2027-03-01T09:00:00Z 0 0 5
+      2027-03-01T09:00:00Z -91 -60 5
+      2027-03-01T09:00:00Z -3 -60 -0.01
+      2027-03-01T09:00:00Z -3 -60 200.01
+      2027-03-01T09:00:00Z -3 -60
+      LANDINGS
+      """
+    expect send("ana", upload)
+      == "OK 8\n2 future\n3 expired\n5 no_gauge\n6 bad\n7 bad\n8 bad\n9 bad\n10 bad"
+    expect send("ana", "UPLOAD 0") == "OK 0"
+  })
+}
+
 test "a level that can't be right is refused, and the gauge can go on" {
   with_server(() => {
     sign_in("manaus")
@@ -106,6 +138,7 @@ test "a wrong token or a line that isn't a command closes the connection" {
     (line, expected) = each(
       ("BOAT guess", "ERR token\n"),
       ("GAUGE {token_of("ana")}", "ERR token\n"),
+      ("UPLOAD 5001", "ERR unknown\n"),
       ("HELLO", "ERR unknown\n"),
       ("x".repeat(513), "ERR unknown\n"),
     )

@@ -2,9 +2,12 @@
 // order in which boats and gauges reach a signal doesn't matter.
 import server/saved_state
 import server/store
+import ./grid { Cell }
 import ./levels { History, Report }
 import ./refusal { Refusal }
-import ./units { Height, Name }
+import ./river { River }
+import ./soundings { Sounding }
+import ./units { Depth, Height, Name }
 
 // A sender's clock may be this far ahead of the server's.
 const max_clock_skew = 5m
@@ -12,14 +15,80 @@ const max_clock_skew = 5m
 const level_lifetime = 30 * 24h
 const max_levels_per_gauge = 50_000  // This is more than one a minute.
 
-pub type State { levels: store.Table<(Name, Moment), Height> = store.Table() }
+// A boat that's under way all day and night at 20 km/h stores about 150,000 in two weeks.
+const max_soundings_per_boat = 250_000
+const max_soundings = 2_000_000
+
+pub type State {
+  levels: store.Table<(Name, Moment), Height> = store.Table(),
+  soundings: store.Table<(Name, Moment, Cell), Depth> = store.Table(),
+}
 
 pub State is store.Tables
 
 pub const database = saved_state.Database<State>.new()
 
 pub State is saved_state.Stored {
-  fn rules(_before: State, _after: State, edit _tx: saved_state.Tx) {}
+  // This runs after every change, and nothing is saved if a rule is broken.
+  fn rules(before: State, after: State, edit tx: saved_state.Tx) {
+    now = tx.now
+    shoals_are_kept = after.soundings.all_changes(before.soundings, (key, old_depth, new_depth) => {
+      match (old_depth, new_depth) {
+        (none, _) => true
+        (some(earlier), some(later)) => later <= earlier
+        (some(_), none) => soundings.is_expired(key.1, now)
+      }
+    })
+
+    tx.guard_rule("a sounding is never deepened, or removed before it expires", shoals_are_kept)
+  }
+}
+
+// ## Soundings
+
+// A line of an upload that wasn't stored. The first line is 1.
+pub data Skipped { line: Int, reason: Refusal }
+
+// Stores an upload, in which none is a line that couldn't be read. One bad line, such as a glitch
+// in a position, doesn't hold back the others. If this fails, the caller has to discard the state.
+pub fn State.record_upload(
+  edit self,
+  boat: Name,
+  upload: [Sounding?],
+  river: River,
+  now: Moment,
+) -> List<Skipped> {
+  var skipped = List<Skipped>()
+  for index, line in upload {
+    {
+      sounding = line else fail Refusal.bad
+      check_sounding(sounding, river, now)
+      @keep_shallowest(
+        (boat, soundings.period_start(sounding.taken), sounding.cell),
+        sounding.depth,
+      )
+    } catch reason {
+      skipped.push(Skipped { line: index + 1, reason })
+    }
+  }
+
+  is_over_quota = @soundings.count_under(boat) > max_soundings_per_boat
+  if is_over_quota or @soundings.size() > max_soundings { fail Refusal.full }
+  skipped
+}
+
+fn check_sounding(sounding: Sounding, river: River, now: Moment) {
+  if sounding.taken > now + max_clock_skew { fail Refusal.future }
+  if soundings.is_expired(soundings.period_start(sounding.taken), now) { fail Refusal.expired }
+  if river.gauge_for(sounding.cell) is none { fail Refusal.no_gauge }
+}
+
+fn State.keep_shallowest(edit self, key: (Name, Moment, Cell), depth: Depth) {
+  claim @soundings.row(key) == min(depth, (old @soundings).row(key) else depth)
+  claim @soundings.differs_only_at(old @soundings, key)
+
+  if @soundings.get(key) is some(stored) and stored <= depth { return }
+  @soundings.put(key, depth)
 }
 
 // ## Levels

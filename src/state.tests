@@ -1,3 +1,5 @@
+import ./river { Place }
+
 const now = Moment.from_seconds(1_800_000_000)
 
 test "a gauge with a full quota can still correct a report, and other gauges have their own" {
@@ -7,4 +9,35 @@ test "a gauge with a full quota can still correct a report, and other gauges hav
   state.record_level("manaus", Report { taken: now, height: 20.5 }, now)
   state.record_level("obidos", Report { taken: now, height: 5 }, now)
   expect state.latest_report("manaus")?.height == 20.5
+}
+
+const amazon = River {
+  gauges: [Place { name: "manaus", cell: Cell { row: 0, column: 1 } }],
+  landings: [],
+}
+
+fn sounding(taken: Moment, depth: Depth) -> Sounding? {
+  Sounding { taken, cell: Cell { row: 0, column: 1 }, depth }
+}
+
+test "of a boat's soundings in one cell and ten minutes, the shallowest is kept" {
+  var state = State {}
+  upload = [sounding(now - 9m, 8), sounding(now - 5m, 3), sounding(now - 1s, 9), sounding(now, 7)]
+  for _ in 0..2 {
+    expect state.record_upload("ana", upload, amazon, now).is_empty()
+  }
+
+  expect state.soundings.all().map(row => (row.key().1, row.value())) == [(now - 10m, 3), (now, 7)]
+}
+
+test "a boat with a full quota can still repeat an upload, and other boats have their own" {
+  set_time_limit(120s)
+  var state = State {}
+  for i in 0..max_soundings_per_boat {
+    state.soundings.put(("ana", now, Cell { row: 0, column: 2 * i + 1 }), 5)
+  }
+
+  expect state.record_upload("ana", [sounding(now, 4)], amazon, now).is_empty()
+  expect state.record_upload("bela", [sounding(now - 1h, 4)], amazon, now).is_empty()
+  expect state.record_upload("ana", [sounding(now - 1h, 4)], amazon, now) fails :full
 }

@@ -8,6 +8,7 @@ import ./protocol
 import ./queries
 import ./refusal { Refusal }
 import ./river { River }
+import ./soundings { Sounding }
 import ./state { database }
 
 const max_line_size = 512
@@ -41,8 +42,9 @@ pub fn handle_connection(
   }
 }
 
-// The client may be speaking another protocol or guessing tokens, so its later lines mustn't run.
-fn ends_connection(reason: Refusal) -> Bool { reason is :unknown | :token }
+// The client may be speaking another protocol, guessing tokens or partway through an upload, so its
+// later lines mustn't run as commands.
+fn ends_connection(reason: Refusal) -> Bool { reason is :unknown | :token | :denied }
 
 // Reads one request, carries it out, and returns the lines of its reply.
 fn answer_request(
@@ -65,9 +67,28 @@ fn answer_request(
 
       []
     }
+    :upload(line_count) => {
+      :boat(boat) = caller else fail Refusal.denied
+      upload = read_upload(edit connection, line_count)
+      skipped = database.change(rules.no_caller(), (state, tx) => {
+        state.record_upload(boat, upload, river, tx.now)
+      })
+
+      skipped.map(each => "{each.line} {each.reason.name}")
+    }
     :landings => queries.landings(river)
     :gauges => queries.gauges(database.state(), river, Clock.now())
   }
+}
+
+fn read_upload(edit connection: listener.Connection, line_count: Size) -> List<Sounding?> {
+  var upload = List<Sounding?>()
+  for _ in 0..line_count {
+    line = connection.read_line(max_line_size)
+    upload.push(some(protocol.parse_sounding(line)) catch _ { none })
+  }
+
+  upload
 }
 
 fn send_reply(edit connection: listener.Connection, lines: [Text]) {

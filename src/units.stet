@@ -10,3 +10,6 @@ pub type Meters = Decimal(2)
 
 // The river's surface above a gauge's own zero.
 pub type Height = Meters where -100 <= it <= 500
+
+// From the surface to the bed, as a boat measures it.
+pub type Depth = Meters where 0 <= it <= 200

@@ -1,0 +1,17 @@
+// A boat's measurement of the depth, and how long it counts as evidence.
+import ./grid { Cell }
+import ./units { Depth }
+
+const lifetime = 14 * 24h
+
+pub data Sounding { taken: Moment, cell: Cell, depth: Depth }
+
+pub fn is_expired(taken: Moment, now: Moment) -> Bool {
+  claim result == (now - taken >= 336h)
+
+  now - taken >= lifetime
+}
+
+// A sounding is dated from the start of its ten minutes. All that a boat measures in one cell in
+// that time is then corrected and expires together, so only the shallowest has to be kept.
+pub fn period_start(taken: Moment) -> Moment { taken.round_down(10m) }
