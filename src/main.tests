@@ -1,6 +1,10 @@
 // These tests run the real main on a simulated network, disk and clock, which starts just after
 // 09:00 UTC on 2027-03-01.
-import server/scenarios { checkpoint, move_clock, send_sigterm, set_disk_fault, start, write_bytes }
+import tasks
+import server/scenarios {
+  checkpoint, close, move_clock, send_sigterm, set_disk_fault, start, wait, write_bytes,
+}
+import ./grid
 
 with scenarios
 
@@ -52,6 +56,40 @@ fn send(connection: Str, request: Str) -> Text {
 fn sign_in(name: Str) {
   role = if gauges.has(name) { "GAUGE" } else { "BOAT" }
   expect send(name, "{role} {token_of(name)}") == "OK 0"
+}
+
+// Reports a level for a time of day or a date, as in "03-01T09:00".
+fn report_level(gauge: Str, time: Str, height: Str) {
+  expect send(gauge, "LEVEL 2027-{time}:00Z {height}") == "OK 0"
+}
+
+// Starts the server with everyone signed in, on a river that has been steady since yesterday.
+fn with_steady_river(scene: fn()) {
+  with_server(() => {
+    for name in ["manaus", "ana", "bela", "cida"] { sign_in(name) }
+    for time in ["02-28T00:00", "03-01T09:00"] { report_level("manaus", time, "20") }
+    scene()
+  })
+}
+
+// Builds the upload of a boat that sounds one cell after another, from the west landing eastward.
+fn eastward(time: Str, depths: [Int]) -> Text {
+  var request = "UPLOAD {depths.size}"
+  for step, depth in depths {
+    longitude = grid.Degrees.units(-60_002_250_000 + 500_000 * step)
+    request.add("\n2027-{time}:00Z -3.00075 {longitude} {depth}")
+  }
+
+  request
+}
+
+fn sail_east(boat: Str, time: Str, depths: [Int]) {
+  expect send(boat, eastward(time, depths)) == "OK 0"
+}
+
+// Returns the depth at the west landing and its two ages, or else the refusal.
+fn depth_at_west() -> Text {
+  send("captain", "DEPTH -3.0008 -60.0022").trim_prefix("OK 1\n-3.00075 -60.00225 ")
 }
 
 test "anyone can list the landings" {
@@ -179,5 +217,71 @@ test "the server doesn't start with tokens that it couldn't use" {
       ),
     ])
     expect since.exit_codes() == [2]
+  })
+}
+
+test "a depth follows the river, even if the gauge reports after the boat" {
+  with_server(() => {
+    for name in ["ana", "manaus", "itacoatiara"] { sign_in(name) }
+    sail_east("ana", "02-27T09:00", [6])
+    report_level("itacoatiara", "03-01T09:00", "9")
+    expect depth_at_west() == "ERR unmeasured"
+
+    report_level("manaus", "03-01T09:00", "19")
+    expect depth_at_west() == "5.04 48h00m 48h00m"  // The river may have fallen since.
+    report_level("manaus", "02-26T09:00", "20.6")
+    report_level("manaus", "02-28T09:00", "19.8")
+    expect depth_at_west() == "4.80 48h00m 48h00m"
+
+    move_clock(10h)
+    expect depth_at_west() == "4.60 58h00m 58h00m"
+    move_clock(39h)
+    expect depth_at_west() == "ERR unmeasured"
+  })
+}
+
+test "soundings are compared at a common level" {
+  with_steady_river(() => {
+    report_level("manaus", "02-25T09:00", "23")
+    sail_east("ana", "02-25T09:00", [7])
+    sail_east("bela", "03-01T08:00", [5])
+    expect depth_at_west() == "4.00 96h00m 1h00m"
+  })
+}
+
+test "a shallow sounding stands against any number of deeper ones until it expires" {
+  with_steady_river(() => {
+    report_level("manaus", "02-15T09:30", "20")
+    sail_east("ana", "02-15T09:30", [2])
+    for boat in boats {
+      for time in ["02-28T10:00", "03-01T08:00"] { sail_east(boat, time, [9]) }
+    }
+
+    move_clock(29m)
+    expect depth_at_west() == "2.00 335h59m 1h29m"
+    move_clock(1m)
+    expect depth_at_west() == "9.00 23h30m 1h30m"
+  })
+}
+
+test "an upload that's cut off partway through a line saves nothing" {
+  with_steady_river(() => {
+    expect write_bytes("ana", eastward("03-01T09:00", [5, 12]).trim_suffix("2"), 1s).bytes() == ""
+    close("ana")
+    wait(1s)
+    expect depth_at_west() == "ERR unmeasured"
+  })
+}
+
+test "when boats upload at once, the shallowest sounding wins" {
+  with_steady_river(() => {
+    simulate(only: [], () => {
+      _ = tasks.map_index(3, i => {
+        sail_east(boats[i], "03-01T09:00", [[7, 3, 5][i]])
+        expect depth_at_west() is "3.00 0h00m 0h00m" | "5.00 0h00m 0h00m" | "7.00 0h00m 0h00m"
+      })
+    })
+
+    expect depth_at_west() == "3.00 0h00m 0h00m"
   })
 }

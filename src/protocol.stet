@@ -15,6 +15,7 @@ pub type Request =
   | upload(line_count: UploadSize)
   | landings
   | gauges
+  | depth(Cell)
 
 pub fn parse_request(line: [u8]) -> Request {
   text = line.utf8() else fail Refusal.unknown
@@ -27,6 +28,7 @@ pub fn parse_request(line: [u8]) -> Request {
     ["UPLOAD", count] => :upload(parse_upload_size(count) else fail Refusal.unknown)
     ["LANDINGS"] => :landings
     ["GAUGES"] => :gauges
+    ["DEPTH", latitude, longitude] => :depth(parse_cell(latitude, longitude))
     else => fail Refusal.unknown
   }
 }

@@ -1,4 +1,7 @@
 // Answers captains' questions, as the lines of a reply. Nothing here waits or changes anything.
+import ./chart { Water }
+import ./grid { Cell }
+import ./refusal { Refusal }
 import ./river { River }
 import ./state { State }
 
@@ -14,6 +17,16 @@ pub fn gauges(state: State, river: River, now: Moment) -> List<Text> {
       "{gauge.name} silent"
     }
   })
+}
+
+pub fn depth(state: State, river: River, cell: Cell, now: Moment) -> List<Text> {
+  water = chart.draw(state.evidence(river, now)).get(cell) else fail Refusal.unmeasured
+  [water_text(cell, water, now)]
+}
+
+fn water_text(cell: Cell, water: Water, now: Moment) -> Text {
+  ages = "{age_text(water.sounded, now)} {age_text(water.visited, now)}"
+  "{cell.center_text()} {water.depth} {ages}"
 }
 
 // An age is rounded down to the minute. A sender's clock may be a little ahead, which shows as 0.

@@ -1,12 +1,13 @@
 // Why a request was refused. The client gets the case's name.
 pub type Refusal =
-  | unknown   // The line isn't a command, or has the wrong number of words.
-  | bad       // A value is malformed or out of range.
-  | token     // The token is wrong.
-  | denied    // The client hasn't signed in as the kind of sender that this takes.
-  | future    // The time hasn't come yet.
-  | expired   // The time is too long ago to be of use.
-  | jump      // The level is too far from the gauge's neighboring reports.
-  | no_gauge  // The position is too far from every gauge.
-  | full      // The sender's quota, or the server's, is used up.
-  | busy      // The server can't do it now, and the client should try again.
+  | unknown     // The line isn't a command, or has the wrong number of words.
+  | bad         // A value is malformed or out of range.
+  | token       // The token is wrong.
+  | denied      // The client hasn't signed in as the kind of sender that this takes.
+  | future      // The time hasn't come yet.
+  | expired     // The time is too long ago to be of use.
+  | jump        // The level is too far from the gauge's neighboring reports.
+  | no_gauge    // The position is too far from every gauge.
+  | unmeasured  // No usable sounding covers the place.
+  | full        // The sender's quota, or the server's, is used up.
+  | busy        // The server can't do it now, and the client should try again.

@@ -2,6 +2,7 @@
 // order in which boats and gauges reach a signal doesn't matter.
 import server/saved_state
 import server/store
+import ./chart { Evidence }
 import ./grid { Cell }
 import ./levels { History, Report }
 import ./refusal { Refusal }
@@ -41,6 +42,18 @@ pub State is saved_state.Stored {
     })
 
     tx.guard_rule("a sounding is never deepened, or removed before it expires", shoals_are_kept)
+  }
+}
+
+pub fn State.evidence(self, river: River, now: Moment) -> Evidence {
+  Evidence {
+    now,
+    river,
+    histories: river.gauges.map(gauge => @history(gauge.name, now)),
+    soundings: @soundings.all().map(row => {
+      (boat, taken, cell) = row.key()
+      (boat, Sounding { taken, cell, depth: row.value() })
+    }),
   }
 }
 
@@ -115,7 +128,7 @@ pub fn State.latest_report(self, gauge: Name) -> Report? {
 }
 
 // Returns none if the gauge has gone silent.
-pub fn State.history(self, gauge: Name, now: Moment) -> History? {
+fn State.history(self, gauge: Name, now: Moment) -> History? {
   rows = @levels.all().under(gauge)
   History.if_current(rows.map(row => Report { taken: row.key().1, height: row.value() }), now)
 }

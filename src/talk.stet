@@ -1,15 +1,17 @@
 // Handles one connection. A report gets its reply only once it's safely on disk.
+import cores
 import error
 import net
 import server/listener
 import server/rules
+import server/slots
 import ./access { Caller, Credentials }
 import ./protocol
 import ./queries
 import ./refusal { Refusal }
 import ./river { River }
 import ./soundings { Sounding }
-import ./state { database }
+import ./state { database, State }
 
 const max_line_size = 512
 
@@ -78,7 +80,20 @@ fn answer_request(
     }
     :landings => queries.landings(river)
     :gauges => queries.gauges(database.state(), river, Clock.now())
+    :depth(cell) => consult((state, now) => queries.depth(state, river, cell, now))
   }
+}
+
+// Runs a query that draws the chart afresh from every sounding, so that no answer is ever stale.
+// That takes time and memory, so such queries take turns, and uploads go on meanwhile.
+fn consult(query: pure fn(State, Moment) -> List<Text> fails Refusal) -> List<Text> {
+  answer = slots.run_when_free("chart", () => 1, 30s, () => {
+    state = database.state()
+    now = Clock.now()
+    cores.compute(() => query(state, now)) else fail Refusal.busy
+  })
+
+  answer else fail Refusal.busy
 }
 
 fn read_upload(edit connection: listener.Connection, line_count: Size) -> List<Sounding?> {
