@@ -27,3 +27,8 @@ The spec is a brief, so these were decided here. Someone who knows the river sho
 - A sounding is dated from the start of its ten minutes, so it can expire that much early.
 - A sender's clock may be 5 minutes ahead. A later time is refused.
 - A failed sign-in also ends the one before it on that connection.
+- In a crossing, each boat counts once, with its shallowest corrected sounding. It's deep if it's over
+  1 m deeper than most of the others, and shallow if it's over 1 m shallower than most, who must be
+  at least two. For a boat that's shallower than the only other one, the crossing isn't counted.
+- Boats that read shallow are left out when the others are judged. A standing comes only from
+  unexpired soundings, so a boat whose sounder is repaired recovers within 14 days.

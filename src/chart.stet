@@ -1,8 +1,9 @@
 // Turns soundings into today's depths, cell by cell.
+import ./crosscheck { Tallies }
 import ./grid { Cell }
 import ./levels { History }
 import ./river { River }
-import ./soundings { Sounding }
+import ./soundings { Reading, Sounding }
 import ./units { Meters, Name }
 
 // All that the server has been told, as of `now`.
@@ -13,27 +14,27 @@ pub data Evidence {
   soundings: List<(Name, Sounding)>,  // each with its boat
 } where histories.size == river.gauges.size
 
-// A sounding that hasn't expired, with the depth that it would show now. That's negative if the
-// river has since dropped below the bed.
-pub data Reading { boat: Name, taken: Moment, cell: Cell, depth: Meters }
-
 // What's known of a cell.
 pub data Water {
   depth: Meters,
   sounded: Moment,  // when the sounding that gives this depth was taken
-  visited: Moment,  // when the cell was last sounded
+  visited: Moment,  // when a trusted boat last sounded the cell
 }
 
 // A cell that isn't in the chart is unmeasured.
 pub type Chart = Map<Cell, Water>
 
 pub fn draw(evidence: Evidence) -> Chart {
+  by_cell = readings_by_cell(evidence)
+  tallies = crosscheck.tally_boats(by_cell)
   var chart = Chart()
-  for cell, readings in readings_by_cell(evidence) {
-    chart[cell] = water_of(readings) else continue
-  }
+  for cell, readings in by_cell { chart[cell] = water_of(readings, tallies) else continue }
 
   chart
+}
+
+pub fn tallies_of(evidence: Evidence) -> Tallies {
+  crosscheck.tally_boats(readings_by_cell(evidence))
 }
 
 fn readings_by_cell(evidence: Evidence) -> Map<Cell, List<Reading>> {
@@ -57,8 +58,17 @@ fn Evidence.reading_of(self, boat: Name, sounding: Sounding) -> Reading? {
   }
 }
 
-fn water_of(readings: [Reading]) -> Water? {
-  latest = try readings.max_by(reading => reading.taken)
-  shallowest = try readings.min_by(reading => reading.depth)
-  Water { depth: shallowest.depth, sounded: shallowest.taken, visited: latest.taken }
+// Returns none unless a trusted boat has sounded the cell.
+fn water_of(readings: [Reading], tallies: Tallies) -> Water? {
+  trusted = readings.filter(reading => crosscheck.standing(tallies, reading.boat).is_trusted)
+  visited = (try trusted.max_by(reading => reading.taken)).taken
+  credible = readings.filter(reading => is_credible(reading, tallies, visited))
+  shallowest = credible.min_by(reading => reading.depth) else panic("a trusted reading is credible")
+  Water { depth: shallowest.depth, sounded: shallowest.taken, visited }
+}
+
+// Even a boat that reads shallow may have found a new bar, so it's believed until a trusted boat
+// has been there since.
+fn is_credible(reading: Reading, tallies: Tallies, visited: Moment) -> Bool {
+  crosscheck.standing(tallies, reading.boat) is not :reads_shallow or reading.taken >= visited
 }

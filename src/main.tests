@@ -285,3 +285,32 @@ test "when boats upload at once, the shallowest sounding wins" {
     expect depth_at_west() == "3.00 0h00m 0h00m"
   })
 }
+
+test "a boat that reads deep opens no water by itself" {
+  with_steady_river(() => {
+    sail_east("ana", "03-01T07:00", [8; 11])
+    expect send("captain", "DEPTH -3.00075 -59.99725")
+      == "OK 1\n-3.00075 -59.99725 8.00 2h00m 2h00m"
+
+    sail_east("bela", "03-01T06:00", [5; 10])
+    expect send("captain", "DEPTH -3.00075 -59.99725") == "ERR unmeasured"
+    expect depth_at_west() == "5.00 3h00m 3h00m"
+    expect send("cida", "BOATS") == "OK 2\nana doubted 0 10 0\nbela unchecked 0 0 0"
+    expect send("captain", "BOATS") == "ERR denied"
+  })
+}
+
+test "a boat that reads shallow is believed until a trusted boat has been there since" {
+  with_steady_river(() => {
+    for boat in ["ana", "bela"] { sail_east(boat, "03-01T06:00", [8; 10]) }
+    sail_east("cida", "03-01T07:00", [1; 10])
+    expect send("cida", "BOATS")
+      == "OK 3\nana confirmed 10 0 0\nbela confirmed 10 0 0\ncida reads_shallow 0 0 10"
+    expect depth_at_west() == "1.00 2h00m 3h00m"
+
+    sail_east("ana", "03-01T07:00", [9])
+    expect depth_at_west() == "1.00 2h00m 2h00m"
+    sail_east("ana", "03-01T07:10", [9])
+    expect depth_at_west() == "8.00 3h00m 1h50m"
+  })
+}

@@ -15,6 +15,7 @@ pub type Request =
   | upload(line_count: UploadSize)
   | landings
   | gauges
+  | boats
   | depth(Cell)
 
 pub fn parse_request(line: [u8]) -> Request {
@@ -28,6 +29,7 @@ pub fn parse_request(line: [u8]) -> Request {
     ["UPLOAD", count] => :upload(parse_upload_size(count) else fail Refusal.unknown)
     ["LANDINGS"] => :landings
     ["GAUGES"] => :gauges
+    ["BOATS"] => :boats
     ["DEPTH", latitude, longitude] => :depth(parse_cell(latitude, longitude))
     else => fail Refusal.unknown
   }

@@ -19,6 +19,18 @@ pub fn gauges(state: State, river: River, now: Moment) -> List<Text> {
   })
 }
 
+// Lists the boats whose tracks cross another's.
+pub fn boats(state: State, river: River, now: Moment) -> List<Text> {
+  chart.tallies_of(state.evidence(river, now))
+    .map(
+      (
+        boat,
+        tally,
+      ) => "{boat} {tally.standing().name} {tally.agreeing} {tally.deep} {tally.shallow}"
+    )
+    .sorted()
+}
+
 pub fn depth(state: State, river: River, cell: Cell, now: Moment) -> List<Text> {
   water = chart.draw(state.evidence(river, now)).get(cell) else fail Refusal.unmeasured
   [water_text(cell, water, now)]

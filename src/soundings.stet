@@ -1,10 +1,14 @@
 // A boat's measurement of the depth, and how long it counts as evidence.
 import ./grid { Cell }
-import ./units { Depth }
+import ./units { Depth, Meters, Name }
 
 const lifetime = 14 * 24h
 
 pub data Sounding { taken: Moment, cell: Cell, depth: Depth }
+
+// A sounding that hasn't expired, with the depth that it would show now. That's negative if the
+// river has since dropped below the bed.
+pub data Reading { boat: Name, taken: Moment, cell: Cell, depth: Meters }
 
 pub fn is_expired(taken: Moment, now: Moment) -> Bool {
   claim result == (now - taken >= 336h)

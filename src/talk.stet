@@ -80,6 +80,10 @@ fn answer_request(
     }
     :landings => queries.landings(river)
     :gauges => queries.gauges(database.state(), river, Clock.now())
+    :boats => {
+      if caller is :anonymous { fail Refusal.denied }
+      consult((state, now) => queries.boats(state, river, now))
+    }
     :depth(cell) => consult((state, now) => queries.depth(state, river, cell, now))
   }
 }
