@@ -2,7 +2,7 @@
 // 09:00 UTC on 2027-03-01.
 import tasks
 import server/scenarios {
-  checkpoint, close, move_clock, send_sigterm, set_disk_fault, start, wait, write_bytes,
+  checkpoint, close, move_clock, power_loss, send_sigterm, set_disk_fault, start, wait, write_bytes,
 }
 import ./grid
 
@@ -312,5 +312,67 @@ test "a boat that reads shallow is believed until a trusted boat has been there 
     expect depth_at_west() == "1.00 2h00m 2h00m"
     sail_east("ana", "03-01T07:10", [9])
     expect depth_at_west() == "8.00 3h00m 1h50m"
+  })
+}
+
+test "a captain gets the route, its shallowest spot and the age of its evidence" {
+  with_steady_river(() => {
+    sail_east("ana", "02-28T09:00", [6, 3, 7, 8])
+    sail_east("bela", "03-01T08:00", [5, 4, 9])
+    report_level("manaus", "03-01T09:00", "19.67")
+    expect send("captain", "ROUTE west east") == """
+      OK 7
+      depth 2.76
+      shallowest -3.00075 -60.00175 2.76 24h00m 1h00m
+      stalest -3.00075 -60.00075 7.76 24h00m 24h00m
+      via -3.00075 -60.00225 4.99 1h00m 1h00m
+      via -3.00075 -60.00175 2.76 24h00m 1h00m
+      via -3.00075 -60.00125 6.76 24h00m 1h00m
+      via -3.00075 -60.00075 7.76 24h00m 24h00m
+      """
+    expect send("captain", "ROUTE west far") == "ERR unmeasured"
+    expect send("captain", "ROUTE west atlantis") == "ERR no_landing"
+  })
+}
+
+fn route_depth() -> Text {
+  lines = send("captain", "ROUTE west east").lines().map(line => Text(line))
+  lines.get(1) else lines[0]
+}
+
+test "a route closes when the soundings of one of its cells expire" {
+  with_steady_river(() => {
+    report_level("manaus", "02-15T09:30", "20")
+    sail_east("ana", "02-15T09:30", [6, 6, 6, 5])
+    sail_east("bela", "03-01T08:00", [6, 6, 6])
+    move_clock(29m)
+    expect route_depth() == "depth 5.00"
+    move_clock(1m)
+    expect route_depth() == "ERR unmeasured"
+  })
+}
+
+test "a route closes when the river drops below a bar" {
+  with_steady_river(() => {
+    sail_east("ana", "02-28T00:00", [6, 1, 6, 6])
+    report_level("manaus", "03-01T09:00", "19.01")
+    expect route_depth() == "depth 0.01"
+    report_level("manaus", "03-01T09:00", "19")
+    expect route_depth() == "ERR dry"
+  })
+}
+
+// This runs many times, each with a different fault inside `simulate`: a crash, a power loss, a
+// full disk or a failed sync, at each write and sync in turn.
+test "whatever fails, an upload is saved whole or not at all, and a confirmed one is kept" {
+  with_steady_river(() => {
+    sail_east("ana", "03-01T08:00", [6, 6, 6])
+    reply = simulate(() => send("bela", eastward("03-01T09:00", [2, 6, 6, 6])))
+
+    power_loss()
+    start([])
+    depth = route_depth()
+    was_dropped = depth == "ERR unmeasured" and depth_at_west().starts_with("6.00 ")
+    expect depth == "depth 2.00" or (was_dropped and reply != "OK 0")
   })
 }

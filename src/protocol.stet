@@ -17,6 +17,7 @@ pub type Request =
   | gauges
   | boats
   | depth(Cell)
+  | route(from: Text, to: Text)
 
 pub fn parse_request(line: [u8]) -> Request {
   text = line.utf8() else fail Refusal.unknown
@@ -31,6 +32,7 @@ pub fn parse_request(line: [u8]) -> Request {
     ["GAUGES"] => :gauges
     ["BOATS"] => :boats
     ["DEPTH", latitude, longitude] => :depth(parse_cell(latitude, longitude))
+    ["ROUTE", from, to] => :route(from, to)
     else => fail Refusal.unknown
   }
 }

@@ -3,6 +3,7 @@ import ./chart { Water }
 import ./grid { Cell }
 import ./refusal { Refusal }
 import ./river { River }
+import ./route
 import ./state { State }
 
 pub fn landings(river: River) -> List<Text> {
@@ -29,6 +30,19 @@ pub fn boats(state: State, river: River, now: Moment) -> List<Text> {
       ) => "{boat} {tally.standing().name} {tally.agreeing} {tally.deep} {tally.shallow}"
     )
     .sorted()
+}
+
+pub fn deepest_route(state: State, river: River, from: Cell, to: Cell, now: Moment) -> List<Text> {
+  waters = chart.draw(state.evidence(river, now))
+  found = route.find(waters, from, to)
+  stalest = found.cells.min_by(cell => waters[cell].visited) else panic("a route has a cell")
+  var lines: List<Text> = [
+    "depth {found.depth}",
+    "shallowest {water_text(found.shallowest, waters[found.shallowest], now)}",
+    "stalest {water_text(stalest, waters[stalest], now)}",
+  ]
+  for cell in found.cells { lines.push("via {water_text(cell, waters[cell], now)}") }
+  lines
 }
 
 pub fn depth(state: State, river: River, cell: Cell, now: Moment) -> List<Text> {

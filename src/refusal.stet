@@ -8,6 +8,8 @@ pub type Refusal =
   | expired     // The time is too long ago to be of use.
   | jump        // The level is too far from the gauge's neighboring reports.
   | no_gauge    // The position is too far from every gauge.
-  | unmeasured  // No usable sounding covers the place.
+  | unmeasured  // No usable soundings cover the place, or link the two landings.
+  | dry         // Every measured way crosses a bar that's out of the water.
+  | no_landing  // There's no landing of that name.
   | full        // The sender's quota, or the server's, is used up.
   | busy        // The server can't do it now, and the client should try again.

@@ -1,6 +1,7 @@
 // The places that the operator names in the river file.
 import json { Json }
 import ./grid { Cell, Position }
+import ./refusal { Refusal }
 import ./units { Name }
 
 // A gauge says nothing about water that's farther away than this. It's 2.25 degrees, or 250 km.
@@ -20,6 +21,10 @@ fn places(positions: Map<Name, Position>) -> List<Place> {
 }
 
 pub fn River.has_gauge(self, name: Str) -> Bool { @gauges.any(gauge => gauge.name == name) }
+
+pub fn River.landing(self, name: Str) -> Cell {
+  @landings.first_where(landing => landing.name == name)?.cell else fail Refusal.no_landing
+}
 
 // Returns the position in `gauges` of the one that speaks for a cell, if any is close enough.
 pub fn River.gauge_for(self, cell: Cell) -> Size? {

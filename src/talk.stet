@@ -84,6 +84,10 @@ fn answer_request(
       if caller is :anonymous { fail Refusal.denied }
       consult((state, now) => queries.boats(state, river, now))
     }
+    :route(from, to) => {
+      (start, end) = (river.landing(from), river.landing(to))
+      consult((state, now) => queries.deepest_route(state, river, start, end, now))
+    }
     :depth(cell) => consult((state, now) => queries.depth(state, river, cell, now))
   }
 }
@@ -111,6 +115,7 @@ fn read_upload(edit connection: listener.Connection, line_count: Size) -> List<S
 }
 
 fn send_reply(edit connection: listener.Connection, lines: [Text]) {
+  connection.reserve_memory(lines.sum(line => line.size + 1))
   var reply = "OK {lines.size}\n"
   for line in lines { reply.add("{line}\n") }
   connection.send(reply)

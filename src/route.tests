@@ -1,0 +1,89 @@
+import ./chart { Water }
+
+fn water(depth: Meters) -> Water {
+  Water { depth, sounded: Moment.epoch(), visited: Moment.epoch() }
+}
+
+// A digit is a cell of that depth, and a dot is unmeasured. Its place in the text is its column.
+fn chart_of(picture: Str) -> Chart {
+  var chart = Chart()
+  for row, line in picture.lines() {
+    for column, byte in line.bytes {
+      chart[Cell { row, column }] = water(Meters(byte.to_digit(10) else continue))
+    }
+  }
+
+  chart
+}
+
+// Finds the route between the ends of the first row, and returns the picture with its cells as
+// stars.
+fn sail(picture: Str) -> (Meters, Text) {
+  lines = picture.lines()
+  route =
+    find(chart_of(picture), Cell { row: 0, column: 0 }, Cell { row: 0, column: lines[0].size - 1 })
+  var drawn = lines.map(line => copy line.bytes)
+  for cell in route.cells { drawn[cell.row][cell.column] = '*' }
+  (route.depth, drawn.map(line => line.utf8_lossy()).join("\n"))
+}
+
+test "a route goes the long way round for more water" {
+  expect sail("9 9 3 9 9\n 9 . . 9\n. 9 4 9") == (4, "* 9 3 9 *\n * . . *\n. * * *")
+}
+
+test "a route keeps to the channel even when a landing is its shallowest spot" {
+  expect sail("2 9 2 2 9 9\n . 9 9 9 .") == (2, "* * 2 2 * *\n . * * * .")
+}
+
+test "a route doesn't wander for a little more water" {
+  expect sail("2 8 8 8 9\n 9 . . 9\n. 9 9 9") == (2, "* * * * *\n 9 . . 9\n. 9 9 9")
+}
+
+test "there's no route across unmeasured water, or over a bar that has dried out" {
+  for picture in ["9 . 9", ". 9 9", "9 9 .", "."] { expect sail(picture) fails :unmeasured }
+  expect sail("9 0 9") fails :dry
+}
+
+test "the route from a cell to itself is that cell" { expect sail("7") == (7, "*") }
+
+// The plain version lowers a boat's draft until it can get through.
+fn deepest_draft(chart: Chart, from: Cell, to: Cell) -> Int? {
+  for draft in reverse 0..=6 {
+    deep_enough = chart.keys().filter(cell => chart[cell].depth >= Meters(draft))
+    var reached = deep_enough.filter(cell => cell == from)
+    for _ in deep_enough {
+      reached = deep_enough.filter(a => {
+        reached.any(b => (a.row - b.row).abs() <= 1 and (a.column - b.column).abs() <= 2)
+      })
+    }
+
+    if reached.has(to) { return draft }
+  }
+
+  none
+}
+
+type Square = Int where -1 <= it <= 6  // -1 is unmeasured.
+type Index = Int where 0 <= it < 25
+
+fn cell_at(index: Index) -> Cell {
+  Cell { row: index / 5, column: 2 * (index % 5) + index / 5 % 2 }
+}
+
+test "a route is found exactly when the plain version finds one, and is as deep" (
+  squares: [Square; 25],
+  start: Index,
+  end: Index,
+) {
+  var chart = Chart()
+  for index, depth in squares {
+    if depth >= 0 { chart[cell_at(index)] = water(Meters(depth)) }
+  }
+
+  (from, to) = (cell_at(start), cell_at(end))
+  match deepest_draft(chart, from, to) {
+    none => expect find(chart, from, to) fails :unmeasured
+    some(0) => expect find(chart, from, to) fails :dry
+    some(draft) => expect find(chart, from, to).depth == Meters(draft)
+  }
+}
