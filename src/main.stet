@@ -11,6 +11,7 @@ import server/saved_state
 import ./access { Credentials }
 import ./river { River, RiverFile }
 import ./state { database }
+import ./sweep
 import ./talk
 
 data Options is cli.Cli {
@@ -31,6 +32,7 @@ fn serve(address: net.Address, river: River, credentials: Credentials) {
     port => Console.line("listening on {address.line_with_port(port)}"),
     connection => talk.handle_connection(edit connection, river, credentials),
     talk.send_goodbye,
+    background: sweep.run,
   )
   if not has_listened { tasks.quit(1) }
 }

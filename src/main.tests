@@ -2,7 +2,8 @@
 // 09:00 UTC on 2027-03-01.
 import tasks
 import server/scenarios {
-  checkpoint, close, move_clock, power_loss, send_sigterm, set_disk_fault, start, wait, write_bytes,
+  checkpoint, close, move_clock, power_loss, send_sigterm, set_disk_fault, start, stored_rows, wait,
+  write_bytes,
 }
 import ./grid
 
@@ -374,5 +375,15 @@ test "whatever fails, an upload is saved whole or not at all, and a confirmed on
     depth = route_depth()
     was_dropped = depth == "ERR unmeasured" and depth_at_west().starts_with("6.00 ")
     expect depth == "depth 2.00" or (was_dropped and reply != "OK 0")
+  })
+}
+
+test "expired soundings leave the disk" {
+  with_steady_river(() => {
+    sail_east("ana", "02-15T09:30", [6, 6, 6])
+    sail_east("ana", "03-01T08:00", [6])
+    expect stored_rows("soundings").size == 4
+    wait(50m, jumps: 10)
+    expect stored_rows("soundings").size == 1
   })
 }

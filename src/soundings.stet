@@ -2,7 +2,7 @@
 import ./grid { Cell }
 import ./units { Depth, Meters, Name }
 
-const lifetime = 14 * 24h
+pub const lifetime = 14 * 24h
 
 pub data Sounding { taken: Moment, cell: Cell, depth: Depth }
 

@@ -13,6 +13,7 @@ import ./units { Depth, Height, Name }
 // A sender's clock may be this far ahead of the server's.
 const max_clock_skew = 5m
 
+// The report that corrects a sounding can be as much as two weeks older than it.
 const level_lifetime = 30 * 24h
 const max_levels_per_gauge = 50_000  // This is more than one a minute.
 
@@ -55,6 +56,36 @@ pub fn State.evidence(self, river: River, now: Moment) -> Evidence {
       (boat, Sounding { taken, cell, depth: row.value() })
     }),
   }
+}
+
+// Removes at most `limit` expired rows, and returns how many that was.
+pub fn State.remove_expired(edit self, now: Moment, limit: Size) -> Size {
+  var removed: Size = 0
+  for boat in senders(previous => @soundings.all().after(previous).limit(1).keys().first()?.0) {
+    expired = @soundings.all()
+      .under(boat)
+      .before((boat, now - soundings.lifetime))
+      .limit(limit - removed)
+      .keys()
+    for key in expired { @soundings.remove(key) }
+    removed += expired.size
+  }
+
+  for gauge in senders(previous => @levels.all().after(previous).limit(1).keys().first()?.0) {
+    expired =
+      @levels.all().under(gauge).before((gauge, now - level_lifetime)).limit(limit - removed).keys()
+    for key in expired { @levels.remove(key) }
+    removed += expired.size
+  }
+
+  removed
+}
+
+// Lists the names in a table, including any that no longer have a token, without visiting each row.
+fn senders(first_after: fn(Name?) -> Name?) -> List<Name> {
+  var names = List<Name>()
+  while first_after(names.last()) is some(name) { names.push(name) }
+  names
 }
 
 // ## Soundings

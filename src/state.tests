@@ -41,3 +41,23 @@ test "a boat with a full quota can still repeat an upload, and other boats have 
   expect state.record_upload("bela", [sounding(now - 1h, 4)], amazon, now).is_empty()
   expect state.record_upload("ana", [sounding(now - 1h, 4)], amazon, now) fails :full
 }
+
+test "expired evidence is removed a batch at a time, and nothing else is" {
+  var state = State {}
+  for name in ["ana", "ana-2"] {
+    _ = state.record_upload(
+      name,
+      [sounding(now - 20m, 5), sounding(now - 10m, 5), sounding(now, 5)],
+      amazon,
+      now,
+    )
+    for age in [17 * 24h, 15 * 24h] {
+      state.record_level(name, Report { taken: now - age, height: 20 }, now)
+    }
+  }
+
+  later = now + 14 * 24h - 1s
+  expect [state.remove_expired(later, 5), state.remove_expired(later, 5)] == [5, 1]
+  expect state.soundings.all().map(row => row.key().1) == [now, now]
+  expect state.levels.all().map(row => row.key().1) == [now - 15 * 24h, now - 15 * 24h]
+}
