@@ -1,0 +1,133 @@
+// Runs the built server at its limits: eight boats fill it with 2,000,000 soundings at once, in the
+// largest uploads, and captains ask for a route across all of them, before and after a kill.
+//
+// It starts in an empty folder, with the program's path in PROGRAM and a free port in PORT.
+import exec
+import io
+import net
+import settings
+import tasks
+import time
+import unix
+import server/listener
+
+const boat_count = 8
+const uploads_per_boat = 50
+const upload_size = 5_000
+const row_size = 2_000
+
+type Degrees = Decimal(5)
+
+// The center of the cell with this number, in a sheet that's filled row by row.
+fn position(number: Int) -> (Degrees, Degrees) {
+  row = number / row_size
+  (Degrees.units(50 * row + 25), Degrees.units(50 * (number % row_size) + 25 * (1 + row % 2)))
+}
+
+// The water is 6 to 15 m deep, but for a bar across row 500, which has one gap.
+fn depth(number: Int) -> Int {
+  if number / row_size != 500 { return 6 + number * 7_919 % 10_007 % 10 }
+  if number % row_size == 1_700 { 4 } else { 1 }
+}
+
+fn position_json(number: Int) -> Text {
+  (latitude, longitude) = position(number)
+  "\{\"latitude\": {latitude}, \"longitude\": {longitude}}"
+}
+
+fn upload(now: Str, first: Int, count: Int) -> Text {
+  var request = "UPLOAD {count}"
+  for number in first..first + count {
+    (latitude, longitude) = position(number)
+    request.add("\n{now} {latitude} {longitude} {depth(number)}")
+  }
+
+  request
+}
+
+fn token(name: Str) -> Text { "0123456789abcdef-{name}" }
+
+// Sends the requests on a new connection, and returns the lines of all the replies.
+fn ask(port: net.Port, requests: [Text]) -> List<Text> {
+  socket = net.connect("127.0.0.1", port)
+  var connection = listener.wrap_outgoing(socket.id(), 120s), lines = List<Text>()
+  for request in requests {
+    connection.send("{request}\n")
+    status = connection.read_line(512).utf8_lossy()
+    lines.push(status)
+    count = status.strip_prefix("OK ")?.to_int() else continue
+    for _ in 0..count { lines.push(connection.read_line(512).utf8_lossy()) }
+  }
+
+  lines
+}
+
+fn with_server<E>(port: net.Port, stop_with: unix.SignalKind, work: fn() fails E) {
+  program = Env.get("PROGRAM") else panic("PROGRAM isn't set")
+  boats = List.filled_by(boat_count + 1, i => "boat-{i}:{token("boat-{i}")}").join(",")
+  command = exec.any_program(program, ["--listen", "127.0.0.1:{port}", "--river", "river.json"])
+  variables: List<exec.Variable> = [
+    exec.Variable { name: "BOAT_TOKENS", value: boats },
+    exec.Variable { name: "GAUGE_TOKENS", value: "shore:{token("shore")}" },
+    exec.Variable { name: "STET_MEMORY", value: "1G" },
+  ]
+  :started(server) = exec.start(command, exec.Start {
+    output: :pipe,
+    error: :inherit,
+    env: variables,
+  }) else panic("the server didn't start")
+
+  if Exec.stream(server, :output)?.next() is none { panic("the server didn't start") }
+
+  work()
+  stopped = exec.stop(server, stop_with, 10s)
+  if stop_with is :term and stopped is not :exited(0) { panic("the server didn't stop cleanly") }
+}
+
+fn fill(port: net.Port) {
+  now = time.format(Clock.now())
+  if ask(port, ["GAUGE {token("shore")}", "LEVEL {now} 20"]) != ["OK 0", "OK 0"] {
+    panic("the level was refused")
+  }
+
+  _ = tasks.map_index(boat_count, boat => {
+    var requests: List<Text> = ["BOAT {token("boat-{boat}")}"]
+    for i in 0..uploads_per_boat {
+      requests.push(upload(now, (boat * uploads_per_boat + i) * upload_size, upload_size))
+    }
+
+    if not ask(port, requests).all(line => line == "OK 0") { panic("an upload was refused") }
+  })
+
+  one_more = ask(port, ["BOAT {token("boat-{boat_count}")}", upload(now, 0, 1)])
+  if one_more != ["OK 0", "ERR full"] { panic("a full server said {one_more}") }
+}
+
+fn check_route(port: net.Port) {
+  reply = ask(port, ["ROUTE south north"])
+  is_right = reply.size > 1_000
+    and reply[1] == "depth 4.00"
+    and reply[2].starts_with("shallowest 0.25025 0.85025 4.00 ")
+  if not is_right { panic("the route began {reply.first_items(3)}") }
+}
+
+fn main() {
+  port = settings.port("PORT") else panic("PORT isn't set")
+  last = boat_count * uploads_per_boat * upload_size - 1
+  io.save(
+    "river.json",
+    """
+      \{
+        "gauges": \{"shore": {position_json(0)}},
+        "landings": \{"south": {position_json(0)}, "north": {position_json(last)}}
+      }
+      """,
+  )
+
+  with_server(port, :kill, () => {
+    fill(port)
+    _ = tasks.map_index(2, _ => check_route(port))
+  })
+
+  with_server(port, :term, () => check_route(port))
+}
