@@ -1,6 +1,6 @@
 // Finds the way with the most water between two cells of a chart.
 import ./chart { Chart }
-import ./grid { Cell }
+import ./grid { Cell, touches }
 import ./refusal { Refusal }
 import ./units { Meters }
 
@@ -9,7 +9,40 @@ const comfortable_depth: Meters = 5
 
 pub data Route { cells: List<Cell>, shallowest: Cell, depth: Meters }
 
+// Whether these cells lead from one end to the other, edge to edge, through measured water alone.
+pub spec fn is_way(chart: Chart, from: Cell, to: Cell, cells: [Cell]) -> Bool {
+  cells.size > 0
+    and cells[0] == from
+    and cells[cells.size - 1] == to
+    and (every cell in cells { chart.has(cell) })
+    and (every i in 1..cells.size { touches(cells[i - 1], cells[i]) })
+}
+
+// Whether every way has a cell that's no deeper than `depth`.
+pub spec fn no_way_is_deeper(chart: Chart, from: Cell, to: Cell, depth: Meters) -> Bool {
+  every way: [Cell] {
+    if is_way(chart, from, to, way) {
+      any cell in way { chart[cell].depth <= depth }
+    }
+  }
+}
+
 pub fn find(chart: Chart, from: Cell, to: Cell) -> Route fails Refusal {
+  claim if succeeds { is_way(chart, from, to, result.cells) }
+
+  // The stated depth is exactly that of the shallowest cell, which is under water.
+  claim if succeeds { result.cells.has(result.shallowest) }
+  claim if succeeds {
+    chart[result.shallowest].depth == result.depth and result.depth > 0
+  }
+
+  claim if succeeds {
+    every cell in result.cells { chart[cell].depth >= result.depth }
+  }
+
+  // No way has more water, and a route is refused only if no way has any.
+  claim no_way_is_deeper(chart, from, to, if succeeds { result.depth } else { 0 })
+
   least_depth = most_water(chart, from, to) else fail Refusal.unmeasured
   if least_depth <= 0 { fail Refusal.dry }
   cells = easiest_way(chart, from, to, least_depth)
@@ -24,19 +57,90 @@ fn is_deeper(a: Sounded, b: Sounded) -> Bool { a.depth > b.depth }
 // Returns the greatest depth that a way can keep to, or none if there's no way. It spreads out from
 // `from`, always into the deepest cell within reach, so it enters a shoal only when it has to.
 fn most_water(chart: Chart, from: Cell, to: Cell) -> Meters? {
+  claim if result is some(depth) { no_way_is_deeper(chart, from, to, depth) }
+  claim if result is some(depth) { chart.has(to) and chart[to].depth >= depth }
+  claim if result is none {
+    every way: [Cell] { not is_way(chart, from, to, way) }
+  }
+
   var least_depth = (try chart.get(from)).depth
   var seen = Set.of([from]), frontier = Heap<Sounded>()
   frontier.push(Sounded { cell: from, depth: least_depth }, is_deeper)
   loop {
+    invariant is_heap(frontier.items(), is_deeper) and is_charted(chart, frontier.items())
+    invariant seen.has(from) and no_way_is_deeper(chart, from, to, least_depth)
+    invariant every cell in seen {
+      is_waiting(chart, frontier.items(), cell) or is_done(chart, seen, to, cell)
+    }
+
+    // So no way is deeper than the deepest cell of the frontier.
+    prove every way: [Cell] {
+      if is_way(chart, from, to, way) {
+        any cell in way { is_waiting(chart, frontier.items(), cell) }
+      }
+    } by {
+      meets_frontier(chart, from, to, seen, frontier.items(), way)
+    }
+
     deepest = try frontier.pop(is_deeper)
     least_depth = min(least_depth, deepest.depth)
     if deepest.cell == to { return least_depth }
-    for cell in deepest.cell.neighbors() {
+    neighbors = deepest.cell.neighbors()
+    for at, cell in neighbors {
+      invariant is_heap(frontier.items(), is_deeper) and is_charted(chart, frontier.items())
+      invariant seen.has(from)
+      invariant every i in 0..at {
+        if chart.has(neighbors[i]) { seen.has(neighbors[i]) }
+      }
+
+      invariant every other in seen {
+        other == deepest.cell
+          or is_waiting(chart, frontier.items(), other)
+          or is_done(chart, seen, to, other)
+      }
+
       water = chart.get(cell) else continue
       if seen.add(cell) {
         frontier.push(Sounded { cell, depth: water.depth }, is_deeper)
       }
     }
+  }
+}
+
+spec fn is_charted(chart: Chart, frontier: [Sounded]) -> Bool {
+  every item in frontier {
+    chart.has(item.cell) and chart[item.cell].depth == item.depth
+  }
+}
+
+spec fn is_waiting(chart: Chart, frontier: [Sounded], cell: Cell) -> Bool {
+  chart.has(cell) and frontier.has(Sounded { cell, depth: chart[cell].depth })
+}
+
+spec fn is_done(chart: Chart, seen: Set<Cell>, to: Cell, cell: Cell) -> Bool {
+  cell != to and every other: Cell {
+    if touches(cell, other) and chart.has(other) { seen.has(other) }
+  }
+}
+
+// A way starts among the cells that have been seen, and can't leave them but through the frontier.
+proof fn meets_frontier(
+  chart: Chart,
+  from: Cell,
+  to: Cell,
+  seen: Set<Cell>,
+  frontier: [Sounded],
+  way: [Cell],
+) {
+  require is_way(chart, from, to, way) and seen.has(from)
+  require every cell in seen {
+    is_waiting(chart, frontier, cell) or is_done(chart, seen, to, cell)
+  }
+
+  claim any cell in way { is_waiting(chart, frontier, cell) }
+
+  if every cell in way { not is_waiting(chart, frontier, cell) } {
+    prove every i in 0..way.size { seen.has(way[i]) }
   }
 }
 
@@ -48,12 +152,22 @@ fn is_cheaper(a: Reached, b: Reached) -> Bool { a.cost < b.cost }
 // cheapest, by Dijkstra's search. A cell costs the same from every side, so the first way into it
 // is the best.
 fn easiest_way(chart: Chart, from: Cell, to: Cell, least_depth: Meters) -> List<Cell> {
+  proved require chart.has(to) and chart[to].depth >= least_depth
+  claim is_way(chart, from, to, result)
+  claim every cell in result { chart[cell].depth >= least_depth }
+
   // It searches backward, so that following `next` gives the cells in order.
   var next = Map.of_pairs([(to, to)]), frontier = Heap<Reached>()
   frontier.push(Reached { cell: to, cost: 0 }, is_cheaper)
   while not next.has(from) {
+    invariant leads_on(chart, next, to, least_depth)
+    invariant every item in frontier.items() { next.has(item.cell) }
+
     nearest = frontier.pop(is_cheaper) else panic("most_water found a way this deep")
     for cell in nearest.cell.neighbors() {
+      invariant leads_on(chart, next, to, least_depth) and next.has(nearest.cell)
+      invariant every item in frontier.items() { next.has(item.cell) }
+
       water = chart.get(cell) else continue
       if water.depth < least_depth or next.has(cell) { continue }
       next[cell] = nearest.cell
@@ -63,11 +177,24 @@ fn easiest_way(chart: Chart, from: Cell, to: Cell, least_depth: Meters) -> List<
 
   var cells: List<Cell> = [from], at = from
   while at != to {
+    invariant next.has(at) and is_way(chart, from, at, cells)
+    invariant every cell in cells { chart[cell].depth >= least_depth }
+
     at = next[at]
     cells.push(at)
   }
 
   cells
+}
+
+// Whether each cell that the search has reached is deep enough, and touches the next one.
+spec fn leads_on(chart: Chart, next: Map<Cell, Cell>, to: Cell, least_depth: Meters) -> Bool {
+  every cell, onward in next {
+    next.has(onward)
+      and chart.has(cell)
+      and chart[cell].depth >= least_depth
+      and (cell == to or touches(cell, onward))
+  }
 }
 
 // A shallow cell costs more, so a route keeps to the channel without wandering for a few
