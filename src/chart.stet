@@ -25,10 +25,76 @@ pub data Water {
 pub type Chart = Map<Cell, Water>
 
 pub fn draw(evidence: Evidence) -> Chart {
+  spec tallies = tallies_of(evidence)
+
+  // A cell is charted only on the word of a trusted boat, from less than 14 days ago.
+  claim every cell, water in result {
+    any (boat, sounding) in evidence.soundings {
+      sounding.cell == cell
+        and sounding.taken == water.visited
+        and evidence.now - sounding.taken < 14 * 24h
+        and crosscheck.standing(tallies, boat).is_trusted
+    }
+  }
+
+  // Its depth is what one sounding of it shows, and never a blend.
+  claim every cell, water in result {
+    any (boat, sounding) in evidence.soundings {
+      evidence.reading_of(boat, sounding)
+        == Reading { boat, taken: water.sounded, cell, depth: water.depth }
+    }
+  }
+
+  // No sounding shows less, unless its boat is outvoted and a trusted one has been there since.
+  claim every (boat, sounding) in evidence.soundings {
+    if evidence.reading_of(boat, sounding) is some(reading)
+        and result.get(sounding.cell) is some(water) {
+      water.depth <= reading.depth
+        or (crosscheck.standing(tallies, boat) is :reads_shallow and sounding.taken < water.visited)
+    }
+  }
+
+  // Nothing that a trusted boat has sounded is left out.
+  claim every (boat, sounding) in evidence.soundings {
+    if evidence.reading_of(boat, sounding) is not none
+        and crosscheck.standing(tallies, boat).is_trusted {
+      result.has(sounding.cell)
+    }
+  }
+
   by_cell = readings_by_cell(evidence)
-  tallies = crosscheck.tally_boats(by_cell)
+  prove every cell, readings in by_cell {
+    every reading in readings {
+      any (boat, sounding) in evidence.soundings {
+        sounding.cell == cell
+          and sounding.taken == reading.taken
+          and boat == reading.boat
+          and evidence.now - sounding.taken < 14 * 24h
+      }
+    }
+  }
+
+  chart_of(by_cell, crosscheck.tally_boats(by_cell))
+}
+
+fn chart_of(by_cell: Map<Cell, List<Reading>>, tallies: Tallies) -> Chart {
+  claim every cell, water in result { by_cell.has(cell) and sums_up(water, by_cell[cell], tallies) }
+  claim every cell, readings in by_cell {
+    if is_vouched_for(readings, tallies) { result.has(cell) }
+  }
+
   var chart = Chart()
-  for cell, readings in by_cell { chart[cell] = water_of(readings, tallies) else continue }
+  for cell, readings in by_cell {
+    invariant every done, water in chart {
+      by_cell.has(done) and sums_up(water, by_cell[done], tallies)
+    }
+
+    invariant every done, group in by_cell {
+      if not _rest.has(done) and is_vouched_for(group, tallies) { chart.has(done) }
+    }
+
+    chart[cell] = water_of(readings, tallies) else continue
+  }
 
   chart
 }
@@ -38,6 +104,20 @@ pub fn tallies_of(evidence: Evidence) -> Tallies {
 }
 
 fn readings_by_cell(evidence: Evidence) -> Map<Cell, List<Reading>> {
+  claim every cell, readings in result {
+    every reading in readings {
+      reading.cell == cell and any (boat, sounding) in evidence.soundings {
+        evidence.reading_of(boat, sounding) == reading
+      }
+    }
+  }
+
+  claim every (boat, sounding) in evidence.soundings {
+    if evidence.reading_of(boat, sounding) is some(reading) {
+      result.has(reading.cell) and result[reading.cell].has(reading)
+    }
+  }
+
   evidence.soundings
     .filter_map(((boat, sounding)) => evidence.reading_of(boat, sounding))
     .group_by(reading => reading.cell)
@@ -45,6 +125,15 @@ fn readings_by_cell(evidence: Evidence) -> Map<Cell, List<Reading>> {
 
 // Returns none if the sounding has expired, or its cell has no gauge that's reporting.
 fn Evidence.reading_of(self, boat: Name, sounding: Sounding) -> Reading? {
+  // Whether a sounding counts never depends on its depth or its boat.
+  claim (result is not none)
+    == (@now - sounding.taken < 14 * 24h
+      and @river.gauge_for(sounding.cell) is some(gauge)
+      and @histories[gauge] is not none)
+  claim if result is some(reading) {
+    reading.boat == boat and reading.cell == sounding.cell and reading.taken == sounding.taken
+  }
+
   if soundings.is_expired(sounding.taken, @now) { return none }
   history = try @histories[try @river.gauge_for(sounding.cell)]
 
@@ -60,11 +149,30 @@ fn Evidence.reading_of(self, boat: Name, sounding: Sounding) -> Reading? {
 
 // Returns none unless a trusted boat has sounded the cell.
 fn water_of(readings: [Reading], tallies: Tallies) -> Water? {
+  claim (result is not none) == is_vouched_for(readings, tallies)
+  claim if result is some(water) { sums_up(water, readings, tallies) }
+
   trusted = readings.filter(reading => crosscheck.standing(tallies, reading.boat).is_trusted)
   visited = (try trusted.max_by(reading => reading.taken)).taken
   credible = readings.filter(reading => is_credible(reading, tallies, visited))
   shallowest = credible.min_by(reading => reading.depth) else panic("a trusted reading is credible")
   Water { depth: shallowest.depth, sounded: shallowest.taken, visited }
+}
+
+spec fn is_vouched_for(readings: [Reading], tallies: Tallies) -> Bool {
+  any reading in readings { crosscheck.standing(tallies, reading.boat).is_trusted }
+}
+
+spec fn sums_up(water: Water, readings: [Reading], tallies: Tallies) -> Bool {
+  (any reading in readings {
+    reading.taken == water.visited and crosscheck.standing(tallies, reading.boat).is_trusted
+  })
+    and (any reading in readings {
+      reading.taken == water.sounded and reading.depth == water.depth
+    })
+    and every reading in readings {
+      water.depth <= reading.depth or not is_credible(reading, tallies, water.visited)
+    }
 }
 
 // Even a boat that reads shallow may have found a new bar, so it's believed until a trusted boat

@@ -18,7 +18,7 @@ pub table Standing | is_trusted: Bool {
 }
 
 // How a boat compared with the others, as a count of cells.
-pub data Tally { agreeing: Int = 0, deep: Int = 0, shallow: Int = 0 }
+pub data Tally { agreeing: Size = 0, deep: Size = 0, shallow: Size = 0 }
 pub type Tallies = Map<Name, Tally>
 
 pub fn Tally.standing(self) -> Standing {

@@ -10,11 +10,7 @@ pub data Sounding { taken: Moment, cell: Cell, depth: Depth }
 // river has since dropped below the bed.
 pub data Reading { boat: Name, taken: Moment, cell: Cell, depth: Meters }
 
-pub fn is_expired(taken: Moment, now: Moment) -> Bool {
-  claim result == (now - taken >= 336h)
-
-  now - taken >= lifetime
-}
+pub fn is_expired(taken: Moment, now: Moment) -> Bool { now - taken >= lifetime }
 
 // A sounding is dated from the start of its ten minutes. All that a boat measures in one cell in
 // that time is then corrected and expires together, so only the shallowest has to be kept.
