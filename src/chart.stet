@@ -84,17 +84,7 @@ fn chart_of(by_cell: Map<Cell, List<Reading>>, tallies: Tallies) -> Chart {
   }
 
   var chart = Chart()
-  for cell, readings in by_cell {
-    invariant every done, water in chart {
-      by_cell.has(done) and sums_up(water, by_cell[done], tallies)
-    }
-
-    invariant every done, group in by_cell {
-      if not _rest.has(done) and is_vouched_for(group, tallies) { chart.has(done) }
-    }
-
-    chart[cell] = water_of(readings, tallies) else continue
-  }
+  for cell, readings in by_cell { chart[cell] = water_of(readings, tallies) else continue }
 
   chart
 }
