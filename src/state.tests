@@ -61,3 +61,28 @@ test "expired evidence is removed a batch at a time, and nothing else is" {
   expect state.soundings.all().map(row => row.key().1) == [now, now]
   expect state.levels.all().map(row => row.key().1) == [now - 15 * 24h, now - 15 * 24h]
 }
+
+// This breaks the rule in `State.rules` on purpose, which the commands never do.
+test "the store refuses to deepen a sounding, or to remove one early" {
+  key: (Name, Moment, Cell) = ("ana", now, Cell { row: 0, column: 1 })
+  var before = State {}
+  before.soundings.put(key, 5)
+
+  cases: List<(Depth?, Duration, Bool)> = [
+    (4.99, 0s, true),
+    (5.01, 0s, false),
+    (none, 14 * 24h - 1s, false),
+    (none, 14 * 24h, true),
+  ]
+  for (new_depth, age, is_allowed) in cases {
+    var after = copy before, tx = saved_state.fake_tx("", now + age)
+    if new_depth is some(depth) {
+      after.soundings.put(key, depth)
+    } else {
+      after.soundings.remove(key)
+    }
+
+    saved_state.run_rules(before, after, edit tx)
+    expect (tx.broken_rule is none) == is_allowed
+  }
+}
