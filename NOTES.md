@@ -8,6 +8,8 @@ The spec is a brief, so these were decided here. Someone who knows the river sho
   too shallow lowers the stated depths until the next boat passes, which is the safer mistake.
 - **Which gauge speaks for a place?** The nearest in a straight line. At a confluence that may be on
   the other river, and tides aren't modeled.
+- **What should a full server do?** It refuses uploads, rather than drop evidence that hasn't expired.
+  Routes then rest on the older soundings, and show their age, until the boats can send again.
 - **Who may read routes?** Anyone. A route shows where and when boats have passed, without names.
 
 ## Rules that must always hold
