@@ -34,6 +34,17 @@ pub fn Credentials.from_env(river: River) -> Credentials {
 }
 
 pub fn Credentials.sign_in(self, socket: net.Conn, role: Role, token: Str) -> Caller {
+  // A caller is the owner of the token that it gave, among the tokens of its own kind.
+  claim if succeeds {
+    any auth_throttle.verify_token_text(_, given, tokens) returned outcome {
+      given == token and outcome is :valid(owner) and match result {
+        :boat(name) => name == owner and identical(tokens, @boats)
+        :gauge(name) => name == owner and identical(tokens, @gauges)
+        :anonymous => false
+      }
+    }
+  }
+
   tokens = match role {
     :boat => @boats
     :gauge => @gauges

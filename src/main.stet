@@ -14,6 +14,10 @@ import ./state { database }
 import ./sweep
 import ./talk
 
+// Reports reach the store only through a connection, where `talk` proves who sent them.
+claim never uses state.State.record_upload except [talk.handle_connection]
+claim never uses state.State.record_level except [talk.handle_connection]
+
 data Options is cli.Cli {
   listen: net.Address,  // where clients connect
   river: cli.File,      // the JSON file that names the gauges and landings

@@ -6,6 +6,7 @@ import server/scenarios {
   write_bytes,
 }
 import ./grid
+import ./public_address { OnePublicAddress }
 
 with scenarios
 
@@ -31,9 +32,9 @@ fn token_of(name: Str) -> Text { "0123456789abcdef-{name}" }
 
 fn token_list(names: [Str]) -> Text { names.map(name => "{name}:{token_of(name)}").join(",") }
 
-fn with_server(scene: fn()) {
+fn with_server(program: concurrent fn() -> u8 = main, scene: fn()) {
   scenarios.run(
-    main,
+    program,
     settings: [
       "--listen",
       "127.0.0.1:8090",
@@ -184,6 +185,24 @@ test "a wrong token or a line that isn't a command closes the connection" {
     reply = write_bytes("stranger", "{line}\nBOAT {token_of("ana")}\n", 1s)
     expect reply.bytes() == expected
     expect reply.is_closed()
+  })
+}
+
+fn main_on_the_internet() -> u8 {
+  with Net = OnePublicAddress {} { main() }
+}
+
+// A wrong token closes the connection, so it takes the limit on guesses to leave one open.
+test "a sign-in that's put off ends the one before it" {
+  (name, report) = each(
+    ("ana", "UPLOAD 1\n2027-03-01T09:00:00Z -3 -60 5"),
+    ("manaus", "LEVEL 2027-03-01T09:00:00Z 21.50"),
+  )
+  with_server(program: main_on_the_internet, () => {
+    sign_in(name)
+    for i in 0..40 { _ = send("guesser-{i}", "BOAT guess") }
+    expect send(name, "BOAT guess") == "ERR busy"
+    expect send(name, report) == "ERR denied"
   })
 }
 

@@ -6,12 +6,14 @@ import server/listener
 import server/rules
 import server/slots
 import ./access { Caller, Credentials }
+import ./levels { Report }
 import ./protocol
 import ./queries
 import ./refusal { Refusal }
 import ./river { River }
 import ./soundings { Sounding }
-import ./state { database, State }
+import ./state { database, Skipped, State }
+import ./units { Name }
 
 const max_line_size = 512
 
@@ -22,8 +24,24 @@ pub fn handle_connection(
   river: River,
   credentials: Credentials,
 ) {
+  // A report is stored under the name that the connection's latest sign-in gave, so after one that
+  // failed, nothing is stored.
+  claim before save_upload(boat, _, _) {
+    last Credentials.sign_in returned signed_in and signed_in == :boat(boat)
+  }
+
+  claim before save_level(gauge, _) {
+    last Credentials.sign_in returned signed_in and signed_in == :gauge(gauge)
+  }
+
+  claim never uses State.record_upload except [save_upload]
+  claim never uses State.record_level except [save_level]
+
   var caller = Caller.anonymous
   loop {
+    invariant caller is :anonymous
+      or (last Credentials.sign_in returned signed_in and signed_in == caller)
+
     connection.mark_idle()  // A shutdown doesn't wait for a connection that is between requests.
     lines = answer_request(edit connection, edit caller, river, credentials) catch e {
       match e {
@@ -63,20 +81,13 @@ fn answer_request(
     }
     :level(report) => {
       :gauge(gauge) = caller else fail Refusal.denied
-      database.change(rules.no_caller(), (state, tx) => {
-        state.record_level(gauge, report, tx.now)
-      })
-
+      save_level(gauge, report)
       []
     }
     :upload(line_count) => {
       :boat(boat) = caller else fail Refusal.denied
       upload = read_upload(edit connection, line_count)
-      skipped = database.change(rules.no_caller(), (state, tx) => {
-        state.record_upload(boat, upload, river, tx.now)
-      })
-
-      skipped.map(each => "{each.line} {each.reason.name}")
+      save_upload(boat, upload, river).map(each => "{each.line} {each.reason.name}")
     }
     :landings => queries.landings(river)
     :gauges => queries.gauges(database.state(), river, Clock.now())
@@ -90,6 +101,20 @@ fn answer_request(
     }
     :depth(cell) => consult((state, now) => queries.depth(state, river, cell, now))
   }
+}
+
+fn save_level(gauge: Name, report: Report) {
+  claim before State.record_level(_, name, saved, _) { name == gauge and saved == report }
+
+  database.change(rules.no_caller(), (state, tx) => state.record_level(gauge, report, tx.now))
+}
+
+fn save_upload(boat: Name, upload: [Sounding?], river: River) -> List<Skipped> {
+  claim before State.record_upload(_, name, saved, _, _) { name == boat and saved == upload }
+
+  database.change(rules.no_caller(), (state, tx) => {
+    state.record_upload(boat, upload, river, tx.now)
+  })
 }
 
 // Runs a query that draws the chart afresh from every sounding, so that no answer is ever stale.
