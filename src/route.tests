@@ -1,3 +1,4 @@
+import random
 import ./chart { Water }
 
 fn water(depth: Meters) -> Water {
@@ -37,6 +38,21 @@ test "a route keeps to the channel even when a landing is its shallowest spot" {
 
 test "a route doesn't wander for a little more water" {
   expect sail("2 8 8 8 9\n 9 . . 9\n. 9 9 9") == (2, "* * * * *\n 9 . . 9\n. 9 9 9")
+}
+
+// A cell of 9 m costs 1.31, one of 4 m costs 2.56, and one of 3 m costs 3.78.
+test "a route takes one more cell to go round 3 m of water, but not round 4 m" {
+  expect sail("1 3 9\n 9 9") == (1, "* 3 *\n * *")
+  expect sail("1 4 9\n 9 9") == (1, "* * *\n 9 9")
+}
+
+test cost_of {
+  0.01 => 250_001_000
+  1    => 26_000
+  2.5  => 5_000
+  5    => 2_000
+  15   => 1_111
+  200  => 1_000
 }
 
 test "there's no route across unmeasured water, or over a bar that has dried out" {
@@ -86,4 +102,41 @@ test "a route is found exactly when the plain version finds one, and is as deep"
     some(0) => expect find(chart, from, to) fails :dry
     some(draft) => expect find(chart, from, to).depth == Meters(draft)
   }
+}
+
+// In thousandths, from NOTES.md's 1 + (5 m / d)².
+fn plain_cost(meters: Int) -> Int { 1_000 + 25_000 / (meters * meters) }
+
+// The plain version improves every cell's cost from its neighbors', as often as there are cells.
+fn least_cost(depths: [Int], start: Index, end: Index) -> Int? {
+  var costs = List<Int?>.filled(25, none)
+  costs[start] = plain_cost(depths[start])
+  for _ in 0..25 {
+    for a in 0..25 {
+      cost = costs[a] else continue
+      for b in 0..25 {
+        rows = (cell_at(a).row - cell_at(b).row).abs()
+        columns = (cell_at(a).column - cell_at(b).column).abs()
+        if rows > 1 or columns > 2 { continue }
+        onward = cost + plain_cost(depths[b])
+        costs[b] = min(costs[b] else onward, onward)
+      }
+    }
+  }
+
+  costs[end]
+}
+
+// The first landing is the shallowest cell, so every way is as deep, and cost alone decides.
+test "of the deepest ways, a route is as cheap as the plain version's" (seed: u64) {
+  var rng = random.new(seed)
+  (start, end) = (rng.below(5), 20 + rng.below(5))
+  var depths = List.filled_by(25, _ => 1 + rng.below(9))
+  depths[start] = 1
+  var chart = Chart()
+  for index, depth in depths { chart[cell_at(index)] = water(Meters(depth)) }
+
+  route = find(chart, cell_at(start), cell_at(end))
+  cost = route.cells.sum(cell => plain_cost(chart[cell].depth.units / 100))
+  expect cost == least_cost(depths, start, end)
 }
