@@ -4,6 +4,8 @@ import ./grid { Cell, touches }
 import ./refusal { Refusal }
 import ./units { Meters }
 
+part proofs/route
+
 // In water this deep, a cell costs a route twice what it does in very deep water.
 const comfortable_depth: Meters = 5
 
@@ -27,6 +29,15 @@ pub spec fn no_way_is_deeper(chart: Chart, from: Cell, to: Cell, depth: Meters) 
   }
 }
 
+// NOTES.md's 1 + (5 m / d)², in thousandths and rounded down.
+spec fn cell_cost(depth: Meters) -> Int {
+  opaque
+
+  claim 1_000 <= result <= 250_001_000
+
+  if depth > 0 { 1_000 + 1_000 * 500 * 500 / (depth.units * depth.units) } else { 1_000 }
+}
+
 pub fn find(chart: Chart, from: Cell, to: Cell) -> Route fails Refusal {
   claim if succeeds { is_way(chart, from, to, result.cells) }
 
@@ -42,10 +53,19 @@ pub fn find(chart: Chart, from: Cell, to: Cell) -> Route fails Refusal {
 
   // No way has more water, and a route is refused only if no way has any.
   claim no_way_is_deeper(chart, from, to, if succeeds { result.depth } else { 0 })
+  claim if fails :unmeasured {
+    every way: [Cell] { not is_way(chart, from, to, way) }
+  }
+
+  // It always ends with a route or a refusal. The two exceptions can overflow, but only for a cell
+  // that's far off the globe, or thousands of kilometers deep.
+  claim terminates
+  claim never panics except [Cell.neighbors, cost_of]
 
   least_depth = most_water(chart, from, to) else fail Refusal.unmeasured
   if least_depth <= 0 { fail Refusal.dry }
   cells = easiest_way(chart, from, to, least_depth)
+  prove every cell in cells { chart.has(cell) }
   shallowest = cells.min_by(cell => chart[cell].depth) else panic("a way has a cell")
   Route { cells, shallowest, depth: chart[shallowest].depth }
 }
@@ -59,6 +79,7 @@ fn is_deeper(a: Sounded, b: Sounded) -> Bool { a.depth > b.depth }
 fn most_water(chart: Chart, from: Cell, to: Cell) -> Meters? {
   claim if result is some(depth) { no_way_is_deeper(chart, from, to, depth) }
   claim if result is some(depth) { chart.has(to) and chart[to].depth >= depth }
+  claim if result is some(depth) { has_way(chart, from, to, depth) }
   claim if result is none {
     every way: [Cell] { not is_way(chart, from, to, way) }
   }
@@ -66,7 +87,14 @@ fn most_water(chart: Chart, from: Cell, to: Cell) -> Meters? {
   var least_depth = (try chart.get(from)).depth
   var seen = Set.of([from]), frontier = Heap<Sounded>()
   frontier.push(Sounded { cell: from, depth: least_depth }, is_deeper)
+  proof starts_way(chart, from)
   loop {
+    decreases chart.size - seen.size + frontier.size
+    invariant every cell in seen { chart.has(cell) }
+    invariant every item in frontier.items() {
+      has_way(chart, from, item.cell, min(least_depth, item.depth))
+    }
+
     invariant is_heap(frontier.items(), is_deeper) and is_charted(chart, frontier.items())
     invariant seen.has(from) and no_way_is_deeper(chart, from, to, least_depth)
     invariant every cell in seen {
@@ -82,13 +110,20 @@ fn most_water(chart: Chart, from: Cell, to: Cell) -> Meters? {
       meets_frontier(chart, from, to, seen, frontier.items(), way)
     }
 
+    proof fits_in_chart(chart, seen.keys())
+    spec left = chart.size - seen.size + frontier.size
     deepest = try frontier.pop(is_deeper)
     least_depth = min(least_depth, deepest.depth)
     if deepest.cell == to { return least_depth }
     neighbors = deepest.cell.neighbors()
     for at, cell in neighbors {
       invariant is_heap(frontier.items(), is_deeper) and is_charted(chart, frontier.items())
-      invariant seen.has(from)
+      invariant seen.has(from) and chart.size - seen.size + frontier.size < left
+      invariant every other in seen { chart.has(other) }
+      invariant every item in frontier.items() {
+        has_way(chart, from, item.cell, min(least_depth, item.depth))
+      }
+
       invariant every i in 0..at {
         if chart.has(neighbors[i]) { seen.has(neighbors[i]) }
       }
@@ -100,47 +135,11 @@ fn most_water(chart: Chart, from: Cell, to: Cell) -> Meters? {
       }
 
       water = chart.get(cell) else continue
+      proof extends_way(chart, from, deepest.cell, cell, least_depth)
       if seen.add(cell) {
         frontier.push(Sounded { cell, depth: water.depth }, is_deeper)
       }
     }
-  }
-}
-
-spec fn is_charted(chart: Chart, frontier: [Sounded]) -> Bool {
-  every item in frontier {
-    chart.has(item.cell) and chart[item.cell].depth == item.depth
-  }
-}
-
-spec fn is_waiting(chart: Chart, frontier: [Sounded], cell: Cell) -> Bool {
-  chart.has(cell) and frontier.has(Sounded { cell, depth: chart[cell].depth })
-}
-
-spec fn is_done(chart: Chart, seen: Set<Cell>, to: Cell, cell: Cell) -> Bool {
-  cell != to and every other: Cell {
-    if touches(cell, other) and chart.has(other) { seen.has(other) }
-  }
-}
-
-// A way starts among the cells that have been seen, and can't leave them but through the frontier.
-proof fn meets_frontier(
-  chart: Chart,
-  from: Cell,
-  to: Cell,
-  seen: Set<Cell>,
-  frontier: [Sounded],
-  way: [Cell],
-) {
-  require is_way(chart, from, to, way) and seen.has(from)
-  require every cell in seen {
-    is_waiting(chart, frontier, cell) or is_done(chart, seen, to, cell)
-  }
-
-  claim any cell in way { is_waiting(chart, frontier, cell) }
-
-  if every cell in way { not is_waiting(chart, frontier, cell) } {
-    prove every i in 0..way.size { seen.has(way[i]) }
   }
 }
 
@@ -152,31 +151,59 @@ fn is_cheaper(a: Reached, b: Reached) -> Bool { a.cost < b.cost }
 // cheapest, by Dijkstra's search. A cell costs the same from every side, so the first way into it
 // is the best.
 fn easiest_way(chart: Chart, from: Cell, to: Cell, least_depth: Meters) -> List<Cell> {
-  proved require chart.has(to) and chart[to].depth >= least_depth
+  proved require least_depth > 0 and has_way(chart, from, to, least_depth)
   claim is_way(chart, from, to, result)
   claim every cell in result { chart[cell].depth >= least_depth }
 
   // It searches backward, so that following `next` gives the cells in order.
   var next = Map.of_pairs([(to, to)]), frontier = Heap<Reached>()
   frontier.push(Reached { cell: to, cost: 0 }, is_cheaper)
+  spec var costs = SpecMap<Cell, Int>().with_entry(to, 0)
   while not next.has(from) {
-    invariant leads_on(chart, next, to, least_depth)
+    decreases chart.size - next.size + frontier.size
+    invariant leads_on(chart, next, to, least_depth) and next.has(to)
+    invariant are_costs(chart, next, to, costs) and have_costs(costs, frontier.items())
     invariant every item in frontier.items() { next.has(item.cell) }
+    invariant every cell, _ in next {
+      is_queued(costs, frontier.items(), cell) or is_expanded(chart, next, least_depth, cell)
+    }
+
+    proof fits_in_chart(chart, next.keys())
+    spec left = chart.size - next.size + frontier.size
+    prove frontier.size > 0 by {
+      if frontier.size == 0 { spreads_along_way(chart, next, from, to, least_depth) }
+    }
 
     nearest = frontier.pop(is_cheaper) else panic("most_water found a way this deep")
-    for cell in nearest.cell.neighbors() {
-      invariant leads_on(chart, next, to, least_depth) and next.has(nearest.cell)
+    neighbors = nearest.cell.neighbors()
+    for at, cell in neighbors {
+      invariant leads_on(chart, next, to, least_depth) and next.has(nearest.cell) and next.has(to)
+      invariant are_costs(chart, next, to, costs) and have_costs(costs, frontier.items())
+      invariant costs.get(nearest.cell) == nearest.cost
+      invariant chart.size - next.size + frontier.size < left
       invariant every item in frontier.items() { next.has(item.cell) }
+      invariant every i in 0..at {
+        if is_deep_enough(chart, neighbors[i], least_depth) { next.has(neighbors[i]) }
+      }
+
+      invariant every other, _ in next {
+        other == nearest.cell
+          or is_queued(costs, frontier.items(), other)
+          or is_expanded(chart, next, least_depth, other)
+      }
 
       water = chart.get(cell) else continue
       if water.depth < least_depth or next.has(cell) { continue }
       next[cell] = nearest.cell
-      frontier.push(Reached { cell, cost: nearest.cost + cost_of(water.depth) }, is_cheaper)
+      cost = nearest.cost + cost_of(water.depth)
+      spec costs = costs.with_entry(cell, cost)
+      frontier.push(Reached { cell, cost }, is_cheaper)
     }
   }
 
   var cells: List<Cell> = [from], at = from
   while at != to {
+    decreases costs.get(at) else 0
     invariant next.has(at) and is_way(chart, from, at, cells)
     invariant every cell in cells { chart[cell].depth >= least_depth }
 
@@ -187,20 +214,11 @@ fn easiest_way(chart: Chart, from: Cell, to: Cell, least_depth: Meters) -> List<
   cells
 }
 
-// Whether each cell that the search has reached is deep enough, and touches the next one.
-spec fn leads_on(chart: Chart, next: Map<Cell, Cell>, to: Cell, least_depth: Meters) -> Bool {
-  every cell, onward in next {
-    next.has(onward)
-      and chart.has(cell)
-      and chart[cell].depth >= least_depth
-      and (cell == to or touches(cell, onward))
-  }
-}
-
 // A shallow cell costs more, so a route keeps to the channel without wandering for a few
 // centimeters.
 fn cost_of(depth: Meters) -> Int {
   require depth > 0
+  claim result == cell_cost(depth)
 
-  1_000 + 1_000 * comfortable_depth.units.pow(2) / depth.units.pow(2)
+  1_000 + 1_000 * comfortable_depth.units.pow(2) / (depth.units * depth.units)
 }

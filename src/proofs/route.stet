@@ -1,0 +1,149 @@
+// The terms and lemmas that the proofs of the two searches use.
+part of route
+
+spec fn is_deep_enough(chart: Chart, cell: Cell, depth: Meters) -> Bool {
+  chart.has(cell) and chart[cell].depth >= depth
+}
+
+spec data Way { cells: List<Cell> }  // Unlike a list in code, this can always be made longer.
+
+spec fn is_deep_way(chart: Chart, from: Cell, to: Cell, depth: Meters, way: Way) -> Bool {
+  is_way(chart, from, to, way.cells) and every cell in way.cells { chart[cell].depth >= depth }
+}
+
+spec fn has_way(chart: Chart, from: Cell, to: Cell, depth: Meters) -> Bool {
+  any way: Way { is_deep_way(chart, from, to, depth, way) }
+}
+
+proof fn starts_way(chart: Chart, from: Cell) {
+  require chart.has(from)
+  claim has_way(chart, from, from, chart[from].depth)
+
+  prove is_deep_way(chart, from, from, chart[from].depth, Way { cells: [from] })
+}
+
+proof fn extends_way(chart: Chart, from: Cell, end: Cell, onward: Cell, depth: Meters) {
+  require has_way(chart, from, end, depth) and touches(end, onward) and chart.has(onward)
+  claim has_way(chart, from, onward, min(depth, chart[onward].depth))
+
+  prove every way: Way {
+    if is_deep_way(chart, from, end, depth, way) {
+      is_deep_way(chart, from, onward, min(depth, chart[onward].depth), Way {
+        cells: way.cells + [onward],
+      })
+    }
+  }
+}
+
+// A search ends because it can't reach more cells than the chart has.
+proof fn fits_in_chart(chart: Chart, cells: [Cell]) {
+  require cells.all_distinct(cell => cell), every cell in cells { chart.has(cell) }
+  claim cells.size <= chart.size
+
+  pigeonhole(cells, cell => cell, chart.keys())
+}
+
+// ## most_water
+
+spec fn is_charted(chart: Chart, frontier: [Sounded]) -> Bool {
+  every item in frontier {
+    chart.has(item.cell) and chart[item.cell].depth == item.depth
+  }
+}
+
+spec fn is_waiting(chart: Chart, frontier: [Sounded], cell: Cell) -> Bool {
+  chart.has(cell) and frontier.has(Sounded { cell, depth: chart[cell].depth })
+}
+
+spec fn is_done(chart: Chart, seen: Set<Cell>, to: Cell, cell: Cell) -> Bool {
+  cell != to and every other: Cell {
+    if touches(cell, other) and chart.has(other) { seen.has(other) }
+  }
+}
+
+// A way starts among the cells that have been seen, and can't leave them but through the frontier.
+proof fn meets_frontier(
+  chart: Chart,
+  from: Cell,
+  to: Cell,
+  seen: Set<Cell>,
+  frontier: [Sounded],
+  way: [Cell],
+) {
+  require is_way(chart, from, to, way) and seen.has(from)
+  require every cell in seen {
+    is_waiting(chart, frontier, cell) or is_done(chart, seen, to, cell)
+  }
+
+  claim any cell in way { is_waiting(chart, frontier, cell) }
+
+  if every cell in way { not is_waiting(chart, frontier, cell) } {
+    prove every i in 0..way.size { seen.has(way[i]) }
+  }
+}
+
+// ## easiest_way
+
+// Whether each cell that the search has reached is deep enough, and touches the next one.
+spec fn leads_on(chart: Chart, next: Map<Cell, Cell>, to: Cell, least_depth: Meters) -> Bool {
+  every cell, onward in next {
+    next.has(onward)
+      and chart.has(cell)
+      and chart[cell].depth >= least_depth
+      and (cell == to or touches(cell, onward))
+  }
+}
+
+// Whether `costs` has what it costs to follow `next` from each cell, leaving out `to`.
+spec fn are_costs(
+  chart: Chart,
+  next: Map<Cell, Cell>,
+  to: Cell,
+  costs: SpecMap<Cell, Int>,
+) -> Bool {
+  every cell, onward in next {
+    costs.get(cell) is some(cost)
+      and 0 <= cost <= next.size * 250_001_000
+      and if cell == to {
+        cost == 0
+      } else {
+        chart.has(cell)
+          and costs.get(onward) is some(rest)
+          and cost == rest + cell_cost(chart[cell].depth)
+      }
+  }
+}
+
+spec fn have_costs(costs: SpecMap<Cell, Int>, frontier: [Reached]) -> Bool {
+  every item in frontier { costs.get(item.cell) == item.cost }
+}
+
+spec fn is_queued(costs: SpecMap<Cell, Int>, frontier: [Reached], cell: Cell) -> Bool {
+  costs.get(cell) is some(cost) and frontier.has(Reached { cell, cost })
+}
+
+spec fn is_expanded(chart: Chart, next: Map<Cell, Cell>, least_depth: Meters, cell: Cell) -> Bool {
+  every other: Cell {
+    if touches(cell, other) and is_deep_enough(chart, other, least_depth) { next.has(other) }
+  }
+}
+
+// A search that has no cell left to expand has reached all of every way that's deep enough.
+proof fn spreads_along_way(
+  chart: Chart,
+  next: Map<Cell, Cell>,
+  from: Cell,
+  to: Cell,
+  least_depth: Meters,
+) {
+  require has_way(chart, from, to, least_depth) and next.has(to)
+  require every cell, _ in next { is_expanded(chart, next, least_depth, cell) }
+  claim next.has(from)
+
+  prove every way: Way {
+    if is_deep_way(chart, from, to, least_depth, way) { next.has(from) }
+  } by {
+    prove every i in 0..way.cells.size { next.has(way.cells[way.cells.size - 1 - i]) }
+    prove next.has(way.cells[way.cells.size - 1 - (way.cells.size - 1)])
+  }
+}
