@@ -38,6 +38,24 @@ spec fn cell_cost(depth: Meters) -> Int {
   if depth > 0 { 1_000 + 1_000 * 500 * 500 / (depth.units * depth.units) } else { 1_000 }
 }
 
+spec fn cost_at(chart: Chart, cell: Cell) -> Int { cell_cost(chart.get(cell)?.depth else 0) }
+
+spec fn way_cost(chart: Chart, cells: [Cell]) -> Int { cells.sum(cell => cost_at(chart, cell)) }
+
+pub spec fn no_way_is_cheaper(
+  chart: Chart,
+  from: Cell,
+  to: Cell,
+  depth: Meters,
+  cells: [Cell],
+) -> Bool {
+  every way: [Cell] {
+    if is_way(chart, from, to, way) and (every cell in way { chart[cell].depth >= depth }) {
+      way_cost(chart, cells) <= way_cost(chart, way)
+    }
+  }
+}
+
 pub fn find(chart: Chart, from: Cell, to: Cell) -> Route fails Refusal {
   claim if succeeds { is_way(chart, from, to, result.cells) }
 
@@ -55,6 +73,11 @@ pub fn find(chart: Chart, from: Cell, to: Cell) -> Route fails Refusal {
   claim no_way_is_deeper(chart, from, to, if succeeds { result.depth } else { 0 })
   claim if fails :unmeasured {
     every way: [Cell] { not is_way(chart, from, to, way) }
+  }
+
+  // Of the ways that have as much water, none costs less.
+  claim if succeeds {
+    no_way_is_cheaper(chart, from, to, result.depth, result.cells)
   }
 
   // It always ends with a route or a refusal. The two exceptions can overflow, but only for a cell
@@ -154,32 +177,39 @@ fn easiest_way(chart: Chart, from: Cell, to: Cell, least_depth: Meters) -> List<
   proved require least_depth > 0 and has_way(chart, from, to, least_depth)
   claim is_way(chart, from, to, result)
   claim every cell in result { chart[cell].depth >= least_depth }
+  claim no_way_is_cheaper(chart, from, to, least_depth, result)
 
   // It searches backward, so that following `next` gives the cells in order.
   var next = Map.of_pairs([(to, to)]), frontier = Heap<Reached>()
   frontier.push(Reached { cell: to, cost: 0 }, is_cheaper)
   spec var costs = SpecMap<Cell, Int>().with_entry(to, 0)
+  spec var radius = 0  // the cost of the latest cell to leave the frontier
   while not next.has(from) {
     decreases chart.size - next.size + frontier.size
+    invariant is_heap(frontier.items(), is_cheaper)
+      and is_at_radius(chart, next, costs, frontier.items(), radius)
     invariant leads_on(chart, next, to, least_depth) and next.has(to)
     invariant are_costs(chart, next, to, costs) and have_costs(costs, frontier.items())
     invariant every item in frontier.items() { next.has(item.cell) }
     invariant every cell, _ in next {
-      is_queued(costs, frontier.items(), cell) or is_expanded(chart, next, least_depth, cell)
+      is_queued(costs, frontier.items(), cell) or is_expanded(chart, next, costs, least_depth, cell)
     }
 
     proof fits_in_chart(chart, next.keys())
     spec left = chart.size - next.size + frontier.size
     prove frontier.size > 0 by {
-      if frontier.size == 0 { spreads_along_way(chart, next, from, to, least_depth) }
+      if frontier.size == 0 { spreads_along_way(chart, next, costs, from, to, least_depth) }
     }
 
     nearest = frontier.pop(is_cheaper) else panic("most_water found a way this deep")
+    spec radius = nearest.cost
     neighbors = nearest.cell.neighbors()
     for at, cell in neighbors {
       invariant leads_on(chart, next, to, least_depth) and next.has(nearest.cell) and next.has(to)
       invariant are_costs(chart, next, to, costs) and have_costs(costs, frontier.items())
       invariant costs.get(nearest.cell) == nearest.cost
+      invariant is_heap(frontier.items(), is_cheaper)
+        and is_at_radius(chart, next, costs, frontier.items(), radius)
       invariant chart.size - next.size + frontier.size < left
       invariant every item in frontier.items() { next.has(item.cell) }
       invariant every i in 0..at {
@@ -189,7 +219,7 @@ fn easiest_way(chart: Chart, from: Cell, to: Cell, least_depth: Meters) -> List<
       invariant every other, _ in next {
         other == nearest.cell
           or is_queued(costs, frontier.items(), other)
-          or is_expanded(chart, next, least_depth, other)
+          or is_expanded(chart, next, costs, least_depth, other)
       }
 
       water = chart.get(cell) else continue
@@ -201,9 +231,19 @@ fn easiest_way(chart: Chart, from: Cell, to: Cell, least_depth: Meters) -> List<
     }
   }
 
+  prove every way: [Cell] {
+    if is_way(chart, from, to, way) and (every cell in way { chart[cell].depth >= least_depth }) {
+      (costs.get(from) else 0) + cost_at(chart, to) <= way_cost(chart, way)
+    }
+  } by {
+    no_way_costs_less(chart, next, costs, frontier.items(), radius, to, least_depth, way)
+  }
+
   var cells: List<Cell> = [from], at = from
   while at != to {
     decreases costs.get(at) else 0
+    invariant way_cost(chart, cells) + (costs.get(at) else 0)
+      == (costs.get(from) else 0) + cost_at(chart, at)
     invariant next.has(at) and is_way(chart, from, at, cells)
     invariant every cell in cells { chart[cell].depth >= least_depth }
 

@@ -122,22 +122,45 @@ spec fn is_queued(costs: SpecMap<Cell, Int>, frontier: [Reached], cell: Cell) ->
   costs.get(cell) is some(cost) and frontier.has(Reached { cell, cost })
 }
 
-spec fn is_expanded(chart: Chart, next: Map<Cell, Cell>, least_depth: Meters, cell: Cell) -> Bool {
+// Whether the search has reached each neighbor of a cell, at no more than it would cost from there.
+spec fn is_expanded(
+  chart: Chart,
+  next: Map<Cell, Cell>,
+  costs: SpecMap<Cell, Int>,
+  least_depth: Meters,
+  cell: Cell,
+) -> Bool {
   every other: Cell {
-    if touches(cell, other) and is_deep_enough(chart, other, least_depth) { next.has(other) }
+    if touches(cell, other) and is_deep_enough(chart, other, least_depth) {
+      next.has(other)
+        and (costs.get(other) else 0) <= (costs.get(cell) else 0) + cost_at(chart, other)
+    }
   }
+}
+
+// Whether the frontier lies at this cost or beyond, and nothing is over a step past it.
+spec fn is_at_radius(
+  chart: Chart,
+  next: Map<Cell, Cell>,
+  costs: SpecMap<Cell, Int>,
+  frontier: [Reached],
+  radius: Int,
+) -> Bool {
+  (every item in frontier { item.cost >= radius })
+    and every cell, _ in next { (costs.get(cell) else 0) <= radius + cost_at(chart, cell) }
 }
 
 // A search that has no cell left to expand has reached all of every way that's deep enough.
 proof fn spreads_along_way(
   chart: Chart,
   next: Map<Cell, Cell>,
+  costs: SpecMap<Cell, Int>,
   from: Cell,
   to: Cell,
   least_depth: Meters,
 ) {
   require has_way(chart, from, to, least_depth) and next.has(to)
-  require every cell, _ in next { is_expanded(chart, next, least_depth, cell) }
+  require every cell, _ in next { is_expanded(chart, next, costs, least_depth, cell) }
   claim next.has(from)
 
   prove every way: Way {
@@ -145,5 +168,34 @@ proof fn spreads_along_way(
   } by {
     prove every i in 0..way.cells.size { next.has(way.cells[way.cells.size - 1 - i]) }
     prove next.has(way.cells[way.cells.size - 1 - (way.cells.size - 1)])
+  }
+}
+
+// No way from a cell costs less than the search found, or than the radius if it hasn't got there.
+proof fn no_way_costs_less(
+  chart: Chart,
+  next: Map<Cell, Cell>,
+  costs: SpecMap<Cell, Int>,
+  frontier: [Reached],
+  radius: Int,
+  to: Cell,
+  least_depth: Meters,
+  way: [Cell],
+) {
+  require way.size > 0 and is_way(chart, way[0], to, way)
+  require every cell in way { chart[cell].depth >= least_depth }
+  require next.has(to) and costs.get(to) == 0 and is_at_radius(chart, next, costs, frontier, radius)
+  require every cell, _ in next {
+    is_queued(costs, frontier, cell) or is_expanded(chart, next, costs, least_depth, cell)
+  }
+
+  claim way_cost(chart, way) - cost_at(chart, to)
+    >= if next.has(way[0]) { costs.get(way[0]) else 0 } else { radius + cost_at(chart, way[0]) }
+  decreases way.size
+
+  if way.size > 1 {
+    no_way_costs_less(chart, next, costs, frontier, radius, to, least_depth, way[1..])
+    prove way_cost(chart, way) == cost_at(chart, way[0]) + way_cost(chart, way[1..])
+    prove touches(way[1], way[0])
   }
 }
