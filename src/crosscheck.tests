@@ -52,3 +52,24 @@ test "a boat isn't doubted for differing from one that has been outvoted" {
   expect standings([(10, [("a", 5), ("b", 5), ("c", 0)]), (100, [("a", 5), ("c", 0)])])
     == [:confirmed, :confirmed, :reads_shallow]
 }
+
+// Tallies a boat that found 5 m, in one cell where this many others found less, the same and more.
+fn tally_among(less: Int, same: Int, more: Int) -> Tally? {
+  depths =
+    List<Meters>.filled(less, 3.99) + List.filled(same, Meters(5)) + List.filled(more, Meters(6.01))
+  var passes: List<(Name, Meters)> = [("a", 5)]
+  for i, depth in depths { passes.push(("other-{i}", depth)) }
+  tallies_of([(1, passes)]).get("a")
+}
+
+test "in a crowded cell, it takes most of the other boats to outvote one" {
+  (agreeing, deep, shallow) = (Tally { agreeing: 1 }, Tally { deep: 1 }, Tally { shallow: 1 })
+  expect tally_among(less: 0, same: 2, more: 2) == agreeing
+  expect tally_among(less: 0, same: 9, more: 2) == agreeing
+  expect tally_among(less: 0, same: 4, more: 4) == agreeing
+  expect tally_among(less: 0, same: 4, more: 5) == shallow
+  expect tally_among(less: 4, same: 4, more: 0) == agreeing
+  expect tally_among(less: 5, same: 4, more: 0) == deep
+  expect tally_among(less: 3, same: 0, more: 3) == agreeing
+  expect tally_among(less: 1, same: 1, more: 3) == shallow
+}

@@ -1,3 +1,4 @@
+import ./fleet { Sample }
 import ./grid { Degrees, Position }
 import ./levels { Report }
 import ./river { Place }
@@ -84,4 +85,103 @@ test "one boat's track is a route, whatever its heading" {
   upload = track.map(cell => some(Sounding { taken: today, cell, depth: 7 }))
   expect state.record_upload("ana", upload, two_reaches, today).is_empty()
   expect deepest_route(state, two_reaches, track[0], track[99], today)[0] == "depth 7.00"
+}
+
+// ## A whole fleet
+
+// These are the gauges of `two_reaches`, moved so that each has half of the fleet's row.
+const fleet_river = River {
+  gauges: [
+    Place { name: "rising", cell: cell_at(0) },
+    Place { name: "falling", cell: cell_at(fleet.cell_count - 1) },
+  ],
+  landings: [],
+}
+
+fn state_after(samples: [Sample]) -> State {
+  var state = state_with_levels()
+  for sample in samples {
+    taken = today - 24h * sample.days_ago
+    sounding = Sounding { taken, cell: cell_at(sample.cell), depth: Meters.units(sample.depth) }
+    expect state.record_upload("boat-{sample.boat}", [sounding], fleet_river, taken).is_empty()
+  }
+
+  state
+}
+
+fn lines_for(cell: Int, spot: fleet.Spot) -> List<Text> {
+  start = "0.00025 0.{(50 * cell + 25).zero_pad(5)} {Meters.units(spot.depth)}"
+  spot.sounded_days_ago.map(days => "{start} {24 * days}h00m {24 * spot.visited_days_ago}h00m")
+}
+
+fn check_fleet(seed: u64) {
+  samples = fleet.sail(seed)
+  (state, records) = (state_after(samples), fleet.records_of(samples))
+
+  var standings = List<Text>()
+  for boat, it in records {
+    if it.crossed {
+      standings.push("boat-{boat} {it.standing()} {it.agreeing} {it.deep} {it.shallow}")
+    }
+  }
+
+  expect boats(state, fleet_river, today) == standings
+
+  // The route is the cells from 2 to 13, if all of them are open.
+  var spots = List<fleet.Spot>(), vias = List<Text>()
+  for cell in 0..fleet.cell_count {
+    spot = fleet.spot_at(samples, records, cell) else {
+      expect depth(state, fleet_river, cell_at(cell), today) fails :unmeasured
+      continue
+    }
+
+    line = depth(state, fleet_river, cell_at(cell), today)[0]
+    expect lines_for(cell, spot).has(line)
+    if 2 <= cell <= 13 {
+      spots.push(spot)
+      vias.push(line)
+    }
+  }
+
+  reply = deepest_route(state, fleet_river, cell_at(2), cell_at(13), today) catch reason {
+    [Text(reason.name)]
+  }
+
+  expect reply == if spots.size < 12 { ["unmeasured"] } else { route_reply(spots, vias) }
+}
+
+fn route_reply(spots: [fleet.Spot], lines: [Text]) -> List<Text> {
+  shallowest = spots.find_min_by(spot => spot.depth) else panic("a route has a cell")
+  stalest = spots.find_max_by(spot => spot.visited_days_ago) else panic("a route has a cell")
+  if spots[shallowest].depth <= 0 { return ["dry"] }
+  summary: List<Text> = [
+    "depth {Meters.units(spots[shallowest].depth)}",
+    "shallowest {lines[shallowest]}",
+    "stalest {lines[stalest]}",
+  ]
+  summary + lines.map(line => "via {line}")
+}
+
+test "from a fleet's uploads to the replies, all is as in a plain version" (seed: u64) {
+  check_fleet(seed)
+}
+
+// Without this, a change to how fleets are drawn could leave every boat trusted.
+test "the same holds for fleets in which boats get every standing, and shoals are set aside" {
+  var standings = Set<Text>(), cells_set_aside = 0
+  for seed in 0..30 {
+    check_fleet(u64(seed))
+    samples = fleet.sail(u64(seed))
+    records = fleet.records_of(samples)
+    standings.extend(records.map(record => record.standing()))
+    for cell in 0..fleet.cell_count {
+      spot = fleet.spot_at(samples, records, cell) else continue
+      if fleet.fresh_in(samples, cell).any(it => it.depth_today() < spot.depth) {
+        cells_set_aside += 1
+      }
+    }
+  }
+
+  expect standings.size == 4
+  expect cells_set_aside >= 20
 }
