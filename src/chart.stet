@@ -54,11 +54,11 @@ pub fn draw(evidence: Evidence) -> Chart {
     }
   }
 
-  // Nothing that a trusted boat has sounded is left out.
+  // Nothing that a trusted boat has sounded is left out, or is later than the cell's last visit.
   claim every (boat, sounding) in evidence.soundings {
     if evidence.reading_of(boat, sounding) is not none
         and crosscheck.standing(tallies, boat).is_trusted {
-      result.has(sounding.cell)
+      result.get(sounding.cell) is some(water) and sounding.taken <= water.visited
     }
   }
 
@@ -90,6 +90,8 @@ fn chart_of(by_cell: Map<Cell, List<Reading>>, tallies: Tallies) -> Chart {
 }
 
 pub fn tallies_of(evidence: Evidence) -> Tallies {
+  claim crosscheck.are_fair(result, readings_by_cell(evidence))
+
   crosscheck.tally_boats(readings_by_cell(evidence))
 }
 
@@ -161,7 +163,9 @@ spec fn sums_up(water: Water, readings: [Reading], tallies: Tallies) -> Bool {
       reading.taken == water.sounded and reading.depth == water.depth
     })
     and every reading in readings {
-      water.depth <= reading.depth or not is_credible(reading, tallies, water.visited)
+      (water.depth <= reading.depth or not is_credible(reading, tallies, water.visited))
+        and (reading.taken <= water.visited
+          or not crosscheck.standing(tallies, reading.boat).is_trusted)
     }
 }
 

@@ -3,6 +3,8 @@ import ./grid { Cell }
 import ./soundings { Reading }
 import ./units { Meters, Name }
 
+part voting, proofs/crosscheck
+
 // The bed varies within a cell, so honest boats can differ by this much.
 const tolerance: Meters = 1
 
@@ -17,11 +19,15 @@ pub table Standing | is_trusted: Bool {
   reads_shallow    | false  // It's outvoted as too shallow in three quarters of its crossings.
 }
 
+claim every given: Standing { given.is_trusted == (given is :unchecked | :confirmed) }
+
 // How a boat compared with the others, as a count of cells.
 pub data Tally { agreeing: Size = 0, deep: Size = 0, shallow: Size = 0 }
 pub type Tallies = Map<Name, Tally>
 
 pub fn Tally.standing(self) -> Standing {
+  claim result == standing_for(@agreeing, @deep, @shallow)
+
   crossings = @agreeing + @deep + @shallow
   if crossings < min_crossings { return :unchecked }
   if 2 * @agreeing > crossings { return :confirmed }
@@ -29,47 +35,142 @@ pub fn Tally.standing(self) -> Standing {
 }
 
 pub fn standing(tallies: Tallies, boat: Name) -> Standing {
+  spec tally = tallies.get(boat) else Tally {}
+  claim result == standing_for(tally.agreeing, tally.deep, tally.shallow)
+
   tallies.get(boat)?.standing() else :unchecked
 }
 
 pub fn tally_boats(by_cell: Map<Cell, List<Reading>>) -> Tallies {
+  // Every boat's tally is just what the rules in voting.stet give.
+  claim are_fair(result, by_cell)
+
+  // Whatever the rules for voting, a boat's shoals are never doubted on one boat's word, or for a
+  // few cells.
+  claim every boat: Name {
+    if standing(result, boat) is :reads_shallow {
+      by_cell.entry_list().count(cell => two_boats_found_more(cell.value, boat)) >= 8
+    }
+  } by {
+    shallow_cells_are_contradicted(by_cell.entry_list(), boat)
+  }
+
   first = tally_without(by_cell, Set())
   outvoted = Set.of(first.keys().filter(boat => standing(first, boat) is :reads_shallow))
+  prove is_outvoted_set(outvoted, by_cell)
   if outvoted.is_empty() { return first }
 
   // A sounder that reads shallow makes every boat that crosses it alone look deep, so the others
   // are judged again without it.
   var tallies = tally_without(by_cell, outvoted)
-  for boat in outvoted { tallies[boat] = first[boat] }
+  spec second = tallies
+  for boat in outvoted {
+    invariant every other: Name {
+      tallies.get(other)
+        == if outvoted.has(other) and not _rest.has(other) {
+          first.get(other)
+        } else {
+          second.get(other)
+        }
+    }
+
+    tallies[boat] = first[boat]
+  }
+
+  prove are_fair_without(tallies, by_cell, outvoted)
   tallies
 }
 
 fn tally_without(by_cell: Map<Cell, List<Reading>>, ignored: Set<Name>) -> Tallies {
+  claim every boat: Name { is_tallied(result, boat, by_cell.entry_list(), ignored) }
+
   var tallies = Tallies()
+  spec var done = 0
   for _, readings in by_cell {
-    if readings.size < 2 { continue }
-    var shallowest = Map<Name, Meters>()
-    for reading in readings {
-      if ignored.has(reading.boat) { continue }
-      edit depth = shallowest.get_or_insert(reading.boat, reading.depth)
-      depth = min(depth, reading.depth)
+    invariant done + _rest.size() == by_cell.size
+    invariant every boat: Name {
+      is_tallied(tallies, boat, by_cell.entry_list()[..done], ignored)
     }
 
-    if shallowest.size < 2 { continue }
-    depths = shallowest.values().sorted()
-    for boat, depth in shallowest {
-      tallies.get_or_insert(boat, Tally {}).add_crossing(depth, depths)
-    }
+    spec done += 1
+    if readings.size < 2 { continue }
+    add_cell(edit tallies, shallowest_by_boat(readings, ignored))
   }
 
   tallies
 }
 
+fn shallowest_by_boat(readings: [Reading], ignored: Set<Name>) -> Map<Name, Meters> {
+  claim identical(SpecMap.of(result), votes_in(readings, ignored))
+
+  var shallowest = Map<Name, Meters>()
+  for at, reading in readings {
+    invariant identical(SpecMap.of(shallowest), votes_in(readings[..at], ignored))
+
+    prove readings[..at + 1][..at] == readings[..at]
+    spec before = SpecMap.of(shallowest)
+    if ignored.has(reading.boat) { continue }
+    edit depth = shallowest.get_or_insert(reading.boat, reading.depth)
+    depth = min(depth, reading.depth)
+    prove identical(
+      SpecMap.of(shallowest),
+      before.with_entry(
+        reading.boat,
+        min(reading.depth, before.get(reading.boat) else reading.depth),
+      ),
+    )
+  }
+
+  shallowest
+}
+
+fn add_cell(edit tallies: Tallies, shallowest: Map<Name, Meters>) {
+  claim every boat: Name {
+    is_one_more(
+      tallies.get(boat) else Tally {},
+      (old tallies).get(boat) else Tally {},
+      verdict(SpecMap.of(shallowest), boat),
+    )
+  }
+
+  if shallowest.size < 2 { return }
+  depths = shallowest.values().sorted()
+  for boat, depth in shallowest {
+    invariant every other: Name {
+      is_one_more(
+        tallies.get(other) else Tally {},
+        (old tallies).get(other) else Tally {},
+        if _rest.has(other) { :not_counted } else { verdict(SpecMap.of(shallowest), other) },
+      )
+    }
+
+    prove depths.count(other => other < depth - 1)
+      == shallowest.entry_list().count(vote => vote.value < depth - 1)
+    prove depths.count(other => other > depth + 1)
+      == shallowest.entry_list().count(vote => vote.value > depth + 1)
+    tallies.get_or_insert(boat, Tally {}).add_crossing(depth, depths)
+  }
+}
+
 // `depths` is in order, and has one for each boat that sounded the cell, including this one.
 fn Tally.add_crossing(edit self, own: Meters, depths: [Meters]) {
+  proved require depths.size >= 2 and depths.has(own) and depths.is_sorted()
+  claim is_one_more(
+    self,
+    old self,
+    verdict_among(
+      depths.size - 1,
+      depths.count(depth => depth < own - 1),
+      depths.count(depth => depth > own + 1),
+    ),
+  )
+
   others = depths.size - 1
   found_less = depths.partition_point(depth => depth < own - tolerance)
   found_more = depths.size - depths.partition_point(depth => depth <= own + tolerance)
+  prove found_less == depths.count(depth => depth < own - 1)
+  proof counts_the_tail(depths, own + 1, depths.size - found_more)
+  prove found_less + found_more <= others
   if 2 * found_less > others {
     @deep += 1
   } else if 2 * found_more <= others {

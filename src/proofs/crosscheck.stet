@@ -1,0 +1,61 @@
+// The terms and lemmas that the proofs of the tallies use.
+part of crosscheck
+
+spec fn is_one_more(tally: Tally, was: Tally, given: Verdict) -> Bool {
+  tally.agreeing == was.agreeing + Int(given is :agreeing)
+    and tally.deep == was.deep + Int(given is :deep)
+    and tally.shallow == was.shallow + Int(given is :shallow)
+}
+
+proof fn counts_the_tail(depths: [Meters], limit: Meters, at: Int) {
+  require 0 <= at <= depths.size
+  require depths.is_sorted()
+  require at == 0 or depths[at - 1] <= limit
+  require at == depths.size or depths[at] > limit
+  claim depths.count(depth => depth > limit) == depths.size - at
+
+  prove every i in 0..at { depths[i] <= limit }
+  prove every i in at..depths.size { depths[i] > limit }
+  prove depths[..at].count(depth => depth > limit) == 0
+  prove depths[at..].count(depth => depth > limit) == depths.size - at
+}
+
+proof fn two_are_deeper(votes: [MapEntry<Name, Meters>], own: Meters) {
+  claim if votes.count(vote => vote.value > own + 1) >= 2 {
+    any j in 0..votes.size {
+      any i in 0..j { votes[i].value > own + 1 and votes[j].value > own + 1 }
+    }
+  }
+}
+
+proof fn shallow_cell_is_contradicted(readings: [Reading], ignored: Set<Name>, boat: Name) {
+  claim if verdict(votes_in(readings, ignored), boat) is :shallow {
+    two_boats_found_more(readings, boat)
+  }
+
+  votes = votes_in(readings, ignored)
+  if votes.get(boat) is some(own) {
+    two_are_deeper(votes.entry_list(), own)
+    prove every vote in votes.entry_list() {
+      if vote.value > own + 1 {
+        is_deeper_than(readings, vote.key, boat)
+          and any reading in readings { reading.boat == vote.key }
+      }
+    }
+  }
+}
+
+proof fn shallow_cells_are_contradicted(cells: [MapEntry<Cell, List<Reading>>], boat: Name) {
+  claim every ignored: Set<Name> {
+    cells_where(cells, ignored, boat, :shallow)
+      <= cells.count(cell => two_boats_found_more(cell.value, boat))
+  } by {
+    prove every cell in cells {
+      if verdict(votes_in(cell.value, ignored), boat) is :shallow {
+        two_boats_found_more(cell.value, boat)
+      }
+    } by {
+      shallow_cell_is_contradicted(cell.value, ignored, boat)
+    }
+  }
+}
