@@ -126,17 +126,17 @@ fn Evidence.reading_of(self, boat: Name, sounding: Sounding) -> Reading? {
     reading.boat == boat and reading.cell == sounding.cell and reading.taken == sounding.taken
   }
 
+  // A reading is its sounding, plus the least that the river has risen since at the cell's gauge.
+  claim if result is some(reading) {
+    @river.gauge_for(sounding.cell) is some(gauge)
+      and @histories[gauge] is some(history)
+      and reading.depth == sounding.depth + history.least_rise(sounding.taken, @now)
+  }
+
   if soundings.is_expired(sounding.taken, @now) { return none }
   history = try @histories[try @river.gauge_for(sounding.cell)]
-
-  // The bed's height above the gauge's zero doesn't depend on the river's level.
-  bed = history.level_at(sounding.taken).high - sounding.depth
-  Reading {
-    boat,
-    taken: sounding.taken,
-    cell: sounding.cell,
-    depth: history.level_at(@now).low - bed,
-  }
+  depth = sounding.depth + history.least_rise(sounding.taken, @now)
+  Reading { boat, taken: sounding.taken, cell: sounding.cell, depth }
 }
 
 // Returns none unless a trusted boat has sounded the cell.

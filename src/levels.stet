@@ -1,6 +1,8 @@
 // Works out how high the river stood at a gauge, from the reports that the gauge has sent.
 import ./units { Height, Meters }
 
+part proofs/levels
+
 // Reports that are farther apart than this don't say what the river did between them, and a gauge
 // that has been silent for longer doesn't say where it stands now.
 const max_gap = 48h
@@ -16,15 +18,87 @@ pub fn Report.is_current(self, now: Moment) -> Bool { now - @taken <= max_gap }
 pub data Level { low: Meters, high: Meters }
 
 // One gauge's reports, of which there's at least one.
-pub type History { reports: List<Report> }
+pub type History { pub readonly reports: List<Report> }
   where reports.size > 0, every i in 1..reports.size { reports[i - 1].taken < reports[i].taken }
 
 // Returns none if there's no report from the last two days.
 pub fn History.if_current(take reports: List<Report>, now: Moment) -> History? {
+  claim (result is not none) == ((old reports).last() is some(latest) and now - latest.taken <= 48h)
+  claim if result is some(history) { history.reports == old reports }
+
   if (try reports.last()).is_current(now) { History { reports } } else { none }
 }
 
+// The least that the river can have risen between two times, which is negative for a fall.
+pub fn History.least_rise(self, from: Moment, to: Moment) -> Meters {
+  claim result == @level_at(to).low - @level_at(from).high
+
+  // Doubt about either level never adds water.
+  claim every before: Meters {
+    every after: Meters {
+      if @level_at(from).allows(before) and @level_at(to).allows(after) { result <= after - before }
+    }
+  }
+
+  // Whatever the rules for levels, water is only added for a rise that the gauge has reported.
+  claim if from <= to { has_risen_by(@reports, result.units) }
+
+  (earlier, later) = (@level_at(from), @level_at(to))
+  proof rise_was_reported(self, from, to, earlier, later)
+  later.low - earlier.high
+}
+
+// Whether some report is this many centimeters above an earlier one. It's always true of a fall.
+spec fn has_risen_by(reports: [Report], rise: Int) -> Bool {
+  rise <= 0 or any j in 0..reports.size {
+    any i in 0..j { rise <= reports[j].height.units - reports[i].height.units }
+  }
+}
+
+pub spec fn Level.allows(self, height: Meters) -> Bool { @low <= height <= @high }
+
+// Whether `time` is between these reports, and they're at most 48 hours apart.
+spec fn spans(before: Report, after: Report, time: Moment) -> Bool {
+  before.taken <= time < after.taken and after.taken - before.taken <= 48h
+}
+
+// Whether a level is the line from one report to the other, rounded down and up to a centimeter.
+spec fn is_on_line(level: Level, before: Report, after: Report, time: Moment) -> Bool {
+  gap = (after.taken - before.taken).micros()
+  rise = (after.height.units - before.height.units) * (time - before.taken).micros()
+  low = (level.low.units - before.height.units) * gap
+  high = (level.high.units - before.height.units) * gap
+  rise - gap < low <= rise <= high < rise + gap
+}
+
+spec fn micros_from(report: Report, time: Moment) -> Int {
+  (time.micros() - report.taken.micros()).abs()
+}
+
+// Whether a level is a report, give or take 2 cm for each whole hour since or until it.
+spec fn is_drifted(level: Level, report: Report, time: Moment) -> Bool {
+  drift = 2 * (micros_from(report, time) / 3_600_000_000)
+  level.low.units == report.height.units - drift and level.high.units == report.height.units + drift
+}
+
 pub fn History.level_at(self, time: Moment) -> Level {
+  claim result.low <= result.high
+  claim any next in 0..=@reports.size { comes_from(result, @reports, next, time) }
+
+  // Between two reports that are close enough, it's interpolated.
+  claim every i in 1..@reports.size {
+    if spans(@reports[i - 1], @reports[i], time) {
+      is_on_line(result, @reports[i - 1], @reports[i], time)
+    }
+  }
+
+  // Anywhere else, it drifts from the nearest report.
+  claim (any i in 1..@reports.size { spans(@reports[i - 1], @reports[i], time) })
+    or any nearest in @reports {
+      is_drifted(result, nearest, time)
+        and every other in @reports { micros_from(nearest, time) <= micros_from(other, time) }
+    }
+
   next = @reports.partition_point(report => report.taken <= time)
   if next == 0 { return drifted(@reports[0], time) }
   before = @reports[next - 1]
@@ -37,6 +111,7 @@ fn interpolated(before: Report, after: Report, time: Moment) -> Level {
   require before.taken <= time < after.taken
   claim min(before.height, after.height) <= result.low <= result.high
   claim result.high <= max(before.height, after.height)
+  claim is_on_line(result, before, after, time)
 
   gap = (after.taken - before.taken).micros()
   rise = (after.height - before.height).units * (time - before.taken).micros()
@@ -47,6 +122,8 @@ fn interpolated(before: Report, after: Report, time: Moment) -> Level {
 }
 
 fn drifted(report: Report, time: Moment) -> Level {
+  claim is_drifted(result, report, time)
+
   drift = hourly_drift * hours_apart(report.taken, time)
   Level { low: report.height - drift, high: report.height + drift }
 }

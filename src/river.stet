@@ -28,9 +28,26 @@ pub fn River.landing(self, name: Str) -> Cell {
 
 // Returns the position in `gauges` of the one that speaks for a cell, if any is close enough.
 pub fn River.gauge_for(self, cell: Cell) -> Size? {
+  // It's the nearest gauge, and there's one whenever any is within 2.25 degrees.
+  claim if result is some(chosen) {
+    chosen < @gauges.size and every gauge in @gauges {
+      squared_gap(@gauges[chosen].cell, cell) <= squared_gap(gauge.cell, cell)
+    }
+  }
+
+  claim (result is not none)
+    == any gauge in @gauges { squared_gap(gauge.cell, cell) <= 225_000 * 225_000 }
+
   nearest = try @gauges.find_min_by(gauge => gauge.cell.squared_distance(cell))
   reach = gauge_reach_in_half_cells
   if @gauges[nearest].cell.squared_distance(cell) <= reach * reach { nearest } else { none }
+}
+
+// Between two cells' centers, in the units that they're printed in, of 0.00001 degrees.
+spec fn squared_gap(a: Cell, b: Cell) -> Int {
+  north = 50 * (a.row - b.row)
+  east = 25 * (a.column - b.column)
+  north * north + east * east
 }
 
 test "a cell belongs to the nearest gauge within 250 km, and to the first of two that are as near" {
