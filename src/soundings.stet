@@ -14,4 +14,8 @@ pub fn is_expired(taken: Moment, now: Moment) -> Bool { now - taken >= lifetime 
 
 // A sounding is dated from the start of its ten minutes. All that a boat measures in one cell in
 // that time is then corrected and expires together, so only the shallowest has to be kept.
-pub fn period_start(taken: Moment) -> Moment { taken.round_down(10m) }
+pub fn period_start(taken: Moment) -> Moment {
+  claim result <= taken and taken - result < 10m
+
+  taken.round_down(10m)
+}

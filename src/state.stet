@@ -21,6 +21,8 @@ const max_levels_per_gauge = 50_000  // This is more than one a minute.
 const max_soundings_per_boat = 250_000
 const max_soundings = 2_000_000
 
+type SoundingKey = (Name, Moment, Cell)
+
 pub type State {
   levels: store.Table<(Name, Moment), Height> = store.Table(),
   soundings: store.Table<(Name, Moment, Cell), Depth> = store.Table(),
@@ -44,7 +46,9 @@ pub State is saved_state.Stored {
       }
     })
 
-    tx.guard_rule("a sounding is never deepened, or removed before it expires", shoals_are_kept)
+    is_kept =
+      tx.keeps_rule("a sounding is never deepened, or removed before it expires", shoals_are_kept)
+    proved require is_kept
   }
 }
 
@@ -62,25 +66,66 @@ pub fn State.evidence(self, river: River, now: Moment) -> Evidence {
 
 // Removes at most `limit` expired rows, and returns how many that was.
 pub fn State.remove_expired(edit self, now: Moment, limit: Size) -> Size {
+  claim @keeps_fresh_soundings(old self, now)
+  claim @keeps_fresh_levels(old self, now)
+
   var removed: Size = 0
   for boat in senders(previous => @soundings.all().after(previous).limit(1).keys().first()?.0) {
-    expired = @soundings.all()
-      .under(boat)
-      .before((boat, now - soundings.lifetime))
-      .limit(limit - removed)
-      .keys()
-    for key in expired { @soundings.remove(key) }
+    invariant @keeps_fresh_soundings(old self, now)
+
+    expired = @expired_soundings(boat, now, limit - removed)
+    for key in expired {
+      invariant @keeps_fresh_soundings(old self, now)
+
+      @soundings.remove(key)
+    }
+
     removed += expired.size
   }
 
   for gauge in senders(previous => @levels.all().after(previous).limit(1).keys().first()?.0) {
-    expired =
-      @levels.all().under(gauge).before((gauge, now - level_lifetime)).limit(limit - removed).keys()
-    for key in expired { @levels.remove(key) }
+    invariant @keeps_fresh_levels(old self, now)
+
+    expired = @expired_levels(gauge, now, limit - removed)
+    for key in expired {
+      invariant @keeps_fresh_levels(old self, now)
+
+      @levels.remove(key)
+    }
+
     removed += expired.size
   }
 
   removed
+}
+
+// These two test each key, since a proof doesn't know how the store orders times.
+fn State.expired_soundings(self, boat: Name, now: Moment, limit: Int) -> List<SoundingKey> {
+  claim every key in result { now - key.1 >= 14 * 24h }
+
+  oldest = @soundings.all().under(boat).before((boat, now - soundings.lifetime)).limit(limit).keys()
+  oldest.filter(key => soundings.is_expired(key.1, now))
+}
+
+fn State.expired_levels(self, gauge: Name, now: Moment, limit: Int) -> List<(Name, Moment)> {
+  claim every key in result { now - key.1 >= 30 * 24h }
+
+  oldest = @levels.all().under(gauge).before((gauge, now - level_lifetime)).limit(limit).keys()
+  oldest.filter(key => now - key.1 >= level_lifetime)
+}
+
+spec fn State.keeps_fresh_soundings(self, was: State, now: Moment) -> Bool {
+  every key: SoundingKey {
+    @soundings.row(key) == was.soundings.row(key)
+      or (@soundings.row(key) is none and now - key.1 >= 14 * 24h)
+  }
+}
+
+spec fn State.keeps_fresh_levels(self, was: State, now: Moment) -> Bool {
+  every key: (Name, Moment) {
+    @levels.row(key) == was.levels.row(key)
+      or (@levels.row(key) is none and now - key.1 >= 30 * 24h)
+  }
 }
 
 // Lists the names in a table, including any that no longer have a token, without visiting each row.
@@ -104,8 +149,39 @@ pub fn State.record_upload(
   river: River,
   now: Moment,
 ) -> List<Skipped> {
+  // Each line that isn't listed as skipped is stored, at no more than its depth.
+  claim if succeeds {
+    every index, line in upload {
+      is_listed(result, index + 1) or (line is some(sounding) and @holds(boat, sounding))
+    }
+  }
+
+  // A line is skipped only for cause, and an upload is refused only for want of room.
+  claim if succeeds {
+    every skip in result {
+      1 <= skip.line <= upload.size and not is_usable(upload[skip.line - 1], river, now)
+    }
+  }
+
+  claim fails == (@soundings.count_under(boat) > 250_000 or @soundings.size() > 2_000_000)
+
+  // Nothing changes but this boat's rows, each to a line that's shallower than what it held. So an
+  // upload that's stored already changes nothing.
+  claim every key: SoundingKey { @comes_from(old self, key, boat, upload, river, now) }
+  claim identical(@levels, old @levels)
+
   var skipped = List<Skipped>()
   for index, line in upload {
+    invariant every i in 0..index {
+      is_listed(skipped, i + 1) or (upload[i] is some(sounding) and @holds(boat, sounding))
+    }
+
+    invariant every skip in skipped {
+      1 <= skip.line <= upload.size and not is_usable(upload[skip.line - 1], river, now)
+    }
+
+    invariant every key: SoundingKey { @comes_from(old self, key, boat, upload, river, now) }
+
     {
       sounding = line else fail Refusal.bad
       check_sounding(sounding, river, now)
@@ -123,13 +199,51 @@ pub fn State.record_upload(
   skipped
 }
 
+spec fn is_listed(skipped: [Skipped], line: Int) -> Bool {
+  any skip in skipped { skip.line == line }
+}
+
+spec fn is_usable(line: Sounding?, river: River, now: Moment) -> Bool {
+  line is some(sounding)
+    and sounding.taken - now <= 5m
+    and now - soundings.period_start(sounding.taken) < 14 * 24h
+    and river.gauge_for(sounding.cell) is not none
+}
+
+spec fn key_of(boat: Name, sounding: Sounding) -> SoundingKey {
+  (boat, soundings.period_start(sounding.taken), sounding.cell)
+}
+
+// Whether the store has this sounding, or a shallower one of the same boat, cell and ten minutes.
+pub spec fn State.holds(self, boat: Name, sounding: Sounding) -> Bool {
+  @soundings.row(key_of(boat, sounding)) is some(depth) and depth <= sounding.depth
+}
+
+spec fn State.comes_from(
+  self,
+  was: State,
+  key: SoundingKey,
+  boat: Name,
+  upload: [Sounding?],
+  river: River,
+  now: Moment,
+) -> Bool {
+  @soundings.row(key) == was.soundings.row(key) or any line in upload {
+    line is some(sounding)
+      and is_usable(line, river, now)
+      and key == key_of(boat, sounding)
+      and @soundings.row(key) == sounding.depth
+      and not was.holds(boat, sounding)
+  }
+}
+
 fn check_sounding(sounding: Sounding, river: River, now: Moment) {
   if sounding.taken > now + max_clock_skew { fail Refusal.future }
   if soundings.is_expired(soundings.period_start(sounding.taken), now) { fail Refusal.expired }
   if river.gauge_for(sounding.cell) is none { fail Refusal.no_gauge }
 }
 
-fn State.keep_shallowest(edit self, key: (Name, Moment, Cell), depth: Depth) {
+fn State.keep_shallowest(edit self, key: SoundingKey, depth: Depth) {
   claim @soundings.row(key) == min(depth, (old @soundings).row(key) else depth)
   claim @soundings.differs_only_at(old @soundings, key)
 
@@ -141,6 +255,16 @@ fn State.keep_shallowest(edit self, key: (Name, Moment, Cell), depth: Depth) {
 
 // A second report for the same time replaces the first, so that a gauge can correct a mistake.
 pub fn State.record_level(edit self, gauge: Name, report: Report, now: Moment) {
+  // A level that's accepted is stored under its gauge's name, and nothing else changes.
+  claim if succeeds {
+    @levels.row((gauge, report.taken)) == report.height
+  } else {
+    identical(self, old self)
+  }
+
+  claim @levels.differs_only_at(old @levels, (gauge, report.taken))
+  claim identical(@soundings, old @soundings)
+
   if report.taken > now + max_clock_skew { fail Refusal.future }
   if now - report.taken >= level_lifetime { fail Refusal.expired }
 
