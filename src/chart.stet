@@ -14,6 +14,11 @@ pub data Evidence {
   soundings: List<(Name, Sounding)>,  // each with its boat
 } where histories.size == river.gauges.size
 
+// The reports of the gauge that speaks for a cell, or none if it has no gauge that's reporting.
+pub spec fn Evidence.history_for(self, cell: Cell) -> History? {
+  try @histories.get(try @river.gauge_for(cell))
+}
+
 // What's known of a cell.
 pub data Water {
   depth: Meters,

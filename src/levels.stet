@@ -23,10 +23,12 @@ pub type History { pub readonly reports: List<Report> }
 
 // Returns none if there's no report from the last two days.
 pub fn History.if_current(take reports: List<Report>, now: Moment) -> History? {
-  claim (result is not none) == ((old reports).last() is some(latest) and now - latest.taken <= 48h)
+  claim (result is not none) == any report in old reports { now - report.taken <= 48h }
   claim if result is some(history) { history.reports == old reports }
 
-  if (try reports.last()).is_current(now) { History { reports } } else { none }
+  latest = try reports.last()
+  history = History { reports }
+  if latest.is_current(now) { history } else { none }
 }
 
 // The least that the river can have risen between two times, which is negative for a fall.

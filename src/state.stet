@@ -53,6 +53,21 @@ pub State is saved_state.Stored {
 }
 
 pub fn State.evidence(self, river: River, now: Moment) -> Evidence {
+  claim result.now == now and result.river == river
+
+  // It has every stored sounding, and no others.
+  claim every (boat, sounding) in result.soundings {
+    @soundings.row((boat, sounding.taken, sounding.cell)) == sounding.depth
+  }
+
+  claim every key: SoundingKey {
+    if @soundings.row(key) is some(depth) {
+      result.soundings.has((key.0, Sounding { taken: key.1, cell: key.2, depth }))
+    }
+  }
+
+  claim every i, gauge in river.gauges { @is_history_of(gauge.name, result.histories[i], now) }
+
   Evidence {
     now,
     river,
@@ -219,6 +234,10 @@ pub spec fn State.holds(self, boat: Name, sounding: Sounding) -> Bool {
   @soundings.row(key_of(boat, sounding)) is some(depth) and depth <= sounding.depth
 }
 
+pub spec fn State.has_sounded(self, boat: Name, taken: Moment, cell: Cell) -> Bool {
+  @soundings.row((boat, taken, cell)) is not none
+}
+
 spec fn State.comes_from(
   self,
   was: State,
@@ -286,8 +305,32 @@ pub fn State.latest_report(self, gauge: Name) -> Report? {
 
 // Returns none if the gauge has gone silent.
 fn State.history(self, gauge: Name, now: Moment) -> History? {
-  rows = @levels.all().under(gauge)
-  History.if_current(rows.map(row => Report { taken: row.key().1, height: row.value() }), now)
+  claim @is_history_of(gauge, result, now)
+
+  rows = @levels.all().under(gauge).to_list()
+  prove every (key, height) in rows { key.0 == gauge and @levels.row(key) == height }
+  prove every taken: Moment {
+    if @levels.row((gauge, taken)) is some(height) { rows.has(((gauge, taken), height)) }
+  }
+
+  History.if_current(rows.map(((key, height)) => Report { taken: key.1, height }), now)
+}
+
+// Whether a history has just the gauge's stored reports, or is none if the last is over 48 hours
+// old.
+spec fn State.is_history_of(self, gauge: Name, history: History?, now: Moment) -> Bool {
+  match history {
+    some(found) => (every report in found.reports {
+      @levels.row((gauge, report.taken)) == report.height
+    })
+      and (any report in found.reports { now - report.taken <= 48h })
+      and every taken: Moment {
+        if @levels.row((gauge, taken)) is some(height) {
+          found.reports.has(Report { taken, height })
+        }
+      }
+    none => every taken: Moment { @levels.row((gauge, taken)) is none or now - taken > 48h }
+  }
 }
 
 fn first_report(take rows: store.Iter<(Name, Moment), Height>) -> Report? {
