@@ -74,3 +74,10 @@ expect Position { latitude: -0.0001, longitude: -0.0001 }.cell().center_text() =
 
 expect Position { latitude: -3.1387, longitude: -60.0272 }.cell().center_text()
   == "-3.13875 -60.02725"
+
+test "the center that's printed for a position is within half a cell of it" (position: Position) {
+  center = position.cell().center_text().words().filter_map(word => Degrees.read(word))
+  expect center.size == 2
+  expect (center[0] - position.latitude).abs() <= 0.00025
+  expect (center[1] - position.longitude).abs() <= 0.00025
+}

@@ -1,10 +1,10 @@
 // Answers captains' questions, as the lines of a reply. Nothing here waits or changes anything.
-import ./chart { Chart, Water }
+import ./chart { Chart }
 import ./crosscheck
 import ./grid { Cell }
 import ./refusal { Refusal }
 import ./river { River }
-import ./route
+import ./route { Route }
 import ./soundings { Sounding }
 import ./state { State }
 import ./units { Name }
@@ -68,26 +68,86 @@ fn draw_chart(state: State, river: River, now: Moment) -> Chart {
 }
 
 pub fn deepest_route(state: State, river: River, from: Cell, to: Cell, now: Moment) -> List<Text> {
+  spec drawn = draw_chart(state, river, now)
+
+  // A captain reads the route that `route.find` is proved to give, or else its refusal.
+  claim if route.find(drawn, from, to) returns found {
+    succeeds and shows_route(result, found, drawn, now)
+  }
+
+  claim if route.find(drawn, from, to) fails reason { fails reason }
+
   waters = draw_chart(state, river, now)
-  found = route.find(waters, from, to)
+  route_lines(route.find(waters, from, to), waters, now)
+}
+
+fn route_lines(found: Route, waters: Chart, now: Moment) -> List<Text> {
+  claim shows_route(result, found, waters, now)
+
   stalest = found.cells.min_by(cell => waters[cell].visited) else panic("a route has a cell")
   var lines: List<Text> = [
     "depth {found.depth}",
-    "shallowest {water_text(found.shallowest, waters[found.shallowest], now)}",
-    "stalest {water_text(stalest, waters[stalest], now)}",
+    cell_line("shallowest ", found.shallowest, waters, now),
+    cell_line("stalest ", stalest, waters, now),
   ]
-  for cell in found.cells { lines.push("via {water_text(cell, waters[cell], now)}") }
+  spec summary = lines
+  for at, cell in found.cells {
+    invariant lines.size == 3 + at and lines[..3] == summary
+    invariant every i in 0..at {
+      shows_cell(lines[3 + i], "via ", found.cells[i], waters, now)
+    }
+
+    lines.push(cell_line("via ", cell, waters, now))
+  }
+
   lines
 }
 
 pub fn depth(state: State, river: River, cell: Cell, now: Moment) -> List<Text> {
-  water = draw_chart(state, river, now).get(cell) else fail Refusal.unmeasured
-  [water_text(cell, water, now)]
+  spec drawn = draw_chart(state, river, now)
+  claim if drawn.has(cell) {
+    succeeds and result.size == 1 and shows_cell(result[0], "", cell, drawn, now)
+  } else {
+    fails :unmeasured
+  }
+
+  waters = draw_chart(state, river, now)
+  if not waters.has(cell) { fail Refusal.unmeasured }
+  [cell_line("", cell, waters, now)]
 }
 
-fn water_text(cell: Cell, water: Water, now: Moment) -> Text {
+// Whether these lines are README.md's reply to ROUTE.
+spec fn shows_route(lines: [Text], found: Route, waters: Chart, now: Moment) -> Bool {
+  lines.size == 3 + found.cells.size
+    and lines[0] == "depth {found.depth}"
+    and shows_cell(lines[1], "shallowest ", found.shallowest, waters, now)
+    and (any stalest in found.cells {
+      shows_cell(lines[2], "stalest ", stalest, waters, now)
+        and is_stalest(stalest, found.cells, waters)
+    })
+    and every i, cell in found.cells { shows_cell(lines[3 + i], "via ", cell, waters, now) }
+}
+
+spec fn is_stalest(cell: Cell, cells: [Cell], waters: Chart) -> Bool {
+  waters.has(cell) and every other in cells {
+    waters.has(other) and waters[cell].visited <= waters[other].visited
+  }
+}
+
+// Whether a line is this label, and then README.md's CELL.
+spec fn shows_cell(line: Text, label: Str, cell: Cell, waters: Chart, now: Moment) -> Bool {
+  opaque
+  water = waters.get(cell) else return false
+  (sounded, visited) = (age_text(water.sounded, now), age_text(water.visited, now))
+  line == "{label}{cell.center_text()} {water.depth} {sounded} {visited}"
+}
+
+fn cell_line(label: Str, cell: Cell, waters: Chart, now: Moment) -> Text {
+  claim shows_cell(result, label, cell, waters, now)
+
+  water = waters[cell]
   ages = "{age_text(water.sounded, now)} {age_text(water.visited, now)}"
-  "{cell.center_text()} {water.depth} {ages}"
+  "{label}{cell.center_text()} {water.depth} {ages}"
 }
 
 // An age is rounded down to the minute. A sender's clock may be a little ahead, which shows as 0.
