@@ -4,6 +4,7 @@ import error
 import net
 import server/listener
 import server/rules
+import server/saved_state
 import server/slots
 import ./access { Caller, Credentials }
 import ./levels { Report }
@@ -33,6 +34,9 @@ pub fn handle_connection(
   claim before save_level(gauge, _) {
     last Credentials.sign_in returned signed_in and signed_in == :gauge(gauge)
   }
+
+  // An `OK` is only sent for a request that has been carried out, and has that request's lines.
+  claim before send_reply(_, sent) { last answer_request returned answer and answer == sent }
 
   claim never uses State.record_upload except [save_upload]
   claim never uses State.record_level except [save_level]
@@ -73,6 +77,27 @@ fn answer_request(
   river: River,
   credentials: Credentials,
 ) -> List<Text> {
+  // A request is answered by the function that's proved for it, with what the client asked for.
+  claim if succeeds {
+    any protocol.parse_request(_) returned request {
+      match request {
+        :level(report) => any save_level(_, saved) returned _ { saved == report }
+        :upload(line_count) => any read_upload(_, count) returned upload {
+          count == line_count and any save_upload(_, saved, _) returned skipped {
+            saved == upload and lists_skipped(result, skipped)
+          }
+        }
+        :route(from, to) => any queries.deepest_route(_, _, start, end, _) returned lines {
+          lines == result and river.landing(from) == start and river.landing(to) == end
+        }
+        :depth(cell) => any queries.depth(_, _, asked, _) returned lines {
+          lines == result and asked == cell
+        }
+        else => true
+      }
+    }
+  }
+
   match protocol.parse_request(connection.read_line(max_line_size)) {
     :login(role, token) => {
       caller = :anonymous  // If this fails, later reports mustn't go under the earlier name.
@@ -103,13 +128,27 @@ fn answer_request(
   }
 }
 
+spec fn lists_skipped(lines: [Text], skipped: [Skipped]) -> Bool {
+  lines.size == skipped.size
+    and every i, skip in skipped { lines[i] == "{skip.line} {skip.reason.name}" }
+}
+
 fn save_level(gauge: Name, report: Report) {
+  claim if succeeds {
+    State.record_level returned _ and saved_state.Database.change returned _
+  }
+
   claim before State.record_level(_, name, saved, _) { name == gauge and saved == report }
 
   database.change(rules.no_caller(), (state, tx) => state.record_level(gauge, report, tx.now))
 }
 
 fn save_upload(boat: Name, upload: [Sounding?], river: River) -> List<Skipped> {
+  claim if succeeds { saved_state.Database.change returned _ }
+  claim if succeeds {
+    any State.record_upload(_, _, _, _, _) returned skipped { skipped == result }
+  }
+
   claim before State.record_upload(_, name, saved, _, _) { name == boat and saved == upload }
 
   database.change(rules.no_caller(), (state, tx) => {
@@ -130,6 +169,8 @@ fn consult(query: pure fn(State, Moment) -> List<Text> fails Refusal) -> List<Te
 }
 
 fn read_upload(edit connection: listener.Connection, line_count: Size) -> List<Sounding?> {
+  claim if succeeds { result.size == line_count }
+
   var upload = List<Sounding?>()
   for _ in 0..line_count {
     line = connection.read_line(max_line_size)
@@ -140,6 +181,12 @@ fn read_upload(edit connection: listener.Connection, line_count: Size) -> List<S
 }
 
 fn send_reply(edit connection: listener.Connection, lines: [Text]) {
+  claim before listener.Connection.send(_, bytes) {
+    bytes == "OK {lines.size}\n".bytes + lines.flat_map(line => "{line}\n".bytes)
+  }
+
+  claim if succeeds { listener.Connection.send.calls.size == 1 }
+
   connection.reserve_memory(lines.sum(line => line.size + 1))
   var reply = "OK {lines.size}\n"
   for line in lines { reply.add("{line}\n") }
