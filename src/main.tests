@@ -397,6 +397,43 @@ test "whatever fails, an upload is saved whole or not at all, and a confirmed on
   })
 }
 
+test "whatever fails, a confirmed level is kept" {
+  with_steady_river(() => {
+    sail_east("ana", "02-28T00:00", [6, 6, 6, 6])
+    reply = simulate(() => send("manaus", "LEVEL 2027-03-01T09:00:00Z 19"))
+
+    power_loss()
+    start([])
+    depth = route_depth()
+    expect depth == "depth 5.00" or (depth == "depth 6.00" and reply != "OK 0")
+  })
+}
+
+test "what a stranger reads doesn't depend on a boat's name or token, and no token is logged" {
+  (boat, token) = each(("ana", token_of("ana")), ("zelia", "fedcba9876543210-another"))
+  with_steady_river(() => {
+    send_sigterm()
+    since = checkpoint()
+    start(["BOAT_TOKENS={boat}:{token}"])
+    expect send("boat", "BOAT {token}") == "OK 0"
+    sail_east("boat", "03-01T08:00", [6])
+
+    cell = "-3.00075 -60.00225 6.00 1h00m 1h00m"
+    replies: List<(Text, Text)> = [
+      ("ROUTE west west", "OK 4\ndepth 6.00\nshallowest {cell}\nstalest {cell}\nvia {cell}"),
+      ("ROUTE west east", "ERR unmeasured"),
+      ("DEPTH -3.00075 -60.00225", "OK 1\n{cell}"),
+      ("GAUGES", "OK 2\nmanaus 20.00 0h00m\nitacoatiara silent"),
+      ("BOATS", "ERR denied"),
+      ("UPLOAD 0", "ERR denied"),
+      ("BOAT ana", "ERR token"),
+      ("BOAT 0123456789abcdef-", "ERR token"),
+    ]
+    for i, (request, reply) in replies { expect send("stranger-{i}", request) == reply }
+    expect since.places_reached(token).is_empty()
+  })
+}
+
 test "expired soundings leave the disk" {
   with_steady_river(() => {
     sail_east("ana", "02-15T09:30", [6, 6, 6])

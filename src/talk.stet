@@ -98,6 +98,8 @@ fn answer_request(
     }
   }
 
+  claim if (old caller) is :anonymous { queries.boats never called }
+
   match protocol.parse_request(connection.read_line(max_line_size)) {
     :login(role, token) => {
       caller = :anonymous  // If this fails, later reports mustn't go under the earlier name.
