@@ -260,6 +260,16 @@ test "a depth follows the river, even if the gauge reports after the boat" {
   })
 }
 
+// This is the example in NOTES.md's open questions.
+test "a sounding is corrected from the start of its ten minutes" {
+  with_steady_river(() => {
+    report_level("manaus", "03-01T08:00", "19.9")
+    report_level("manaus", "03-01T08:09", "20")
+    sail_east("ana", "03-01T08:09", [5])
+    expect depth_at_west() == "5.10 1h00m 1h00m"
+  })
+}
+
 test "soundings are compared at a common level" {
   with_steady_river(() => {
     report_level("manaus", "02-25T09:00", "23")

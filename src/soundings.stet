@@ -16,6 +16,7 @@ pub fn is_expired(taken: Moment, now: Moment) -> Bool { now - taken >= lifetime 
 // that time is then corrected and expires together, so only the shallowest has to be kept.
 pub fn period_start(taken: Moment) -> Moment {
   claim result <= taken and taken - result < 10m
+  claim if taken >= Moment.epoch() { result.micros() % 600_000_000 == 0 }
 
   taken.round_down(10m)
 }

@@ -284,6 +284,17 @@ pub fn State.record_level(edit self, gauge: Name, report: Report, now: Moment) {
   claim @levels.differs_only_at(old @levels, (gauge, report.taken))
   claim identical(@soundings, old @soundings)
 
+  // It's refused only for its time, for want of room, or because the gauge has said otherwise.
+  claim if fails {
+    report.taken - now > 5m
+      or now - report.taken >= 30 * 24h
+      or @levels.count_under(gauge) >= 50_000
+      or any taken: Moment {
+        @levels.row((gauge, taken)) is some(height)
+          and not levels.is_plausible(report, Report { taken, height })
+      }
+  }
+
   if report.taken > now + max_clock_skew { fail Refusal.future }
   if now - report.taken >= level_lifetime { fail Refusal.expired }
 
@@ -291,6 +302,7 @@ pub fn State.record_level(edit self, gauge: Name, report: Report, now: Moment) {
   earlier = first_report(@levels.all().under(gauge).before(key).reversed())
   later = first_report(@levels.all().under(gauge).after(key))
   for neighbor in [earlier, later] {
+    prove if neighbor is some(other) { @levels.row((gauge, other.taken)) == other.height }
     if neighbor is some(other) and not levels.is_plausible(report, other) { fail Refusal.jump }
   }
 
@@ -334,6 +346,6 @@ spec fn State.is_history_of(self, gauge: Name, history: History?, now: Moment) -
 }
 
 fn first_report(take rows: store.Iter<(Name, Moment), Height>) -> Report? {
-  row = try rows.next()
-  Report { taken: row.key().1, height: row.value() }
+  (key, height) = try rows.limit(1).to_list().first()
+  Report { taken: key.1, height }
 }
