@@ -101,8 +101,8 @@ pub fn tallies_of(evidence: Evidence) -> Tallies {
 }
 
 fn readings_by_cell(evidence: Evidence) -> Map<Cell, List<Reading>> {
-  claim every cell, readings in result {
-    every reading in readings {
+  claim every cell, group in result {
+    every reading in group {
       reading.cell == cell and any (boat, sounding) in evidence.soundings {
         evidence.reading_of(boat, sounding) == reading
       }
@@ -115,9 +115,16 @@ fn readings_by_cell(evidence: Evidence) -> Map<Cell, List<Reading>> {
     }
   }
 
-  evidence.soundings
-    .filter_map(((boat, sounding)) => evidence.reading_of(boat, sounding))
-    .group_by(reading => reading.cell)
+  readings =
+    evidence.soundings.filter_map(((boat, sounding)) => evidence.reading_of(boat, sounding))
+  by_cell = readings.group_by(reading => reading.cell)
+
+  // Grouping loses none of them.
+  prove every reading in readings {
+    by_cell.has(reading.cell) and by_cell[reading.cell].has(reading)
+  }
+
+  by_cell
 }
 
 // Returns none if the sounding has expired, or its cell has no gauge that's reporting.
@@ -148,6 +155,7 @@ fn Evidence.reading_of(self, boat: Name, sounding: Sounding) -> Reading? {
 fn water_of(readings: [Reading], tallies: Tallies) -> Water? {
   claim (result is not none) == is_vouched_for(readings, tallies)
   claim if result is some(water) { sums_up(water, readings, tallies) }
+  claim never panics
 
   trusted = readings.filter(reading => crosscheck.standing(tallies, reading.boat).is_trusted)
   visited = (try trusted.max_by(reading => reading.taken)).taken

@@ -170,7 +170,6 @@ fn Tally.add_crossing(edit self, own: Meters, depths: [Meters]) {
   found_more = depths.size - depths.partition_point(depth => depth <= own + tolerance)
   prove found_less == depths.count(depth => depth < own - 1)
   proof counts_the_tail(depths, own + 1, depths.size - found_more)
-  prove found_less + found_more <= others
   if 2 * found_less > others {
     @deep += 1
   } else if 2 * found_more <= others {

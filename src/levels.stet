@@ -102,6 +102,11 @@ pub fn History.level_at(self, time: Moment) -> Level {
     }
 
   next = @reports.partition_point(report => report.taken <= time)
+
+  // The reports are in order, so the nearest is on one side of `next` or the other.
+  prove every i in 0..next { @reports[i].taken <= @reports[next - 1].taken }
+  prove every i in next..@reports.size { @reports[next].taken <= @reports[i].taken }
+
   if next == 0 { return drifted(@reports[0], time) }
   before = @reports[next - 1]
   after = @reports.get(next) else return drifted(before, time)

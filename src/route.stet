@@ -88,7 +88,6 @@ pub fn find(chart: Chart, from: Cell, to: Cell) -> Route fails Refusal {
   least_depth = most_water(chart, from, to) else fail Refusal.unmeasured
   if least_depth <= 0 { fail Refusal.dry }
   cells = easiest_way(chart, from, to, least_depth)
-  prove every cell in cells { chart.has(cell) }
   shallowest = cells.min_by(cell => chart[cell].depth) else panic("a way has a cell")
   Route { cells, shallowest, depth: chart[shallowest].depth }
 }

@@ -89,12 +89,7 @@ pub fn State.remove_expired(edit self, now: Moment, limit: Size) -> Size {
     invariant @keeps_fresh_soundings(old self, now)
 
     expired = @expired_soundings(boat, now, limit - removed)
-    for key in expired {
-      invariant @keeps_fresh_soundings(old self, now)
-
-      @soundings.remove(key)
-    }
-
+    for key in expired { @soundings.remove(key) }
     removed += expired.size
   }
 
@@ -102,12 +97,7 @@ pub fn State.remove_expired(edit self, now: Moment, limit: Size) -> Size {
     invariant @keeps_fresh_levels(old self, now)
 
     expired = @expired_levels(gauge, now, limit - removed)
-    for key in expired {
-      invariant @keeps_fresh_levels(old self, now)
-
-      @levels.remove(key)
-    }
-
+    for key in expired { @levels.remove(key) }
     removed += expired.size
   }
 
@@ -190,12 +180,6 @@ pub fn State.record_upload(
     invariant every i in 0..index {
       is_listed(skipped, i + 1) or (upload[i] is some(sounding) and @holds(boat, sounding))
     }
-
-    invariant every skip in skipped {
-      1 <= skip.line <= upload.size and not is_usable(upload[skip.line - 1], river, now)
-    }
-
-    invariant every key: SoundingKey { @comes_from(old self, key, boat, upload, river, now) }
 
     {
       sounding = line else fail Refusal.bad

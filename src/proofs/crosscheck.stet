@@ -13,11 +13,6 @@ proof fn counts_the_tail(depths: [Meters], limit: Meters, at: Int) {
   require at == 0 or depths[at - 1] <= limit
   require at == depths.size or depths[at] > limit
   claim depths.count(depth => depth > limit) == depths.size - at
-
-  prove every i in 0..at { depths[i] <= limit }
-  prove every i in at..depths.size { depths[i] > limit }
-  prove depths[..at].count(depth => depth > limit) == 0
-  prove depths[at..].count(depth => depth > limit) == depths.size - at
 }
 
 proof fn two_are_deeper(votes: [MapEntry<Name, Meters>], own: Meters) {
@@ -34,15 +29,7 @@ proof fn shallow_cell_is_contradicted(readings: [Reading], ignored: Set<Name>, b
   }
 
   votes = votes_in(readings, ignored)
-  if votes.get(boat) is some(own) {
-    two_are_deeper(votes.entry_list(), own)
-    prove every vote in votes.entry_list() {
-      if vote.value > own + 1 {
-        is_deeper_than(readings, vote.key, boat)
-          and any reading in readings { reading.boat == vote.key }
-      }
-    }
-  }
+  if votes.get(boat) is some(own) { two_are_deeper(votes.entry_list(), own) }
 }
 
 proof fn shallow_cells_are_contradicted(cells: [MapEntry<Cell, List<Reading>>], boat: Name) {

@@ -72,14 +72,7 @@ proof fn rise_between(
   claim has_risen_by(history.reports, later.low.units - earlier.high.units)
 
   reports = history.reports
-  prove a <= b
-  if a == b {
-    if 0 < a < reports.size and spans(reports[a - 1], reports[a], from) {
-      line_keeps_falling(reports[a - 1], reports[a], from, to, earlier, later)
-    }
-  } else {
-    i = if a > 0 and reports[a - 1].height <= earlier.high { a - 1 } else { a }
-    j = if b < reports.size and reports[b].height >= later.low { b } else { b - 1 }
-    prove reports[i].height <= earlier.high and later.low <= reports[j].height
+  if a == b and 0 < a < reports.size and spans(reports[a - 1], reports[a], from) {
+    line_keeps_falling(reports[a - 1], reports[a], from, to, earlier, later)
   }
 }
