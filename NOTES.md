@@ -6,6 +6,11 @@ The spec is a brief, so these were decided here. Someone who knows the river sho
 - **What makes a shallow reading credible?** Every reading is, unless other boats consistently
   contradict its boat *and* a trusted boat has sounded the same cell since. So a sounder that reads
   too shallow lowers the stated depths until the next boat passes, which is the safer mistake.
+  But two sounders that read too deep by the same amount outvote an honest third, and set its shoals
+  aside, if no other boats cross them.
+- **Is ten minutes fine enough?** A sounding is corrected from the start of its ten minutes, so a rise
+  within them counts as extra water. If the gauge goes from 19.90 at 08:00 to 20.00 at 08:09, then 5 m
+  sounded at 08:09 is told as 5.10. That's millimeters on a seasonal rise, but more on a tide.
 - **Which gauge speaks for a place?** The nearest in a straight line. At a confluence that may be on
   the other river, and tides aren't modeled.
 - **What should a full server do?** It refuses uploads, rather than drop evidence that hasn't expired.
@@ -35,4 +40,5 @@ The spec is a brief, so these were decided here. Someone who knows the river sho
 - Boats that read shallow are left out when the others are judged. A standing comes only from
   unexpired soundings, so a boat whose sounder is repaired recovers within 14 days.
 - Of the ways that have the most water, the route is the cheapest, where a cell of depth d costs
-  1 + (5 m / d)². So it keeps to the channel, but doesn't wander for a few centimeters.
+  1 + (5 m / d)², rounded down to a thousandth. So it keeps to the channel, but doesn't wander for a
+  few centimeters.

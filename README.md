@@ -82,24 +82,74 @@ full server a query took 0.6 to 2.5 s, or 4.6 s for a route through every cell, 
 625 MB, so give it 1 GB.
 
 ## What's proved
-These hold for every chart and every list of soundings, whenever the code returns an answer.
+These hold for all inputs and all stored data, whenever the code returns an answer. They take the
+word of Stet's libraries for what the store, the token check and a connection do.
+
+**Who reports** ([talk.stet](src/talk.stet), [access.stet](src/access.stet))
+- A report is stored only under the name that the connection's latest sign-in gave, which is the owner
+  of its token: a boat for soundings, and a gauge for a level. So after a failed sign-in nothing is
+  stored. `BOATS` isn't answered without a sign-in.
+
+**What's stored** ([state.stet](src/state.stet))
+- An upload gets `OK` only once the store has confirmed it. Each line is then listed as skipped, or
+  stored at no more than its depth. A line is skipped only if it's unreadable, in the future, expired
+  or far from every gauge, and an upload is refused as `full` only past the limits above.
+- An upload only adds soundings of its own boat, or makes them shallower. Lines that are stored
+  already change nothing.
+- No change, whoever makes it, deepens a stored sounding or removes one before it expires. That's
+  checked on every write too.
+- A level that gets `OK` is stored, and isn't swept away for 30 days.
+
+**The river's level** ([levels.stet](src/levels.stet), [river.stet](src/river.stet))
+- A cell follows its nearest gauge within 2.25 degrees, with all of that gauge's stored reports. The
+  level at any time is interpolated or given a margin just as NOTES.md says.
+- A sounding is corrected by the least that the river can have risen within those margins, from the
+  start of the sounding's ten minutes until now. For a sounding in the past, that never adds more
+  water than the gauge has reported rising. Whether the real river kept within the margins can't be
+  proved.
+
+**Boats** ([voting.stet](src/voting.stet))
+- Every boat's counts and standing are exactly what the rules here and in NOTES.md give, for any
+  number of boats.
+- A boat `reads_shallow` only if, in at least 8 cells, two other boats both found over a meter more.
+
+**The chart** ([chart.stet](src/chart.stet), [queries.stet](src/queries.stet))
+- A cell is charted only if the store has a trusted boat's sounding of it from less than 14 days ago,
+  and always is if its gauge is reporting too.
+- Its depth is that of one corrected sounding. No unexpired line that an upload stored shows less once
+  it's corrected, except those set aside as above.
+
+**The route** ([route.stet](src/route.stet), [grid.stet](src/grid.stet))
 - A route runs from one landing to the other, edge to edge, through charted cells alone. Its stated
-  depth is exactly that of its shallowest cell, and is above zero. No other way has more water, and a
-  route is refused only if no way has any ([route.stet](src/route.stet)).
-- A cell is charted only if a trusted boat sounded it less than 14 days ago, and always is if its
-  gauge is reporting too. Its depth is that of one corrected sounding, and no unexpired sounding shows
-  less, except those set aside as above ([chart.stet](src/chart.stet)).
-- Two positions within half a cell of each other are in cells that are the same or touch
-  ([grid.stet](src/grid.stet)).
+  depth is exactly that of its shallowest cell, and is above zero. No other way has more water, and
+  none with as much is cheaper.
+- The search always ends with a route or a refusal, and refuses only if no way has any water. That
+  leaves out overflow for cells far off the globe or thousands of kilometers deep, which the protocol
+  doesn't accept.
+- Two positions within half a cell of each other are in cells that are the same or touch.
 
-One rule is checked on every write: a stored sounding is never deepened, or removed before it expires.
+**The reply** ([queries.stet](src/queries.stet), [talk.stet](src/talk.stet))
+- An `OK` to `ROUTE` has that route's depth, its shallowest and stalest cells, and each of its cells
+  in order with its charted depth. An `OK` to `DEPTH` has the chart's depth for the cell. Those lines
+  are what's sent.
 
-The rest is only tested. That includes the correction for the river's level, choosing a cell's gauge,
-which boats are trusted, the choice among routes that are equally deep, that the search always ends
-with an answer, passing stored soundings to the chart and the route to the reply, sign-in, and that
-confirmed uploads survive a crash.
+### Where the proofs stop
+That a gauge's reports come from the store in order is checked at each query. The rest is only tested:
+- Reading requests and an upload's lines, finding a landing by its name, and writing positions,
+  lengths and ages as text.
+- That a query is given the latest saved data and the present time, and a report the present time.
+- That confirmed reports survive a crash, a power loss or a failing disk, and that uploads made at
+  the same time all count.
+- That a right token is accepted, that a level which jumps is refused, and that expired data is removed.
+- The replies to `LANDINGS`, `GAUGES` and `BOATS`, the `ERR` lines, and when a connection is closed.
+- That a stranger's replies and the log give away no token, and the replies no boat's name.
+- That drawing the chart and writing a reply end with an answer, and the time and memory they take.
+
+The tests also compare the replies with a plain version's, for drawn fleets with faulty sounders
+([fleet.tests](src/fleet.tests)). All of their data is made up.
 
 ## The code
 In src/, `talk` handles a connection, with `protocol` and `access`. `state` stores reports as they
 came, and `sweep` removes old ones. `queries` answers from them: `levels` and `crosscheck` feed
-`chart`, and `route` searches it.
+`chart`, and `route` searches it. `voting` has the rules that `crosscheck` is proved to follow, and
+src/proofs/ has the lemmas.
