@@ -98,7 +98,7 @@ word of Stet's libraries for what the store, the token check and a connection do
   already change nothing.
 - No change, whoever makes it, deepens a stored sounding or removes one before it expires. That's
   checked on every write too.
-- A level that gets `OK` is stored, and isn't swept away for 30 days.
+- A level that gets `OK` is stored, and isn't swept away until it's 30 days old.
 
 **The river's level** ([levels.stet](src/levels.stet), [river.stet](src/river.stet))
 - A cell follows its nearest gauge within 2.25 degrees, with all of that gauge's stored reports. The
