@@ -330,6 +330,21 @@ test "a boat that reads deep opens no water by itself" {
   })
 }
 
+test "a boat that reads deep is still doubted when the gauge where it was caught goes silent" {
+  with_steady_river(() => {
+    sail_east("ana", "03-01T07:00", [8; 10])
+    sail_east("bela", "03-01T07:00", [5; 10])
+    move_clock(49h)
+
+    sign_in("itacoatiara")
+    report_level("itacoatiara", "03-03T10:00", "9")
+    expect send("ana", "UPLOAD 1\n2027-03-03T10:00:00Z -3.15 -58.44 8") == "OK 0"
+    expect send("captain", "DEPTH -3.15 -58.44") == "ERR unmeasured"
+    expect send("cida", "BOATS") == "OK 2\nana doubted 0 10 0\nbela unchecked 0 0 0"
+    expect depth_at_west() == "ERR unmeasured"
+  })
+}
+
 test "a boat that reads shallow is believed until a trusted boat has been there since" {
   with_steady_river(() => {
     for boat in ["ana", "bela"] { sail_east(boat, "03-01T06:00", [8; 10]) }
