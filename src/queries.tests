@@ -166,6 +166,18 @@ test "from a fleet's uploads to the replies, all is as in a plain version" (seed
   check_fleet(seed)
 }
 
+type Hours = Int where 0 <= it <= 240
+
+// The samples are under four days old, so none expires while the gauges are silent.
+test "standings don't change while nothing is reported and nothing expires" (
+  seed: u64,
+  silence: Hours,
+) {
+  samples = fleet.sail(seed).map(sample => Sample { ..sample, days_ago: sample.days_ago % 4 })
+  state = state_after(samples)
+  expect boats(state, fleet_river, today + 1h * silence) == boats(state, fleet_river, today)
+}
+
 // Without this, a change to how fleets are drawn could leave every boat trusted.
 test "the same holds for fleets in which boats get every standing, and shoals are set aside" {
   var standings = Set<Text>(), cells_set_aside = 0
