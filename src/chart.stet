@@ -10,13 +10,14 @@ import ./units { Meters, Name }
 pub data Evidence {
   now: Moment,
   river: River,
-  histories: List<History?>,          // for each of the river's gauges, or none if it's silent
+  histories: List<History?>,  // for each of the river's gauges, or none if it has no reports
   soundings: List<(Name, Sounding)>,  // each with its boat
 } where histories.size == river.gauges.size
 
 // The reports of the gauge that speaks for a cell, or none if it has no gauge that's reporting.
 pub spec fn Evidence.history_for(self, cell: Cell) -> History? {
-  try @histories.get(try @river.gauge_for(cell))
+  history = try try @histories.get(try @river.gauge_for(cell))
+  if history.is_reporting(@now) { history } else { none }
 }
 
 // What's known of a cell.
@@ -42,7 +43,85 @@ pub fn draw(evidence: Evidence) -> Chart {
     }
   }
 
-  // Its depth is what one sounding of it shows, and never a blend.
+  // Its depth is never a blend. It's one sounding, plus the least that the river has risen since.
+  claim every cell, water in result {
+    evidence.history_for(cell) is some(history) and any (_, sounding) in evidence.soundings {
+      sounding.cell == cell
+        and sounding.taken == water.sounded
+        and evidence.now - sounding.taken < 14 * 24h
+        and water.depth == sounding.depth + history.least_rise(sounding.taken, evidence.now)
+    }
+  }
+
+  // No sounding shows less, unless its boat is outvoted and a trusted one has been there since.
+  claim every (boat, sounding) in evidence.soundings {
+    if evidence.now - sounding.taken < 14 * 24h
+        and evidence.history_for(sounding.cell) is some(history)
+        and result.get(sounding.cell) is some(water) {
+      water.depth.units
+          <= sounding.depth.units + history.least_rise(sounding.taken, evidence.now).units
+        or (crosscheck.standing(tallies, boat) is :reads_shallow and sounding.taken < water.visited)
+    }
+  }
+
+  // Nothing that a trusted boat has sounded is left out, or is later than the cell's last visit.
+  claim every (boat, sounding) in evidence.soundings {
+    if evidence.now - sounding.taken < 14 * 24h
+        and evidence.history_for(sounding.cell) is not none
+        and crosscheck.standing(tallies, boat).is_trusted {
+      result.get(sounding.cell) is some(water) and sounding.taken <= water.visited
+    }
+  }
+
+  at_todays_level(draw_at_zero(evidence), evidence)
+}
+
+fn at_todays_level(at_zero: Chart, evidence: Evidence) -> Chart {
+  claim every cell, water in result {
+    at_zero.get(cell) is some(base)
+      and evidence.level_now(cell) is some(level)
+      and water.depth.units == base.depth.units + level.units
+      and water.sounded == base.sounded
+      and water.visited == base.visited
+  }
+
+  claim every cell, _ in at_zero {
+    if evidence.level_now(cell) is not none { result.has(cell) }
+  }
+
+  var chart = Chart()
+  for cell, water in at_zero {
+    level = evidence.level_now(cell) else continue
+    chart[cell] = Water { ..water, depth: water.depth + level }
+  }
+
+  chart
+}
+
+// Returns none if the cell has no gauge that's reporting.
+fn Evidence.level_now(self, cell: Cell) -> Meters? {
+  claim (result is not none) == (@history_for(cell) is not none)
+  claim if result is some(level) and @history_for(cell) is some(history) {
+    level == history.level_at(@now).low
+  }
+
+  history = try @histories[try @river.gauge_for(cell)]
+  history.current_level(@now)
+}
+
+// The chart as it would be if every gauge stood at zero.
+fn draw_at_zero(evidence: Evidence) -> Chart {
+  spec tallies = tallies_of(evidence)
+
+  claim every cell, water in result {
+    any (boat, sounding) in evidence.soundings {
+      sounding.cell == cell
+        and sounding.taken == water.visited
+        and evidence.now - sounding.taken < 14 * 24h
+        and crosscheck.standing(tallies, boat).is_trusted
+    }
+  }
+
   claim every cell, water in result {
     any (boat, sounding) in evidence.soundings {
       evidence.reading_of(boat, sounding)
@@ -50,7 +129,6 @@ pub fn draw(evidence: Evidence) -> Chart {
     }
   }
 
-  // No sounding shows less, unless its boat is outvoted and a trusted one has been there since.
   claim every (boat, sounding) in evidence.soundings {
     if evidence.reading_of(boat, sounding) is some(reading)
         and result.get(sounding.cell) is some(water) {
@@ -59,7 +137,6 @@ pub fn draw(evidence: Evidence) -> Chart {
     }
   }
 
-  // Nothing that a trusted boat has sounded is left out, or is later than the cell's last visit.
   claim every (boat, sounding) in evidence.soundings {
     if evidence.reading_of(boat, sounding) is not none
         and crosscheck.standing(tallies, boat).is_trusted {
@@ -127,7 +204,7 @@ fn readings_by_cell(evidence: Evidence) -> Map<Cell, List<Reading>> {
   by_cell
 }
 
-// Returns none if the sounding has expired, or its cell has no gauge that's reporting.
+// Returns none if the sounding has expired, or its cell has no gauge with any reports.
 fn Evidence.reading_of(self, boat: Name, sounding: Sounding) -> Reading? {
   // Whether a sounding counts never depends on its depth or its boat.
   claim (result is not none)
@@ -138,16 +215,16 @@ fn Evidence.reading_of(self, boat: Name, sounding: Sounding) -> Reading? {
     reading.boat == boat and reading.cell == sounding.cell and reading.taken == sounding.taken
   }
 
-  // A reading is its sounding, plus the least that the river has risen since at the cell's gauge.
+  // A reading is its sounding, less the highest that the cell's gauge can have stood at the time.
   claim if result is some(reading) {
     @river.gauge_for(sounding.cell) is some(gauge)
       and @histories[gauge] is some(history)
-      and reading.depth == sounding.depth + history.least_rise(sounding.taken, @now)
+      and reading.depth == sounding.depth - history.level_at(sounding.taken).high
   }
 
   if soundings.is_expired(sounding.taken, @now) { return none }
   history = try @histories[try @river.gauge_for(sounding.cell)]
-  depth = sounding.depth + history.least_rise(sounding.taken, @now)
+  depth = sounding.depth - history.level_at(sounding.taken).high
   Reading { boat, taken: sounding.taken, cell: sounding.cell, depth }
 }
 

@@ -21,17 +21,24 @@ pub data Level { low: Meters, high: Meters }
 pub type History { pub readonly reports: List<Report> }
   where reports.size > 0, every i in 1..reports.size { reports[i - 1].taken < reports[i].taken }
 
-// Returns none if there's no report from the last two days.
-pub fn History.if_current(take reports: List<Report>, now: Moment) -> History? {
-  claim (result is not none) == any report in old reports { now - report.taken <= 48h }
-  claim if result is some(history) { history.reports == old reports }
-
-  latest = try reports.last()
-  history = History { reports }
-  if latest.is_current(now) { history } else { none }
+pub fn History.if_any(take reports: List<Report>) -> History? {
+  if reports.is_empty() { none } else { History { reports } }
 }
 
-// The least that the river can have risen between two times, which is negative for a fall.
+// The lowest that the river can stand now, or none if there's no report from the last two days.
+pub fn History.current_level(self, now: Moment) -> Meters? {
+  claim (result is not none) == @is_reporting(now)
+  claim if result is some(level) { level == @level_at(now).low }
+
+  if @reports[@reports.size - 1].is_current(now) { @level_at(now).low } else { none }
+}
+
+pub spec fn History.is_reporting(self, now: Moment) -> Bool {
+  any report in @reports { now - report.taken <= 48h }
+}
+
+// The least that the river can have risen between two times, which is negative for a fall. Only
+// claims use this: the chart goes by way of the gauge's zero, and is proved to add just as much.
 pub fn History.least_rise(self, from: Moment, to: Moment) -> Meters {
   claim result == @level_at(to).low - @level_at(from).high
 

@@ -21,9 +21,10 @@ test "outside the reports, or in a long gap, the level is less sure with each ho
 }
 
 test "a gauge has to have reported in the last two days" {
-  expect History.if_current([], at(0h)) is none
-  expect History.if_current([report(0h, 20)], at(48h)) is not none
-  expect History.if_current([report(0h, 20)], at(48h + 1s)) is none
+  history = History { reports: [report(0h, 20)] }
+  expect History.if_any([]) is none
+  expect history.current_level(at(48h)) == 19.04
+  expect history.current_level(at(48h + 1s)) is none
 }
 
 test "a river can move a meter, and 10 cm more each hour" {

@@ -6,8 +6,9 @@ pub const lifetime = 14 * 24h
 
 pub data Sounding { taken: Moment, cell: Cell, depth: Depth }
 
-// A sounding that hasn't expired, with the depth that it would show now. That's negative if the
-// river has since dropped below the bed.
+// A sounding that hasn't expired, with the depth that it would show if its gauge stood at zero.
+// That's negative if the bed is higher. Boats are compared at this level, which needs no recent
+// report.
 pub data Reading { boat: Name, taken: Moment, cell: Cell, depth: Meters }
 
 pub fn is_expired(taken: Moment, now: Moment) -> Bool { now - taken >= lifetime }

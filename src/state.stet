@@ -66,12 +66,12 @@ pub fn State.evidence(self, river: River, now: Moment) -> Evidence {
     }
   }
 
-  claim every i, gauge in river.gauges { @is_history_of(gauge.name, result.histories[i], now) }
+  claim every i, gauge in river.gauges { @is_history_of(gauge.name, result.histories[i]) }
 
   Evidence {
     now,
     river,
-    histories: river.gauges.map(gauge => @history(gauge.name, now)),
+    histories: river.gauges.map(gauge => @history(gauge.name)),
     soundings: @soundings.all().map(row => {
       (boat, taken, cell) = row.key()
       (boat, Sounding { taken, cell, depth: row.value() })
@@ -299,9 +299,8 @@ pub fn State.latest_report(self, gauge: Name) -> Report? {
   first_report(@levels.all().under(gauge).reversed())
 }
 
-// Returns none if the gauge has gone silent.
-fn State.history(self, gauge: Name, now: Moment) -> History? {
-  claim @is_history_of(gauge, result, now)
+fn State.history(self, gauge: Name) -> History? {
+  claim @is_history_of(gauge, result)
 
   rows = @levels.all().under(gauge).to_list()
   prove every (key, height) in rows { key.0 == gauge and @levels.row(key) == height }
@@ -309,23 +308,21 @@ fn State.history(self, gauge: Name, now: Moment) -> History? {
     if @levels.row((gauge, taken)) is some(height) { rows.has(((gauge, taken), height)) }
   }
 
-  History.if_current(rows.map(((key, height)) => Report { taken: key.1, height }), now)
+  History.if_any(rows.map(((key, height)) => Report { taken: key.1, height }))
 }
 
-// Whether a history has just the gauge's stored reports, or is none if the last is over 48 hours
-// old.
-spec fn State.is_history_of(self, gauge: Name, history: History?, now: Moment) -> Bool {
+// Whether a history has just the gauge's stored reports, or is none if there aren't any.
+spec fn State.is_history_of(self, gauge: Name, history: History?) -> Bool {
   match history {
     some(found) => (every report in found.reports {
       @levels.row((gauge, report.taken)) == report.height
     })
-      and (any report in found.reports { now - report.taken <= 48h })
       and every taken: Moment {
         if @levels.row((gauge, taken)) is some(height) {
           found.reports.has(Report { taken, height })
         }
       }
-    none => every taken: Moment { @levels.row((gauge, taken)) is none or now - taken > 48h }
+    none => every taken: Moment { @levels.row((gauge, taken)) is none }
   }
 }
 
