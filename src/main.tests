@@ -360,6 +360,19 @@ test "a boat that reads shallow is believed until a trusted boat has been there 
   })
 }
 
+// The river never moves, but the gauge was down for five days, and Ana sailed in the middle of
+// them.
+test "a boat isn't outvoted, nor its shoal set aside, because the gauge was down when it sailed" {
+  with_steady_river(() => {
+    report_level("manaus", "02-22T09:00", "20")
+    sail_east("ana", "02-25T09:00", [3] + List.filled(10, 8))
+    for boat in ["bela", "cida"] { sail_east(boat, "03-01T08:00", [8; 11]) }
+    expect depth_at_west() == "1.74 96h00m 1h00m"
+    expect send("cida", "BOATS")
+      == "OK 3\nana confirmed 10 0 1\nbela confirmed 11 0 0\ncida confirmed 11 0 0"
+  })
+}
+
 test "a captain gets the route, its shallowest spot and the age of its evidence" {
   with_steady_river(() => {
     sail_east("ana", "02-28T09:00", [6, 3, 7, 8])
