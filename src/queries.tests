@@ -197,3 +197,55 @@ test "the same holds for fleets in which boats get every standing, and shoals ar
   expect standings.size == 4
   expect cells_set_aside >= 20
 }
+
+// ## A gauge that misses reports
+
+// In centimeters an hour. It's as fast as NOTES.md's margins allow.
+type HourlyRise = Int where -2 <= it <= 2
+type FreshDays = Int where 0 <= it <= 13
+type SounderError = Int where -300 <= it <= 300
+type Trip { days_ago: FreshDays, error: Int = 0 }
+
+// Boats sound the same ten cells, which are 10 m deep today. The gauge reports on these days alone.
+fn boats_after(trips: [Trip], hourly_rise: HourlyRise, reported: [Days]) -> List<Text> {
+  river = River { gauges: [Place { name: "shore", cell: cell_at(0) }], landings: [] }
+  var state = State.new()
+  for days_ago in reported {
+    height = Meters.units(2_000 - 24 * days_ago * hourly_rise)
+    state.record_level("shore", Report { taken: today - 24h * days_ago, height }, today)
+  }
+
+  for boat, trip in trips {
+    taken = today - 24h * trip.days_ago
+    depth = Meters.units(1_000 - 24 * trip.days_ago * hourly_rise + trip.error)
+    upload = List.filled_by(10, cell => some(Sounding { taken, cell: cell_at(cell), depth }))
+    expect state.record_upload("boat-{boat}", upload, river, today).is_empty()
+  }
+
+  boats(state, river, today)
+}
+
+test "whichever reports a gauge misses, a true sounder is never counted as shallow" (
+  sailed: List<FreshDays>,
+  hourly_rise: HourlyRise,
+  reported: List<Days>,
+) {
+  lines = boats_after(sailed.map(days_ago => Trip { days_ago }), hourly_rise, reported)
+  expect lines.size == if sailed.size < 2 or reported.is_empty() { 0 } else { sailed.size }
+  for line in lines { expect line.words().last() == "0" }
+}
+
+test "on a steady river, missed reports neither accuse a true sounder nor excuse a deep one" (
+  first: FreshDays,
+  second: FreshDays,
+  error: SounderError,
+  reported: Days,
+  also_reported: List<Days>,
+) {
+  trips = [Trip { days_ago: first }, Trip { days_ago: second, error }]
+  expect boats_after(trips, 0, [reported] + also_reported) == match error {
+    -100..=100 => ["boat-0 confirmed 10 0 0", "boat-1 confirmed 10 0 0"]
+    101..=300 => ["boat-0 unchecked 0 0 0", "boat-1 doubted 0 10 0"]
+    else => ["boat-0 doubted 0 10 0", "boat-1 unchecked 0 0 0"]
+  }
+}
