@@ -28,15 +28,16 @@ The spec is a brief, so these were decided here. Someone who knows the river sho
 
 ## Other rules
 - Between two reports at most 48 hours apart, a gauge's level is interpolated. Elsewhere it's the
-  nearest report, give or take 2 cm for each whole hour, and the end that means less water is used.
+  nearest report, give or take 2 cm for each whole hour, and a captain is told the end with less water.
 - A level is refused if it differs from the gauge's report before or after it by more than 1 m plus
   10 cm for each whole hour between them. A report for the same time replaces the earlier one.
 - A sounding is dated from the start of its ten minutes, so it can expire that much early.
 - A sender's clock may be 5 minutes ahead. A later time is refused.
 - A failed sign-in also ends the one before it on that connection.
-- In a crossing, each boat counts once, with its shallowest corrected sounding. It's deep if it's over
-  1 m deeper than most of the others, and shallow if it's over 1 m shallower than most, who must be
-  at least two. For a boat that's shallower than the only other one, the crossing isn't counted.
+- In a crossing, each boat counts once, with its shallowest sounding, corrected by the middle of the
+  level's range. It's deep if it's over 1 m deeper than most of the others, and shallow if it's over
+  1 m shallower than most. A shallow crossing is counted only if those boats are at least two, and it
+  would be shallow wherever the river stood in its range.
 - Boats that read shallow are left out when the others are judged. A standing comes only from
   unexpired soundings, so a boat whose sounder is repaired recovers within 14 days.
 - Crossings still count while their gauge is silent, as long as one of its reports is kept, which is

@@ -111,7 +111,8 @@ word of Stet's libraries for what the store, the token check and a connection do
 **Boats** ([voting.stet](src/voting.stet))
 - Every boat's counts and standing are exactly what the rules here and in NOTES.md give, for any
   number of boats.
-- A boat `reads_shallow` only if, in at least 8 cells, two other boats both found over a meter more.
+- A boat `reads_shallow` only if, in at least 8 cells, two other boats both found over a meter more,
+  wherever the river stood within its margins.
 
 **The chart** ([chart.stet](src/chart.stet), [queries.stet](src/queries.stet))
 - A cell is charted only if the store has a trusted boat's sounding of it from less than 14 days ago,

@@ -73,6 +73,15 @@ pub fn draw(evidence: Evidence) -> Chart {
     }
   }
 
+  // Wherever a gauge is reporting, each unexpired sounding has a reading and a level to go with it.
+  prove every (boat, sounding) in evidence.soundings {
+    if evidence.now - sounding.taken < 14 * 24h
+        and evidence.history_for(sounding.cell) is not none {
+      evidence.reading_of(boat, sounding) is not none
+        and evidence.level_now(sounding.cell) is not none
+    }
+  }
+
   at_todays_level(draw_at_zero(evidence), evidence)
 }
 
@@ -124,15 +133,17 @@ fn draw_at_zero(evidence: Evidence) -> Chart {
 
   claim every cell, water in result {
     any (boat, sounding) in evidence.soundings {
-      evidence.reading_of(boat, sounding)
-        == Reading { boat, taken: water.sounded, cell, depth: water.depth }
+      evidence.reading_of(boat, sounding) is some(reading)
+        and reading.cell == cell
+        and reading.taken == water.sounded
+        and reading.depth.least == water.depth
     }
   }
 
   claim every (boat, sounding) in evidence.soundings {
     if evidence.reading_of(boat, sounding) is some(reading)
         and result.get(sounding.cell) is some(water) {
-      water.depth <= reading.depth
+      water.depth <= reading.depth.least
         or (crosscheck.standing(tallies, boat) is :reads_shallow and sounding.taken < water.visited)
     }
   }
@@ -215,16 +226,16 @@ fn Evidence.reading_of(self, boat: Name, sounding: Sounding) -> Reading? {
     reading.boat == boat and reading.cell == sounding.cell and reading.taken == sounding.taken
   }
 
-  // A reading is its sounding, less the highest that the cell's gauge can have stood at the time.
+  // A reading is its sounding, less the level of the cell's gauge at the time.
   claim if result is some(reading) {
     @river.gauge_for(sounding.cell) is some(gauge)
       and @histories[gauge] is some(history)
-      and reading.depth == sounding.depth - history.level_at(sounding.taken).high
+      and reading.depth == history.level_at(sounding.taken).depth_at_zero(sounding.depth)
   }
 
   if soundings.is_expired(sounding.taken, @now) { return none }
   history = try @histories[try @river.gauge_for(sounding.cell)]
-  depth = sounding.depth - history.level_at(sounding.taken).high
+  depth = history.level_at(sounding.taken).depth_at_zero(sounding.depth)
   Reading { boat, taken: sounding.taken, cell: sounding.cell, depth }
 }
 
@@ -237,8 +248,9 @@ fn water_of(readings: [Reading], tallies: Tallies) -> Water? {
   trusted = readings.filter(reading => crosscheck.standing(tallies, reading.boat).is_trusted)
   visited = (try trusted.max_by(reading => reading.taken)).taken
   credible = readings.filter(reading => is_credible(reading, tallies, visited))
-  shallowest = credible.min_by(reading => reading.depth) else panic("a trusted reading is credible")
-  Water { depth: shallowest.depth, sounded: shallowest.taken, visited }
+  shallowest =
+    credible.min_by(reading => reading.depth.least) else panic("a trusted reading is credible")
+  Water { depth: shallowest.depth.least, sounded: shallowest.taken, visited }
 }
 
 spec fn is_vouched_for(readings: [Reading], tallies: Tallies) -> Bool {
@@ -250,10 +262,10 @@ spec fn sums_up(water: Water, readings: [Reading], tallies: Tallies) -> Bool {
     reading.taken == water.visited and crosscheck.standing(tallies, reading.boat).is_trusted
   })
     and (any reading in readings {
-      reading.taken == water.sounded and reading.depth == water.depth
+      reading.taken == water.sounded and reading.depth.least == water.depth
     })
     and every reading in readings {
-      (water.depth <= reading.depth or not is_credible(reading, tallies, water.visited))
+      (water.depth <= reading.depth.least or not is_credible(reading, tallies, water.visited))
         and (reading.taken <= water.visited
           or not crosscheck.standing(tallies, reading.boat).is_trusted)
     }

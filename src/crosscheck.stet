@@ -1,6 +1,6 @@
 // Checks boats against each other in the cells that more than one of them has sounded.
 import ./grid { Cell }
-import ./soundings { Reading }
+import ./soundings { Estimate, Reading }
 import ./units { Meters, Name }
 
 part voting, proofs/crosscheck
@@ -100,10 +100,10 @@ fn tally_without(by_cell: Map<Cell, List<Reading>>, ignored: Set<Name>) -> Talli
   tallies
 }
 
-fn shallowest_by_boat(readings: [Reading], ignored: Set<Name>) -> Map<Name, Meters> {
+fn shallowest_by_boat(readings: [Reading], ignored: Set<Name>) -> Map<Name, Estimate> {
   claim identical(SpecMap.of(result), votes_in(readings, ignored))
 
-  var shallowest = Map<Name, Meters>()
+  var shallowest = Map<Name, Estimate>()
   for at, reading in readings {
     invariant identical(SpecMap.of(shallowest), votes_in(readings[..at], ignored))
 
@@ -111,12 +111,14 @@ fn shallowest_by_boat(readings: [Reading], ignored: Set<Name>) -> Map<Name, Mete
     spec before = SpecMap.of(shallowest)
     if ignored.has(reading.boat) { continue }
     edit depth = shallowest.get_or_insert(reading.boat, reading.depth)
-    depth = min(depth, reading.depth)
+    depth.least = min(depth.least, reading.depth.least)
+    depth.likely = min(depth.likely, reading.depth.likely)
+    depth.most = min(depth.most, reading.depth.most)
     prove identical(
       SpecMap.of(shallowest),
       before.with_entry(
         reading.boat,
-        min(reading.depth, before.get(reading.boat) else reading.depth),
+        shallower_of(reading.depth, before.get(reading.boat) else reading.depth),
       ),
     )
   }
@@ -124,7 +126,7 @@ fn shallowest_by_boat(readings: [Reading], ignored: Set<Name>) -> Map<Name, Mete
   shallowest
 }
 
-fn add_cell(edit tallies: Tallies, shallowest: Map<Name, Meters>) {
+fn add_cell(edit tallies: Tallies, shallowest: Map<Name, Estimate>) {
   claim every boat: Name {
     is_one_more(
       tallies.get(boat) else Tally {},
@@ -134,8 +136,10 @@ fn add_cell(edit tallies: Tallies, shallowest: Map<Name, Meters>) {
   }
 
   if shallowest.size < 2 { return }
-  depths = shallowest.values().sorted()
-  for boat, depth in shallowest {
+  votes = shallowest.entry_list()
+  likely = votes.map(vote => vote.value.likely).sorted()
+  least = votes.map(vote => vote.value.least).sorted()
+  for boat, own in shallowest {
     invariant every other: Name {
       is_one_more(
         tallies.get(other) else Tally {},
@@ -144,38 +148,50 @@ fn add_cell(edit tallies: Tallies, shallowest: Map<Name, Meters>) {
       )
     }
 
-    prove depths.count(other => other < depth - 1)
-      == shallowest.entry_list().count(vote => vote.value < depth - 1)
-    prove depths.count(other => other > depth + 1)
-      == shallowest.entry_list().count(vote => vote.value > depth + 1)
-    tallies.get_or_insert(boat, Tally {}).add_crossing(depth, depths)
+    prove likely.count(depth => depth < own.likely - 1)
+      == votes.count(vote => vote.value.likely < own.likely - 1)
+    prove likely.count(depth => depth > own.likely + 1)
+      == votes.count(vote => vote.value.likely > own.likely + 1)
+    prove least.count(depth => depth > own.most + 1)
+      == votes.count(vote => vote.value.least > own.most + 1)
+    tallies.get_or_insert(boat, Tally {}).add_crossing(own, likely, least)
   }
 }
 
-// `depths` is in order, and has one for each boat that sounded the cell, including this one.
-fn Tally.add_crossing(edit self, own: Meters, depths: [Meters]) {
-  proved require depths.size >= 2 and depths.has(own) and depths.is_sorted()
+// Each list is in order, and has a depth for each boat that sounded the cell, including this one.
+fn Tally.add_crossing(edit self, own: Estimate, likely: [Meters], least: [Meters]) {
+  proved require likely.size >= 2 and likely.is_sorted() and least.is_sorted()
   claim is_one_more(
     self,
     old self,
     verdict_among(
-      depths.size - 1,
-      depths.count(depth => depth < own - 1),
-      depths.count(depth => depth > own + 1),
+      likely.size - 1,
+      likely.count(depth => depth < own.likely - 1),
+      likely.count(depth => depth > own.likely + 1),
+      least.count(depth => depth > own.most + 1),
     ),
   )
 
-  others = depths.size - 1
-  found_less = depths.partition_point(depth => depth < own - tolerance)
-  found_more = depths.size - depths.partition_point(depth => depth <= own + tolerance)
-  prove found_less == depths.count(depth => depth < own - 1)
-  proof counts_the_tail(depths, own + 1, depths.size - found_more)
+  others = likely.size - 1
+  found_less = likely.partition_point(depth => depth < own.likely - tolerance)
+  found_more = count_deeper(likely, own.likely + tolerance)
+  prove found_less == likely.count(depth => depth < own.likely - 1)
   if 2 * found_less > others {
     @deep += 1
   } else if 2 * found_more <= others {
     @agreeing += 1
-  } else if found_more >= 2 {
-    // One boat's word is enough to doubt deep water, but it takes two to doubt a shoal.
+  } else if others >= 2 and 2 * count_deeper(least, own.most + tolerance) > others {
+    // One boat's word is enough to doubt deep water. It takes two to doubt a shoal, and a
+    // difference that the river's level can't explain.
     @shallow += 1
   }
+}
+
+fn count_deeper(depths: [Meters], limit: Meters) -> Size {
+  proved require depths.is_sorted()
+  claim result == depths.count(depth => depth > limit)
+
+  at = depths.partition_point(depth => depth <= limit)
+  proof counts_the_tail(depths, limit, at)
+  depths.size - at
 }

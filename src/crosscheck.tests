@@ -1,11 +1,15 @@
+fn reading(boat: Name, cell: Cell, likely: Meters, margin: Meters = 0) -> Reading {
+  depth = Estimate { least: likely - margin, likely, most: likely + margin }
+  Reading { boat, taken: Moment.epoch(), cell, depth }
+}
+
 // Each stretch is a number of cells, and the depth that each boat found in all of them.
 fn tallies_of(stretches: [(Int, List<(Name, Meters)>)]) -> Tallies {
   var by_cell = Map<Cell, List<Reading>>()
   for (cell_count, passes) in stretches {
     for _ in 0..cell_count {
       cell = Cell { row: 0, column: 2 * by_cell.size + 1 }
-      by_cell[cell] =
-        passes.map(((boat, depth)) => Reading { boat, taken: Moment.epoch(), cell, depth })
+      by_cell[cell] = passes.map(((boat, depth)) => reading(boat, cell, depth))
     }
   }
 
@@ -72,4 +76,24 @@ test "in a crowded cell, it takes most of the other boats to outvote one" {
   expect tally_among(less: 5, same: 4, more: 0) == deep
   expect tally_among(less: 3, same: 0, more: 3) == agreeing
   expect tally_among(less: 1, same: 1, more: 3) == shallow
+}
+
+// Tallies a boat that found 5 m, in one cell where two others found `found`.
+fn tally_with_margins(own_margin: Meters, found: Meters, their_margin: Meters) -> Tally? {
+  cell = Cell { row: 0, column: 1 }
+  readings: List<Reading> = [
+    reading("a", cell, 5, own_margin),
+    reading("b", cell, found, their_margin),
+    reading("c", cell, found, their_margin),
+  ]
+  tally_boats(Map.of_pairs([(cell, readings)])).get("a")
+}
+
+test "a boat is shallow only beyond the margins, and deep or agreeing whatever they are" {
+  expect tally_with_margins(0.5, 6.81, 0.3) == Tally { shallow: 1 }
+  expect tally_with_margins(0.5, 6.8, 0.3) == Tally {}
+  expect tally_with_margins(0.5, 6.01, 0.3) == Tally {}
+  expect tally_with_margins(0.5, 6, 0.3) == Tally { agreeing: 1 }
+  expect tally_with_margins(0.5, 4, 0.3) == Tally { agreeing: 1 }
+  expect tally_with_margins(0.5, 3.99, 0.3) == Tally { deep: 1 }
 }

@@ -1,5 +1,6 @@
 // Works out how high the river stood at a gauge, from the reports that the gauge has sent.
-import ./units { Height, Meters }
+import ./soundings { Estimate }
+import ./units { Depth, Height, Meters }
 
 part proofs/levels
 
@@ -14,8 +15,19 @@ pub data Report { taken: Moment, height: Height }
 
 pub fn Report.is_current(self, now: Moment) -> Bool { now - @taken <= max_gap }
 
-// The river stood somewhere in this range. Callers use the end that gives less water.
+// The river stood somewhere in this range. A captain is told the end that gives less water.
 pub data Level { low: Meters, high: Meters }
+
+// What a sounding that was taken at this level would show if the gauge stood at zero.
+pub fn Level.depth_at_zero(self, depth: Depth) -> Estimate {
+  claim result.least == depth - @high and result.most == depth - @low
+
+  // The likely depth is halfway between them, rounded down.
+  claim 0 <= result.least.units + result.most.units - 2 * result.likely.units <= 1
+
+  (least, most) = (depth - @high, depth - @low)
+  Estimate { least, likely: Meters.units((least + most).units.floor_div(2)), most }
+}
 
 // One gauge's reports, of which there's at least one.
 pub type History { pub readonly reports: List<Report> }

@@ -9,7 +9,10 @@ pub data Sounding { taken: Moment, cell: Cell, depth: Depth }
 // A sounding that hasn't expired, with the depth that it would show if its gauge stood at zero.
 // That's negative if the bed is higher. Boats are compared at this level, which needs no recent
 // report.
-pub data Reading { boat: Name, taken: Moment, cell: Cell, depth: Meters }
+pub data Reading { boat: Name, taken: Moment, cell: Cell, depth: Estimate }
+
+// A corrected depth is only as sure as the river's level was when it was sounded.
+pub data Estimate { least: Meters, likely: Meters, most: Meters }
 
 pub fn is_expired(taken: Moment, now: Moment) -> Bool { now - taken >= lifetime }
 

@@ -3,42 +3,53 @@
 part of crosscheck
 
 // Each boat has one vote in a cell, which is its shallowest reading there.
-spec fn votes_in(readings: [Reading], ignored: Set<Name>) -> SpecMap<Name, Meters> {
+spec fn votes_in(readings: [Reading], ignored: Set<Name>) -> SpecMap<Name, Estimate> {
   claim result.size() <= readings.size
   claim every reading in readings {
-    ignored.has(reading.boat) or (result.get(reading.boat) is some(vote) and vote <= reading.depth)
+    ignored.has(reading.boat)
+      or (result.get(reading.boat) is some(vote) and vote.least <= reading.depth.least)
   }
 
   claim every boat: Name {
     if result.get(boat) is some(vote) {
       not ignored.has(boat)
-        and any reading in readings { reading.boat == boat and reading.depth == vote }
+        and any reading in readings { reading.boat == boat and reading.depth.most == vote.most }
     }
   }
 
-  last = readings.last() else return SpecMap<Name, Meters>()
+  last = readings.last() else return SpecMap<Name, Estimate>()
   votes = votes_in(readings[..readings.size - 1], ignored)
   if ignored.has(last.boat) { return votes }
-  votes.with_entry(last.boat, min(last.depth, votes.get(last.boat) else last.depth))
+  votes.with_entry(last.boat, shallower_of(last.depth, votes.get(last.boat) else last.depth))
+}
+
+spec fn shallower_of(a: Estimate, b: Estimate) -> Estimate {
+  Estimate {
+    least: min(a.least, b.least),
+    likely: min(a.likely, b.likely),
+    most: min(a.most, b.most),
+  }
 }
 
 type Verdict = agreeing | deep | shallow | not_counted
 
-spec fn verdict(votes: SpecMap<Name, Meters>, boat: Name) -> Verdict {
+spec fn verdict(votes: SpecMap<Name, Estimate>, boat: Name) -> Verdict {
   own = votes.get(boat) else return :not_counted
   verdict_among(
     votes.size() - 1,
-    votes.entry_list().count(vote => vote.value < own - 1),
-    votes.entry_list().count(vote => vote.value > own + 1),
+    votes.entry_list().count(vote => vote.value.likely < own.likely - 1),
+    votes.entry_list().count(vote => vote.value.likely > own.likely + 1),
+    votes.entry_list().count(vote => vote.value.least > own.most + 1),
   )
 }
 
-// Of the other boats in a cell, this many found over a meter less, and this many over a meter more.
-spec fn verdict_among(others: Int, found_less: Int, found_more: Int) -> Verdict {
+// Of the other boats in a cell, this many found over a meter less, this many over a meter more, and
+// this many over a meter more wherever the river stood within its margins.
+spec fn verdict_among(others: Int, found_less: Int, found_more: Int, surely_more: Int) -> Verdict {
   if others == 0 { return :not_counted }
   if found_less > others - found_less { return :deep }
   if found_more > others - found_more {
-    return if others == 1 { :not_counted } else { :shallow }
+    return if others > 1 and surely_more > others - surely_more { :shallow } else { :not_counted }
   }
 
   :agreeing
@@ -103,7 +114,7 @@ pub spec fn are_fair(tallies: Tallies, by_cell: Map<Cell, List<Reading>>) -> Boo
 }
 
 // Whether all that two other boats measured here is over a meter deeper than a reading of this
-// boat.
+// boat, wherever the river stood within its margins.
 spec fn two_boats_found_more(readings: [Reading], boat: Name) -> Bool {
   any a in readings {
     any b in readings {
@@ -116,7 +127,8 @@ spec fn two_boats_found_more(readings: [Reading], boat: Name) -> Bool {
 
 spec fn is_deeper_than(readings: [Reading], other: Name, boat: Name) -> Bool {
   any own in readings {
-    own.boat == boat
-      and every reading in readings { reading.boat != other or reading.depth > own.depth + 1 }
+    own.boat == boat and every reading in readings {
+      reading.boat != other or reading.depth.least > own.depth.most + 1
+    }
   }
 }

@@ -15,10 +15,12 @@ proof fn counts_the_tail(depths: [Meters], limit: Meters, at: Int) {
   claim depths.count(depth => depth > limit) == depths.size - at
 }
 
-proof fn two_are_deeper(votes: [MapEntry<Name, Meters>], own: Meters) {
-  claim if votes.count(vote => vote.value > own + 1) >= 2 {
+proof fn two_are_deeper(votes: [MapEntry<Name, Estimate>], own: Meters) {
+  claim if votes.count(vote => vote.value.least > own + 1) >= 2 {
     any j in 0..votes.size {
-      any i in 0..j { votes[i].value > own + 1 and votes[j].value > own + 1 }
+      any i in 0..j {
+        votes[i].value.least > own + 1 and votes[j].value.least > own + 1
+      }
     }
   }
 }
@@ -29,7 +31,7 @@ proof fn shallow_cell_is_contradicted(readings: [Reading], ignored: Set<Name>, b
   }
 
   votes = votes_in(readings, ignored)
-  if votes.get(boat) is some(own) { two_are_deeper(votes.entry_list(), own) }
+  if votes.get(boat) is some(own) { two_are_deeper(votes.entry_list(), own.most) }
 }
 
 proof fn shallow_cells_are_contradicted(cells: [MapEntry<Cell, List<Reading>>], boat: Name) {
