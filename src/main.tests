@@ -260,13 +260,12 @@ test "a depth follows the river, even if the gauge reports after the boat" {
   })
 }
 
-// This is the example in NOTES.md's open questions.
-test "a sounding is corrected from the start of its ten minutes" {
+test "a rise just before a sounding isn't counted as extra water" {
   with_steady_river(() => {
     report_level("manaus", "03-01T08:00", "19.9")
     report_level("manaus", "03-01T08:09", "20")
     sail_east("ana", "03-01T08:09", [5])
-    expect depth_at_west() == "5.10 1h00m 1h00m"
+    expect depth_at_west() == "5.00 1h00m 1h00m"
   })
 }
 
