@@ -200,6 +200,8 @@ test "the same holds for fleets in which boats get every standing, and shoals ar
 
 // ## A gauge that misses reports
 
+const one_reach = River { gauges: [Place { name: "shore", cell: cell_at(0) }], landings: [] }
+
 // In centimeters an hour. It's as fast as NOTES.md's margins allow.
 type HourlyRise = Int where -2 <= it <= 2
 type FreshDays = Int where 0 <= it <= 13
@@ -208,7 +210,6 @@ type Trip { days_ago: FreshDays, error: Int = 0 }
 
 // Boats sound the same ten cells, which are 10 m deep today. The gauge reports on these days alone.
 fn boats_after(trips: [Trip], hourly_rise: HourlyRise, reported: [Days]) -> List<Text> {
-  river = River { gauges: [Place { name: "shore", cell: cell_at(0) }], landings: [] }
   var state = State.new()
   for days_ago in reported {
     height = Meters.units(2_000 - 24 * days_ago * hourly_rise)
@@ -219,10 +220,10 @@ fn boats_after(trips: [Trip], hourly_rise: HourlyRise, reported: [Days]) -> List
     taken = today - 24h * trip.days_ago
     depth = Meters.units(1_000 - 24 * trip.days_ago * hourly_rise + trip.error)
     upload = List.filled_by(10, cell => some(Sounding { taken, cell: cell_at(cell), depth }))
-    expect state.record_upload("boat-{boat}", upload, river, today).is_empty()
+    expect state.record_upload("boat-{boat}", upload, one_reach, today).is_empty()
   }
 
-  boats(state, river, today)
+  boats(state, one_reach, today)
 }
 
 test "whichever reports a gauge misses, a true sounder is never counted as shallow" (
@@ -248,4 +249,42 @@ test "on a steady river, missed reports neither accuse a true sounder nor excuse
     101..=300 => ["boat-0 unchecked 0 0 0", "boat-1 doubted 0 10 0"]
     else => ["boat-0 doubted 0 10 0", "boat-1 unchecked 0 0 0"]
   }
+}
+
+// ## A river that moves within minutes
+
+type Minute = Int where 0 <= it <= 30
+type Second = Int where 0 <= it < 1_800
+type Stage = Int where 0 <= it <= 100  // in centimeters
+
+// The river's height at a second, rounded up, if it runs straight from each report to the next.
+fn stage_at(stages: Map<Int, Int>, second: Int) -> Int {
+  before = stages.keys().filter(minute => 60 * minute <= second).max() else panic("0 is reported")
+  after = stages.keys().filter(minute => 60 * minute > second).min() else return stages[before]
+  rise = (stages[after] - stages[before]) * (second - 60 * before)
+  stages[before] + rise.ceil_div(60 * (after - before))
+}
+
+test "however the river moves, a captain is never told of more water than there is" (
+  reports: List<(Minute, Stage)>,
+  sounded: Second,
+) {
+  start = today - 30m
+  var stages = Map.of_pairs([(0, 50), (30, 50)]), state = State.new()
+  for (minute, stage) in reports { stages[minute] = stage }
+  for minute, stage in stages {
+    report = Report { taken: start + 1m * minute, height: Meters.units(stage) }
+    state.record_level("shore", report, today)
+  }
+
+  // The bed is 5 m below the gauge's zero.
+  depth = Meters.units(500 + stage_at(stages, sounded))
+  sounding = Sounding { taken: start + 1s * sounded, cell: cell_at(0), depth }
+  expect state.record_upload("ana", [sounding], one_reach, today).is_empty()
+  told = draw_chart(state, one_reach, today)[cell_at(0)].depth.units
+  expect told <= 500 + stages[30]
+
+  // Nor is more taken off than the river moved in the sounding's ten minutes.
+  period = List.filled_by(11, minute => stage_at(stages, sounded / 600 * 600 + 60 * minute))
+  expect period.any(stage => told >= depth.units + stages[30] - stage)
 }
