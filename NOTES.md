@@ -8,9 +8,6 @@ The spec is a brief, so these were decided here. Someone who knows the river sho
   too shallow lowers the stated depths until the next boat passes, which is the safer mistake.
   But two sounders that read too deep by the same amount outvote an honest third, and set its shoals
   aside, if no other boats cross them.
-- **Is ten minutes fine enough?** A sounding is corrected from the start of its ten minutes, so a rise
-  within them counts as extra water. If the gauge goes from 19.90 at 08:00 to 20.00 at 08:09, then 5 m
-  sounded at 08:09 is told as 5.10. That's millimeters on a seasonal rise, but more on a tide.
 - **Which gauge speaks for a place?** The nearest in a straight line. At a confluence that may be on
   the other river, and tides aren't modeled.
 - **What should a full server do?** It refuses uploads, rather than drop evidence that hasn't expired.
@@ -31,7 +28,8 @@ The spec is a brief, so these were decided here. Someone who knows the river sho
   nearest report, give or take 2 cm for each whole hour, and a captain is told the end with less water.
 - A level is refused if it differs from the gauge's report before or after it by more than 1 m plus
   10 cm for each whole hour between them. A report for the same time replaces the earlier one.
-- A sounding is dated from the start of its ten minutes, so it can expire that much early.
+- A sounding is dated from the start of its ten minutes, so it can expire that much early. Its level
+  is a range that covers both ends of those ten minutes and each report within them.
 - A sender's clock may be 5 minutes ahead. A later time is refused.
 - A failed sign-in also ends the one before it on that connection.
 - In a crossing, each boat counts once, with its shallowest sounding, corrected by the middle of the

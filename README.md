@@ -104,9 +104,9 @@ word of Stet's libraries for what the store, the token check and a connection do
 - A cell follows its nearest gauge within 2.25 degrees, with all of that gauge's stored reports. The
   level at any time is interpolated or given a margin just as NOTES.md says.
 - A sounding is corrected by the least that the river can have risen within those margins, from the
-  start of the sounding's ten minutes until now. For a sounding in the past, that never adds more
-  water than the gauge has reported rising. Whether the real river kept within the margins can't be
-  proved.
+  highest level of the sounding's ten minutes (at either end, or in a report) until now. For a sounding
+  in the past, that never adds more water than the gauge has reported rising. Whether the real river
+  kept within the margins can't be proved.
 
 **Boats** ([voting.stet](src/voting.stet))
 - Every boat's counts and standing are exactly what the rules here and in NOTES.md give, for any

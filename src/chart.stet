@@ -226,16 +226,16 @@ fn Evidence.reading_of(self, boat: Name, sounding: Sounding) -> Reading? {
     reading.boat == boat and reading.cell == sounding.cell and reading.taken == sounding.taken
   }
 
-  // A reading is its sounding, less the level of the cell's gauge at the time.
+  // A reading is its sounding, less the level of the cell's gauge in its ten minutes.
   claim if result is some(reading) {
     @river.gauge_for(sounding.cell) is some(gauge)
       and @histories[gauge] is some(history)
-      and reading.depth == history.level_at(sounding.taken).depth_at_zero(sounding.depth)
+      and reading.depth == history.level_in_period(sounding.taken).depth_at_zero(sounding.depth)
   }
 
   if soundings.is_expired(sounding.taken, @now) { return none }
   history = try @histories[try @river.gauge_for(sounding.cell)]
-  depth = history.level_at(sounding.taken).depth_at_zero(sounding.depth)
+  depth = history.level_in_period(sounding.taken).depth_at_zero(sounding.depth)
   Reading { boat, taken: sounding.taken, cell: sounding.cell, depth }
 }
 

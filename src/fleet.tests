@@ -33,7 +33,13 @@ pub fn sail(seed: u64) -> List<Sample> {
   samples
 }
 
-pub fn Sample.depth_today(self) -> Int { @depth + daily_rise(@cell) * @days_ago }
+// The river moved a little in the ten minutes of each earlier day's sounding, which rounds to a
+// centimeter of doubt. This is the end with less water, and also the middle, rounded down.
+pub fn Sample.depth_today(self) -> Int {
+  @depth + daily_rise(@cell) * @days_ago - Int(daily_rise(@cell) > 0 and @days_ago > 0)
+}
+
+fn Sample.most_today(self) -> Int { @depth_today() + Int(@days_ago > 0) }
 
 pub fn fresh_in(samples: [Sample], cell: Int) -> List<Sample> {
   samples.filter(sample => sample.cell == cell and sample.days_ago < 14)
@@ -66,11 +72,13 @@ fn judge(samples: [Sample]) -> List<Record> {
       if others.is_empty() { continue }
       record.crossed = true
       most = others.size / 2 + 1
+      own_at_most = here.filter(it => it.boat == boat).map(it => it.most_today()).min()
+        else panic("it has a vote")
       if others.count(depth => own - depth > 100) >= most {
         record.deep += 1
       } else if others.count(depth => depth - own > 100) < most {
         record.agreeing += 1
-      } else if others.size >= 2 {
+      } else if others.size >= 2 and others.count(depth => depth - own_at_most > 100) >= most {
         record.shallow += 1
       }
     }

@@ -49,24 +49,72 @@ pub spec fn History.is_reporting(self, now: Moment) -> Bool {
   any report in @reports { now - report.taken <= 48h }
 }
 
-// The least that the river can have risen between two times, which is negative for a fall. Only
-// claims use this: the chart goes by way of the gauge's zero, and is proved to add just as much.
+// The least that the river can have risen since a sounding that's dated `from`, which is negative
+// for a fall. Only claims use this: the chart goes by way of the gauge's zero, and is proved to add
+// just as much.
 pub fn History.least_rise(self, from: Moment, to: Moment) -> Meters {
-  claim result == @level_at(to).low - @level_at(from).high
+  claim result == @level_at(to).low - @level_in_period(from).high
 
   // Doubt about either level never adds water.
   claim every before: Meters {
     every after: Meters {
-      if @level_at(from).allows(before) and @level_at(to).allows(after) { result <= after - before }
+      if @level_in_period(from).allows(before) and @level_at(to).allows(after) {
+        result <= after - before
+      }
     }
   }
 
   // Whatever the rules for levels, water is only added for a rise that the gauge has reported.
   claim if from <= to { has_risen_by(@reports, result.units) }
 
-  (earlier, later) = (@level_at(from), @level_at(to))
-  proof rise_was_reported(self, from, to, earlier, later)
-  later.low - earlier.high
+  later = @level_at(to)
+  proof rise_was_reported(self, from, to, @level_at(from), later)
+  later.low - @level_in_period(from).high
+}
+
+// A sounding may be from any time in its ten minutes, so this is all that the river did in them.
+pub fn History.level_in_period(self, start: Moment) -> Level {
+  spec ends = [@level_at(start), @level_at(start + (10m - 1us))]
+
+  // It takes in the levels at both ends, and each report between them.
+  claim every end in ends { result.low <= end.low and end.high <= result.high }
+  claim every report in @reports {
+    if start <= report.taken and report.taken - start < 10m { result.allows(report.height) }
+  }
+
+  // It's no wider than that.
+  claim (any end in ends { end.high == result.high }) or @was_reported(result.high, start)
+  claim (any end in ends { end.low == result.low }) or @was_reported(result.low, start)
+
+  end = soundings.period_end(start)
+  (first, last) = (@level_at(start), @level_at(end))
+  var level = Level { low: min(first.low, last.low), high: max(first.high, last.high) }
+  from = @reports.partition_point(report => report.taken < start)
+  to = @reports.partition_point(report => report.taken <= end)
+  prove every i in 0..@reports.size { (from <= i) == (start <= @reports[i].taken) }
+  prove every i in 0..@reports.size { (i < to) == (@reports[i].taken <= end) }
+  for i in from..to {
+    invariant every j in from..i { level.low <= @reports[j].height <= level.high }
+    invariant level.high == max(first.high, last.high) or @was_reported(level.high, start)
+    invariant level.low == min(first.low, last.low) or @was_reported(level.low, start)
+
+    level.low = min(level.low, @reports[i].height)
+    level.high = max(level.high, @reports[i].height)
+  }
+
+  prove every j in 0..@reports.size {
+    if start <= @reports[j].taken <= end {
+      from <= j < to and level.low <= @reports[j].height <= level.high
+    }
+  }
+
+  level
+}
+
+spec fn History.was_reported(self, height: Meters, start: Moment) -> Bool {
+  any report in @reports {
+    report.height == height and start <= report.taken and report.taken - start < 10m
+  }
 }
 
 // Whether some report is this many centimeters above an earlier one. It's always true of a fall.

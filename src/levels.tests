@@ -20,6 +20,15 @@ test "outside the reports, or in a long gap, the level is less sure with each ho
   expect history.level_at(at(101h)) == Level { low: 21.98, high: 22.02 }
 }
 
+test "a sounding's level covers a crest or a trough within its ten minutes, and nothing after them" {
+  history = History {
+    reports: [report(0m, 20), report(3m, 20.4), report(6m, 19.7), report(10m, 20), report(11m, 21)],
+  }
+
+  expect history.level_in_period(at(0m)) == Level { low: 19.7, high: 20.4 }
+  expect history.level_in_period(at(10m)) == Level { low: 20, high: 21 }
+}
+
 test "a gauge has to have reported in the last two days" {
   history = History { reports: [report(0h, 20)] }
   expect History.if_any([]) is none

@@ -47,8 +47,13 @@ fn plain_depth(passes: [Pass]) -> Text {
   for cell in 0..3 {
     daily_rise = if cell < 2 { 10 } else { -20 }
     fresh = passes.filter(pass => pass.cell == cell and pass.days_ago < 14)
-    least =
-      fresh.map(pass => pass.depth + daily_rise * pass.days_ago).min() else return "unmeasured"
+
+    // A rise within a sounding's ten minutes is rounded up to a centimeter, and taken off.
+    corrected = fresh.map(pass => {
+      pass.depth + daily_rise * pass.days_ago - Int(daily_rise > 0 and pass.days_ago > 0)
+    })
+
+    least = corrected.min() else return "unmeasured"
     depths.push(least)
   }
 

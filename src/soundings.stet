@@ -3,6 +3,7 @@ import ./grid { Cell }
 import ./units { Depth, Meters, Name }
 
 pub const lifetime = 14 * 24h
+const period = 10m
 
 pub data Sounding { taken: Moment, cell: Cell, depth: Depth }
 
@@ -22,5 +23,8 @@ pub fn period_start(taken: Moment) -> Moment {
   claim result <= taken and taken - result < 10m
   claim if taken >= Moment.epoch() { result.micros() % 600_000_000 == 0 }
 
-  taken.round_down(10m)
+  taken.round_down(period)
 }
+
+// The latest time at which a sounding that's dated `start` can have been taken.
+pub fn period_end(start: Moment) -> Moment { start + (period - 1us) }
