@@ -148,6 +148,14 @@ test "an upload's reply lists the lines that were skipped" {
   })
 }
 
+test "a burst of noise in an upload doesn't hold back the shoal after it" {
+  with_steady_river(() => {
+    shoal = "2027-03-01T09:00:00Z -3.00075 -60.00225 2"
+    expect send("ana", "UPLOAD 2\n{"x".repeat(600)}\n{shoal}") == "OK 1\n1 bad"
+    expect depth_at_west() == "2.00 0h00m 0h00m"
+  })
+}
+
 test "a level that can't be right is refused, and the gauge can go on" {
   with_server(() => {
     sign_in("manaus")
