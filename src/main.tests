@@ -156,6 +156,22 @@ test "a burst of noise in an upload doesn't hold back the shoal after it" {
   })
 }
 
+type NoiseSize = Int where 0 <= it <= 2_000
+
+test "whatever an upload's other lines hold, they're listed and its soundings are saved" (
+  noise: List<u8>,
+  padding: NoiseSize,
+) {
+  with_steady_river(() => {
+    line = concat([noise.filter(byte => byte != '\n'), "?".repeat(padding)])
+    soundings = eastward("03-01T09:00", [6, 2, 6, 6]).trim_prefix("UPLOAD 4")
+    upload = concat(["UPLOAD 6\n", line, soundings, "\n", line, "\n"])
+    expect write_bytes("ana", upload, 10s).bytes() == "OK 2\n1 bad\n6 bad\n"
+    expect route_depth() == "depth 2.00"
+    expect send("ana", "UPLOAD 0") == "OK 0"
+  })
+}
+
 test "a level that can't be right is refused, and the gauge can go on" {
   with_server(() => {
     sign_in("manaus")
