@@ -31,6 +31,7 @@ The spec is a brief, so these were decided here. Someone who knows the river sho
 - A sounding is dated from the start of its ten minutes, so it can expire that much early. Its level
   is a range that covers both ends of those ten minutes and each report within them.
 - A sender's clock may be 5 minutes ahead. A later time is refused.
+- A line of an upload that's over 512 bytes is skipped as `bad`.
 - A failed sign-in also ends the one before it on that connection.
 - In a crossing, each boat counts once, with its shallowest sounding, corrected by the middle of the
   level's range. It's deep if it's over 1 m deeper than most of the others, and shallow if it's over

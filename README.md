@@ -37,7 +37,7 @@ After five `OK 0`, it prints this, give or take ten minutes in the ages:
     via -3.14325 -60.02300 5.50 24h00m 24h00m
 
 ## The protocol
-A request is a line of words. The reply is `OK n` and then n lines, or `ERR word`
+A request is a line of words, of up to 512 bytes. The reply is `OK n` and then n lines, or `ERR word`
 ([refusal.stet](src/refusal.stet) explains each word). Times are RFC 3339, positions are degrees with
 up to 9 decimals, and lengths are meters with up to 2.
 

@@ -174,12 +174,18 @@ fn read_upload(edit connection: listener.Connection, line_count: Size) -> List<S
   claim if succeeds { result.size == line_count }
 
   var upload = List<Sounding?>()
-  for _ in 0..line_count {
-    line = connection.read_line(max_line_size)
-    upload.push(some(protocol.parse_sounding(line)) catch _ { none })
+  for _ in 0..line_count { upload.push(read_sounding(edit connection)) }
+  upload
+}
+
+// Takes one line, whatever it holds, and returns none if it isn't a sounding.
+fn read_sounding(edit connection: listener.Connection) -> Sounding? {
+  line = connection.read_line(max_line_size) catch :too_long {
+    connection.skip_line()
+    return none
   }
 
-  upload
+  some(protocol.parse_sounding(line)) catch _ { none }
 }
 
 fn send_reply(edit connection: listener.Connection, lines: [Text]) {
