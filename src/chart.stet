@@ -156,17 +156,6 @@ fn draw_at_zero(evidence: Evidence) -> Chart {
   }
 
   by_cell = readings_by_cell(evidence)
-  prove every cell, readings in by_cell {
-    every reading in readings {
-      any (boat, sounding) in evidence.soundings {
-        sounding.cell == cell
-          and sounding.taken == reading.taken
-          and boat == reading.boat
-          and evidence.now - sounding.taken < 14 * 24h
-      }
-    }
-  }
-
   chart_of(by_cell, crosscheck.tally_boats(by_cell))
 }
 

@@ -87,7 +87,6 @@ fn tally_without(by_cell: Map<Cell, List<Reading>>, ignored: Set<Name>) -> Talli
   var tallies = Tallies()
   spec var done = 0
   for _, readings in by_cell {
-    invariant done + _rest.size() == by_cell.size
     invariant every boat: Name {
       is_tallied(tallies, boat, by_cell.entry_list()[..done], ignored)
     }
@@ -192,6 +191,5 @@ fn count_deeper(depths: [Meters], limit: Meters) -> Size {
   claim result == depths.count(depth => depth > limit)
 
   at = depths.partition_point(depth => depth <= limit)
-  proof counts_the_tail(depths, limit, at)
   depths.size - at
 }

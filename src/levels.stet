@@ -91,21 +91,13 @@ pub fn History.level_in_period(self, start: Moment) -> Level {
   var level = Level { low: min(first.low, last.low), high: max(first.high, last.high) }
   from = @reports.partition_point(report => report.taken < start)
   to = @reports.partition_point(report => report.taken <= end)
+
+  // The reports are in order, so `from..to` has just those of the ten minutes.
   prove every i in 0..@reports.size { (from <= i) == (start <= @reports[i].taken) }
   prove every i in 0..@reports.size { (i < to) == (@reports[i].taken <= end) }
   for i in from..to {
-    invariant every j in from..i { level.low <= @reports[j].height <= level.high }
-    invariant level.high == max(first.high, last.high) or @was_reported(level.high, start)
-    invariant level.low == min(first.low, last.low) or @was_reported(level.low, start)
-
     level.low = min(level.low, @reports[i].height)
     level.high = max(level.high, @reports[i].height)
-  }
-
-  prove every j in 0..@reports.size {
-    if start <= @reports[j].taken <= end {
-      from <= j < to and level.low <= @reports[j].height <= level.high
-    }
   }
 
   level

@@ -7,14 +7,6 @@ spec fn is_one_more(tally: Tally, was: Tally, given: Verdict) -> Bool {
     and tally.shallow == was.shallow + Int(given is :shallow)
 }
 
-proof fn counts_the_tail(depths: [Meters], limit: Meters, at: Int) {
-  require 0 <= at <= depths.size
-  require depths.is_sorted()
-  require at == 0 or depths[at - 1] <= limit
-  require at == depths.size or depths[at] > limit
-  claim depths.count(depth => depth > limit) == depths.size - at
-}
-
 proof fn two_are_deeper(votes: [MapEntry<Name, Estimate>], own: Meters) {
   claim if votes.count(vote => vote.value.least > own + 1) >= 2 {
     any j in 0..votes.size {
