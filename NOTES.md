@@ -6,13 +6,29 @@ The spec is a brief, so these were decided here. Someone who knows the river sho
 - **What makes a shallow reading credible?** Every reading is, unless other boats consistently
   contradict its boat *and* a trusted boat has sounded the same cell since. So a sounder that reads
   too shallow lowers the stated depths until the next boat passes, which is the safer mistake.
-  But two sounders that read too deep by the same amount outvote an honest third, and set its shoals
-  aside, if no other boats cross them.
+- **Should two faulty sounders be able to outvote a true one?** They can. If a boat's only crossings
+  are with two that read over 1 m too deep, it `reads_shallow`, and its 2 m bar can be told as 8 m.
+  The two needn't agree with each other, and they vote even if they're `doubted`. Leaving doubted
+  boats out of that vote would close part of this, and let more false shoals stand.
+- **Is 2 cm an hour enough for a gap in a gauge's reports?** It's used even when the reports on each
+  side show a faster rise. If a gauge rises steadily by 4 m between two reports, 3 m sounded a day
+  after the first is told as 4.98 when they're 48 hours apart, but as 6.52 when they're 49. A wider
+  margin would be safer, but this one already takes 1.88 m off a fresh sounding when the latest
+  report is 47 hours old.
+- **How big a jump should a gauge be believed on?** One that reports daily may move 3.4 m, so 23.20
+  typed for 20.20 adds 3 m to the earlier soundings near it. The true level is then refused as a
+  `jump` for up to 20 hours, unless the gauge replaces the wrong report. A tighter limit would
+  refuse real floods.
+- **Should one reading close a route?** A single 0 from a sounder that lost the bottom makes its cell
+  dry for 14 days, whoever passes since, and nobody can withdraw it. It can't be told from a new bar.
 - **Which gauge speaks for a place?** The nearest in a straight line. At a confluence that may be on
   the other river, and tides aren't modeled.
 - **What should a full server do?** It refuses uploads, rather than drop evidence that hasn't expired.
-  Routes then rest on the older soundings, and show their age, until the boats can send again.
+  Routes then rest on the older soundings, and show their age, until the boats can send again. A new
+  shoal in a refused upload isn't shown. A gauge that reports every 10 s fills its own quota in six
+  days, and is then refused until its first reports are 30 days old. Should old reports be thinned?
 - **Who may read routes?** Anyone. A route shows where and when boats have passed, without names.
+  Strangers share the one queue too: on a full server, 40 of their queries held up a captain for 33 s.
 
 ## Rules that must always hold
 1. My route never crosses water that nobody has measured, or whose soundings have expired.

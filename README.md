@@ -76,10 +76,12 @@ NOTES.md has the finer rules, and the questions that the brief left open.
 
 ## Limits
 It holds 2,000,000 soundings, and 250,000 for one boat, counting one for each boat, cell and ten
-minutes. Past that, an upload gets `ERR full` until some expire. `ROUTE`, `DEPTH` and `BOATS` each
-work from all of them, one query at a time, and one that waits 30 s for its turn gets `ERR busy`. On a
-full server a query took 0.6 to 2.5 s, or 4.6 s for a route through every cell, and memory peaked at
-625 MB, so give it 1 GB.
+minutes. Past that, an upload gets `ERR full` until some expire. So does a gauge's level once it has
+50,000 from the last 30 days, so have it report at most once a minute.
+
+`ROUTE`, `DEPTH` and `BOATS` each work from all the soundings, one query at a time, and one that waits
+30 s for its turn gets `ERR busy`. On a full server a query took 0.7 to 3.5 s, and memory peaked at
+about 700 MB, so give it 1 GB.
 
 ## What's proved
 These hold for all inputs and all stored data, whenever the code returns an answer. They take the
@@ -141,6 +143,8 @@ That a gauge's reports come from the store in order is checked at each query. Th
 - That a query is given the latest saved data and the present time, and a report the present time.
 - That confirmed reports survive a crash, a power loss or a failing disk, and that uploads made at
   the same time all count.
+- That a gauge's missed reports neither doubt a true sounder nor excuse a deep one on a steady river,
+  and that a rise within a sounding's ten minutes isn't counted twice.
 - That a right token is accepted, that a level which jumps is refused, and that expired data is removed.
 - The replies to `LANDINGS`, `GAUGES` and `BOATS`, the `ERR` lines, and when a connection is closed.
 - That a stranger's replies and the log give away no token, and the replies no boat's name.
