@@ -13,7 +13,7 @@ with scenarios
 const boats = ["ana", "bela", "cida"]
 const gauges = ["manaus", "itacoatiara"]
 
-// The three landings are along one row of cells, whose centers are 0.0005 degrees apart.
+// The landings are along one row of cells, whose centers are 0.0005 degrees apart.
 const river_file = """
   \{
     "gauges": \{
@@ -23,6 +23,7 @@ const river_file = """
     "landings": \{
       "west": \{"latitude": -3.00075, "longitude": -60.00225},
       "east": \{"latitude": -3.00075, "longitude": -60.00075},
+      "twelfth": \{"latitude": -3.00075, "longitude": -59.99675},
       "far": \{"latitude": -3.00075, "longitude": -59.99025}
     }
   }
@@ -65,13 +66,17 @@ fn report_level(gauge: Str, time: Str, height: Str) {
   expect send(gauge, "LEVEL 2027-{time}:00Z {height}") == "OK 0"
 }
 
-// Starts the server with everyone signed in, on a river that has been steady since yesterday.
-fn with_steady_river(scene: fn()) {
+// Starts the server with everyone signed in, and with these times and heights reported at Manaus.
+fn with_levels(reports: [(Str, Str)], scene: fn()) {
   with_server(() => {
     for name in ["manaus", "ana", "bela", "cida"] { sign_in(name) }
-    for time in ["02-28T00:00", "03-01T09:00"] { report_level("manaus", time, "20") }
+    for (time, height) in reports { report_level("manaus", time, height) }
     scene()
   })
+}
+
+fn with_steady_river(scene: fn()) {
+  with_levels([("02-28T00:00", "20"), ("03-01T09:00", "20")], scene)
 }
 
 // Builds the upload of a boat that sounds one cell after another, from the west landing eastward.
@@ -97,9 +102,10 @@ fn depth_at_west() -> Text {
 test "anyone can list the landings" {
   with_server(() => {
     expect send("captain", "LANDINGS") == """
-      OK 3
+      OK 4
       west -3.00075 -60.00225
       east -3.00075 -60.00075
+      twelfth -3.00075 -59.99675
       far -3.00075 -59.99025
       """
   })
@@ -383,6 +389,21 @@ test "a boat that reads shallow is believed until a trusted boat has been there 
   })
 }
 
+test "an outvoted boat's bar stands until a confirmed boat has been there since" {
+  (found_by_cida, depth, others) = each(
+    (9, "depth 1.50", "bela unchecked 0 0 0\ncida doubted 0 12 0"),
+    (7, "depth 7.00", "bela confirmed 12 0 0\ncida confirmed 12 0 0"),
+  )
+  with_levels([("02-27T09:00", "20"), ("02-28T09:00", "20"), ("03-01T09:00", "20")], () => {
+    bar = eastward("03-01T05:00", [5, 5, 5, 5, 5, 5, 1, 5, 5, 5, 5, 5]).replace(" 1\n", " 1.50\n")
+    expect send("ana", bar) == "OK 0"
+    sail_east("bela", "03-01T06:00", [7; 12])
+    sail_east("cida", "03-01T07:00", [found_by_cida; 12])
+    expect send("cida", "BOATS") == "OK 3\nana reads_shallow 0 0 12\n{others}"
+    expect route_depth("twelfth") == depth
+  })
+}
+
 // The river never moves, but the gauge was down for five days, and Ana sailed in the middle of
 // them.
 test "a boat isn't outvoted, nor its shoal set aside, because the gauge was down when it sailed" {
@@ -416,8 +437,8 @@ test "a captain gets the route, its shallowest spot and the age of its evidence"
   })
 }
 
-fn route_depth() -> Text {
-  lines = send("captain", "ROUTE west east").lines().map(line => Text(line))
+fn route_depth(to: Str = "east") -> Text {
+  lines = send("captain", "ROUTE west {to}").lines().map(line => Text(line))
   lines.get(1) else lines[0]
 }
 
