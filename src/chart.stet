@@ -20,6 +20,15 @@ pub spec fn Evidence.history_for(self, cell: Cell) -> History? {
   if history.is_reporting(@now) { history } else { none }
 }
 
+// Whether a confirmed boat has sounded the same cell in a later ten minutes.
+pub spec fn Evidence.is_rechecked(self, sounding: Sounding, tallies: Tallies) -> Bool {
+  any (boat, later) in @soundings {
+    later.cell == sounding.cell
+      and later.taken > sounding.taken
+      and crosscheck.standing(tallies, boat) is :confirmed
+  }
+}
+
 // What's known of a cell.
 pub data Water {
   depth: Meters,
@@ -53,14 +62,15 @@ pub fn draw(evidence: Evidence) -> Chart {
     }
   }
 
-  // No sounding shows less, unless its boat is outvoted and a trusted one has been there since.
+  // No sounding shows less, unless its boat is outvoted and a confirmed one has been there since.
   claim every (boat, sounding) in evidence.soundings {
     if evidence.now - sounding.taken < 14 * 24h
         and evidence.history_for(sounding.cell) is some(history)
         and result.get(sounding.cell) is some(water) {
       water.depth.units
           <= sounding.depth.units + history.least_rise(sounding.taken, evidence.now).units
-        or (crosscheck.standing(tallies, boat) is :reads_shallow and sounding.taken < water.visited)
+        or (crosscheck.standing(tallies, boat) is :reads_shallow
+          and evidence.is_rechecked(sounding, tallies))
     }
   }
 

@@ -104,7 +104,11 @@ pub fn spot_at(samples: [Sample], records: [Record], cell: Int) -> Spot? {
   trusted = here.filter(sample => records[sample.boat].standing() is "unchecked" | "confirmed")
   visited_days_ago = try trusted.map(sample => sample.days_ago).min()
   kept = here.filter(sample => {
-    not (records[sample.boat].standing() == "reads_shallow" and sample.days_ago > visited_days_ago)
+    is_rechecked = here.any(other => {
+      other.days_ago < sample.days_ago and records[other.boat].standing() == "confirmed"
+    })
+
+    not (records[sample.boat].standing() == "reads_shallow" and is_rechecked)
   })
 
   depth = try kept.map(sample => sample.depth_today()).min()

@@ -1,6 +1,6 @@
 // Answers captains' questions, as the lines of a reply. Nothing here waits or changes anything.
 import ./chart { Chart }
-import ./crosscheck
+import ./crosscheck { Tallies }
 import ./grid { Cell }
 import ./refusal { Refusal }
 import ./river { River }
@@ -47,7 +47,7 @@ fn draw_chart(state: State, river: River, now: Moment) -> Chart {
   }
 
   // Until it expires, each line that an upload stored limits the depth of its cell, unless its boat
-  // is outvoted and a trusted one has been there since. If its boat is trusted, the cell is open.
+  // is outvoted and a confirmed one has been there since. If its boat is trusted, the cell is open.
   claim every boat: Name {
     every line: Sounding {
       taken = soundings.period_start(line.taken)
@@ -56,7 +56,7 @@ fn draw_chart(state: State, river: River, now: Moment) -> Chart {
         match (evidence.history_for(line.cell), result.get(line.cell)) {
           (some(history), some(water)) => water.depth.units
               <= line.depth.units + history.least_rise(taken, now).units
-            or (standing is :reads_shallow and taken < water.visited)
+            or (standing is :reads_shallow and is_rechecked(state, tallies, line.cell, taken))
           (some(_), none) => not standing.is_trusted
           (none, water) => water is none
         }
@@ -65,6 +65,17 @@ fn draw_chart(state: State, river: River, now: Moment) -> Chart {
   }
 
   chart.draw(state.evidence(river, now))
+}
+
+// Whether the store has a confirmed boat's sounding of the cell, from a later ten minutes.
+spec fn is_rechecked(state: State, tallies: Tallies, cell: Cell, taken: Moment) -> Bool {
+  any boat: Name {
+    any later: Moment {
+      state.has_sounded(boat, later, cell)
+        and later > taken
+        and crosscheck.standing(tallies, boat) is :confirmed
+    }
+  }
 }
 
 pub fn deepest_route(state: State, river: River, from: Cell, to: Cell, now: Moment) -> List<Text> {
