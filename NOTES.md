@@ -3,13 +3,6 @@
 ## Open questions about the spec
 The spec is a brief, so these were decided here. Someone who knows the river should check them.
 - **How soon does a sounding expire?** After 14 days, everywhere. A fast reach may need less.
-- **What makes a shallow reading credible?** Every reading is, unless other boats consistently
-  contradict its boat *and* a trusted boat has sounded the same cell since. So a sounder that reads
-  too shallow lowers the stated depths until the next boat passes, which is the safer mistake.
-- **Should two faulty sounders be able to outvote a true one?** They can. If a boat's only crossings
-  are with two that read over 1 m too deep, it `reads_shallow`, and its 2 m bar can be told as 8 m.
-  The two needn't agree with each other, and they vote even if they're `doubted`. Leaving doubted
-  boats out of that vote would close part of this, and let more false shoals stand.
 - **Is 2 cm an hour enough for a gap in a gauge's reports?** It's used even when the reports on each
   side show a faster rise. If a gauge rises steadily by 4 m between two reports, 3 m sounded a day
   after the first is told as 4.98 when they're 48 hours apart, but as 6.52 when they're 49. A wider
@@ -38,6 +31,8 @@ The spec is a brief, so these were decided here. Someone who knows the river sho
 5. Depths are for the river as it stands now, and not as it stood when they were sounded.
 6. Once the server has confirmed my upload, it isn't lost, and sending it again changes nothing.
 7. Only a boat can report soundings, and only a gauge its level, each under its own name.
+8. A shallow reading stands until it expires, unless its boat is outvoted and a confirmed boat has
+   been there since.
 
 ## Other rules
 - Between two reports at most 48 hours apart, a gauge's level is interpolated. Elsewhere it's the
@@ -53,8 +48,8 @@ The spec is a brief, so these were decided here. Someone who knows the river sho
   level's range. It's deep if it's over 1 m deeper than most of the others, and shallow if it's over
   1 m shallower than most. A shallow crossing is counted only if those boats are at least two, and it
   would be shallow wherever the river stood in its range.
-- Boats that read shallow are left out when the others are judged. A standing comes only from
-  unexpired soundings, so a boat whose sounder is repaired recovers within 14 days.
+- Boats that read shallow are left out when the others are judged, but `doubted` ones vote. A standing
+  comes only from unexpired soundings, so a boat whose sounder is repaired recovers within 14 days.
 - Crossings still count while their gauge is silent, as long as one of its reports is kept, which is
   for 30 days.
 - Of the ways that have the most water, the route is the cheapest, where a cell of depth d costs

@@ -70,7 +70,9 @@ which is always safe. The server closes the connection after `down`, `unknown`, 
   and trusted while it agrees in most of them, `reads_shallow` if it's outvoted as too shallow in
   three quarters, and otherwise `doubted`. Only a trusted boat's soundings open a cell to routes.
 - **Depth.** A cell is as deep as its shallowest unexpired sounding, from any boat. A sounding is set
-  aside only if its boat `reads_shallow` and a trusted boat has sounded the cell since.
+  aside only if its boat `reads_shallow` and a `confirmed` boat has sounded the cell since, in a later
+  ten minutes. The limit: two sounders that are wrong alike confirm each other, and can still outvote
+  a true one.
 
 NOTES.md has the finer rules, and the questions that the brief left open.
 

@@ -154,7 +154,8 @@ fn draw_at_zero(evidence: Evidence) -> Chart {
     if evidence.reading_of(boat, sounding) is some(reading)
         and result.get(sounding.cell) is some(water) {
       water.depth <= reading.depth.least
-        or (crosscheck.standing(tallies, boat) is :reads_shallow and sounding.taken < water.visited)
+        or (crosscheck.standing(tallies, boat) is :reads_shallow
+          and evidence.is_rechecked(sounding, tallies))
     }
   }
 
@@ -166,6 +167,15 @@ fn draw_at_zero(evidence: Evidence) -> Chart {
   }
 
   by_cell = readings_by_cell(evidence)
+
+  // The later reading that sets one aside comes from a later sounding of the same cell.
+  prove every (boat, sounding) in evidence.soundings {
+    if evidence.reading_of(boat, sounding) is some(reading)
+        and is_set_aside(reading, by_cell[sounding.cell], tallies) {
+      evidence.is_rechecked(sounding, tallies)
+    }
+  }
+
   chart_of(by_cell, crosscheck.tally_boats(by_cell))
 }
 
@@ -246,7 +256,9 @@ fn water_of(readings: [Reading], tallies: Tallies) -> Water? {
 
   trusted = readings.filter(reading => crosscheck.standing(tallies, reading.boat).is_trusted)
   visited = (try trusted.max_by(reading => reading.taken)).taken
-  credible = readings.filter(reading => is_credible(reading, tallies, visited))
+  confirmed = trusted.filter(reading => crosscheck.standing(tallies, reading.boat) is :confirmed)
+  rechecked = confirmed.max_by(reading => reading.taken)?.taken
+  credible = readings.filter(reading => is_credible(reading, tallies, rechecked))
   shallowest =
     credible.min_by(reading => reading.depth.least) else panic("a trusted reading is credible")
   Water { depth: shallowest.depth.least, sounded: shallowest.taken, visited }
@@ -264,14 +276,21 @@ spec fn sums_up(water: Water, readings: [Reading], tallies: Tallies) -> Bool {
       reading.taken == water.sounded and reading.depth.least == water.depth
     })
     and every reading in readings {
-      (water.depth <= reading.depth.least or not is_credible(reading, tallies, water.visited))
+      (water.depth <= reading.depth.least or is_set_aside(reading, readings, tallies))
         and (reading.taken <= water.visited
           or not crosscheck.standing(tallies, reading.boat).is_trusted)
     }
 }
 
-// Even a boat that reads shallow may have found a new bar, so it's believed until a trusted boat
-// has been there since.
-fn is_credible(reading: Reading, tallies: Tallies, visited: Moment) -> Bool {
-  crosscheck.standing(tallies, reading.boat) is not :reads_shallow or reading.taken >= visited
+spec fn is_set_aside(reading: Reading, readings: [Reading], tallies: Tallies) -> Bool {
+  crosscheck.standing(tallies, reading.boat) is :reads_shallow and any later in readings {
+    later.taken > reading.taken and crosscheck.standing(tallies, later.boat) is :confirmed
+  }
+}
+
+// Even a boat that reads shallow may have found a new bar, so it's believed until a confirmed boat
+// has been there since. `rechecked` is when one last was.
+fn is_credible(reading: Reading, tallies: Tallies, rechecked: Moment?) -> Bool {
+  crosscheck.standing(tallies, reading.boat) is not :reads_shallow
+    or not (rechecked is some(time) and time > reading.taken)
 }

@@ -374,7 +374,7 @@ test "a boat that reads deep is still doubted when the gauge where it was caught
   })
 }
 
-test "a boat that reads shallow is believed until a trusted boat has been there since" {
+test "a boat that reads shallow is believed until a confirmed boat has been there since" {
   with_steady_river(() => {
     for boat in ["ana", "bela"] { sail_east(boat, "03-01T06:00", [8; 10]) }
     sail_east("cida", "03-01T07:00", [1; 10])

@@ -64,7 +64,18 @@ fn draw_chart(state: State, river: River, now: Moment) -> Chart {
     }
   }
 
-  chart.draw(state.evidence(river, now))
+  stored = state.evidence(river, now)
+  prove every (boat, sounding) in stored.soundings {
+    state.has_sounded(boat, sounding.taken, sounding.cell)
+  }
+
+  prove every (_, sounding) in stored.soundings {
+    if stored.is_rechecked(sounding, tallies) {
+      is_rechecked(state, tallies, sounding.cell, sounding.taken)
+    }
+  }
+
+  chart.draw(stored)
 }
 
 // Whether the store has a confirmed boat's sounding of the cell, from a later ten minutes.
