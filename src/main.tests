@@ -299,6 +299,27 @@ test "a rise just before a sounding isn't counted as extra water" {
   })
 }
 
+test "a fall that a gauge's reports show is taken off, though they're 49 hours apart" {
+  with_levels([("02-27T08:00", "24"), ("03-01T09:00", "20")], () => {
+    sail_east("ana", "02-28T09:00", [5; 12])
+    expect route_depth("twelfth") == "depth 3.04"
+  })
+}
+
+test "a rise that came before a sounding isn't added to it, though the reports are 49 hours apart" {
+  with_levels([("02-27T07:00", "20"), ("03-01T08:00", "24"), ("03-01T09:00", "24")], () => {
+    sail_east("ana", "02-28T07:00", [5; 12])
+    expect route_depth("twelfth") == "depth 7.02"
+  })
+}
+
+test "a slow rise in a long gap still has the margin of 2 cm an hour" {
+  with_levels([("02-25T09:00", "20"), ("03-01T09:00", "20.40")], () => {
+    sail_east("ana", "02-26T09:00", [5; 12])
+    expect route_depth("twelfth") == "depth 4.92"
+  })
+}
+
 test "soundings are compared at a common level" {
   with_steady_river(() => {
     report_level("manaus", "02-25T09:00", "23")
