@@ -123,6 +123,14 @@ spec fn spans(before: Report, after: Report, time: Moment) -> Bool {
   before.taken <= time < after.taken and after.taken - before.taken <= 48h
 }
 
+spec fn takes_in_line(level: Level, before: Report, after: Report, time: Moment) -> Bool {
+  gap = (after.taken - before.taken).micros()
+  rise = (after.height.units - before.height.units) * (time - before.taken).micros()
+  (level.low.units - before.height.units) * gap
+    <= rise
+    <= (level.high.units - before.height.units) * gap
+}
+
 // Whether a level is the line from one report to the other, rounded down and up to a centimeter.
 spec fn is_on_line(level: Level, before: Report, after: Report, time: Moment) -> Bool {
   gap = (after.taken - before.taken).micros()
@@ -145,6 +153,13 @@ spec fn is_drifted(level: Level, report: Report, time: Moment) -> Bool {
 pub fn History.level_at(self, time: Moment) -> Level {
   claim result.low <= result.high
   claim any next in 0..=@reports.size { comes_from(result, @reports, next, time) }
+
+  // However far apart two reports are, it takes in the straight line between them.
+  claim every i in 1..@reports.size {
+    if @reports[i - 1].taken <= time < @reports[i].taken {
+      takes_in_line(result, @reports[i - 1], @reports[i], time)
+    }
+  }
 
   // Between two reports that are close enough, it's interpolated.
   claim every i in 1..@reports.size {

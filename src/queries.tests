@@ -293,3 +293,36 @@ test "however the river moves, a captain is never told of more water than there 
   period = List.filled_by(11, minute => stage_at(stages, sounded / 600 * 600 + 60 * minute))
   expect period.any(stage => told >= depth.units + stages[30] - stage)
 }
+
+// ## A river that moves fast while its gauge is down
+
+type GapHours = Int where 1 <= it <= 700
+type FastRise = Int where -10 <= it <= 10  // in centimeters an hour, and never refused as a jump
+type SecondsAgo = Int where 0 <= it < 13 * 24 * 3_600
+
+// The river runs straight from each report to the next, and the latest two are a minute apart.
+test "however long a gauge's gaps, a captain is told of no more water than the line would give" (
+  gaps: List<(GapHours, FastRise)>,
+  sounded: SecondsAgo,
+) {
+  start = today - 29 * 24h
+  var minute = 29 * 24 * 60 - 1, stage = 20_000
+  var stages = Map.of_pairs([(minute + 1, stage), (minute, stage)])
+  for (hours, rise) in gaps + [(700, 0)] {
+    minutes = min(60 * hours, minute)
+    minute -= minutes
+    stage -= rise * (minutes / 60)
+    stages[minute] = stage
+  }
+
+  var state = State.new()
+  for at, height in stages {
+    report = Report { taken: start + 1m * at, height: Meters.units(height) }
+    state.record_level("shore", report, today)
+  }
+
+  sounding = Sounding { taken: today - 1s * sounded, cell: cell_at(0), depth: 100 }
+  expect state.record_upload("ana", [sounding], one_reach, today).is_empty()
+  told = draw_chart(state, one_reach, today)[cell_at(0)].depth.units
+  expect told <= 10_000 + 20_000 - stage_at(stages, (sounding.taken - start) / 1s)
+}
