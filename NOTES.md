@@ -3,11 +3,6 @@
 ## Open questions about the spec
 The spec is a brief, so these were decided here. Someone who knows the river should check them.
 - **How soon does a sounding expire?** After 14 days, everywhere. A fast reach may need less.
-- **Is 2 cm an hour enough for a gap in a gauge's reports?** It's used even when the reports on each
-  side show a faster rise. If a gauge rises steadily by 4 m between two reports, 3 m sounded a day
-  after the first is told as 4.98 when they're 48 hours apart, but as 6.52 when they're 49. A wider
-  margin would be safer, but this one already takes 1.88 m off a fresh sounding when the latest
-  report is 47 hours old.
 - **How big a jump should a gauge be believed on?** One that reports daily may move 3.4 m, so 23.20
   typed for 20.20 adds 3 m to the earlier soundings near it. The true level is then refused as a
   `jump` for up to 20 hours, unless the gauge replaces the wrong report. A tighter limit would
@@ -33,10 +28,11 @@ The spec is a brief, so these were decided here. Someone who knows the river sho
 7. Only a boat can report soundings, and only a gauge its level, each under its own name.
 8. A shallow reading stands until it expires, unless its boat is outvoted and a confirmed boat has
    been there since.
+9. A long gap in a gauge's reports never gives me more water than the straight line between them would.
 
 ## Other rules
-- Between two reports at most 48 hours apart, a gauge's level is interpolated. Elsewhere it's the
-  nearest report, give or take 2 cm for each whole hour, and a captain is told the end with less water.
+- The line between two reports is rounded down and up to a centimeter. Before a gauge's first report
+  and after its last, the level is that report, give or take 2 cm for each whole hour.
 - A level is refused if it differs from the gauge's report before or after it by more than 1 m plus
   10 cm for each whole hour between them. A report for the same time replaces the earlier one.
 - A sounding is dated from the start of its ten minutes, so it can expire that much early. Its level

@@ -66,6 +66,10 @@ which is always safe. The server closes the connection after `down`, `unknown`, 
 - **Level.** A cell follows its nearest gauge, which must be within 250 km. Its water counts as
   unmeasured while that gauge has been silent for over 48 hours. Boats and gauges may report in
   either order.
+- **Gaps.** Between reports at most 48 hours apart, the level is the straight line from one to the
+  other. In a longer gap it's a range, which takes in both that line and the nearer report, give or
+  take 2 cm for each whole hour. A captain is told the end with less water. The limit: a crest that
+  rose past that range and fell again within the gap isn't seen.
 - **Boats.** A boat is trusted until it has crossed others in 10 cells. From then on it's `confirmed`
   and trusted while it agrees in most of them, `reads_shallow` if it's outvoted as too shallow in
   three quarters, and otherwise `doubted`. Only a trusted boat's soundings open a cell to routes.
@@ -106,7 +110,8 @@ word of Stet's libraries for what the store, the token check and a connection do
 
 **The river's level** ([levels.stet](src/levels.stet), [river.stet](src/river.stet))
 - A cell follows its nearest gauge within 2.25 degrees, with all of that gauge's stored reports. The
-  level at any time is interpolated or given a margin just as NOTES.md says.
+  level at any time is interpolated or given a margin just as the rules here and in NOTES.md say. It
+  always takes in the straight line between the stored reports on each side.
 - A sounding is corrected by the least that the river can have risen within those margins, from the
   highest level of the sounding's ten minutes (at either end, or in a report) until now. For a sounding
   in the past, that never adds more water than the gauge has reported rising. Whether the real river

@@ -4,8 +4,8 @@ import ./units { Depth, Height, Meters }
 
 part proofs/levels
 
-// Reports that are farther apart than this don't say what the river did between them, and a gauge
-// that has been silent for longer doesn't say where it stands now.
+// Between reports that are farther apart than this, the river may have left the straight line. And
+// a gauge that has been silent for longer doesn't say where it stands now.
 const max_gap = 48h
 
 // Away from its reports, the river is taken to have moved by up to this much in each whole hour.
@@ -17,6 +17,11 @@ pub fn Report.is_current(self, now: Moment) -> Bool { now - @taken <= max_gap }
 
 // The river stood somewhere in this range. A captain is told the end that gives less water.
 pub data Level { low: Meters, high: Meters }
+
+// The narrowest range that takes in both.
+fn Level.joined(self, other: Level) -> Level {
+  Level { low: min(@low, other.low), high: max(@high, other.high) }
+}
 
 // What a sounding that was taken at this level would show if the gauge stood at zero.
 pub fn Level.depth_at_zero(self, depth: Depth) -> Estimate {
@@ -87,8 +92,7 @@ pub fn History.level_in_period(self, start: Moment) -> Level {
   claim (any end in ends { end.low == result.low }) or @was_reported(result.low, start)
 
   end = soundings.period_end(start)
-  (first, last) = (@level_at(start), @level_at(end))
-  var level = Level { low: min(first.low, last.low), high: max(first.high, last.high) }
+  var level = @level_at(start).joined(@level_at(end))
   from = @reports.partition_point(report => report.taken < start)
   to = @reports.partition_point(report => report.taken <= end)
 
@@ -150,6 +154,18 @@ spec fn is_drifted(level: Level, report: Report, time: Moment) -> Bool {
   level.low.units == report.height.units - drift and level.high.units == report.height.units + drift
 }
 
+spec fn is_widened(level: Level, before: Report, after: Report, time: Moment) -> Bool {
+  nearer = if micros_from(before, time) <= micros_from(after, time) { before } else { after }
+  any drift: Level {
+    any line: Level {
+      is_drifted(drift, nearer, time)
+        and is_on_line(line, before, after, time)
+        and level.low == min(drift.low, line.low)
+        and level.high == max(drift.high, line.high)
+    }
+  }
+}
+
 pub fn History.level_at(self, time: Moment) -> Level {
   claim result.low <= result.high
   claim any next in 0..=@reports.size { comes_from(result, @reports, next, time) }
@@ -168,24 +184,32 @@ pub fn History.level_at(self, time: Moment) -> Level {
     }
   }
 
-  // Anywhere else, it drifts from the nearest report.
-  claim (any i in 1..@reports.size { spans(@reports[i - 1], @reports[i], time) })
-    or any nearest in @reports {
-      is_drifted(result, nearest, time)
-        and every other in @reports { micros_from(nearest, time) <= micros_from(other, time) }
+  // In a longer gap, it drifts from the nearer report, and is just wide enough for the line too.
+  claim every i in 1..@reports.size {
+    (before, after) = (@reports[i - 1], @reports[i])
+    if before.taken <= time < after.taken and not spans(before, after, time) {
+      is_widened(result, before, after, time)
     }
+  }
+
+  // Before the first report and after the last, it drifts from that one.
+  spec first = @reports[0]
+  spec last = @reports[@reports.size - 1]
+  claim if time < first.taken { is_drifted(result, first, time) }
+  claim if time >= last.taken { is_drifted(result, last, time) }
 
   next = @reports.partition_point(report => report.taken <= time)
 
-  // The reports are in order, so the nearest is on one side of `next` or the other.
+  // The reports are in order, so `time` is in no gap but the one that ends at `next`.
   prove every i in 0..next { @reports[i].taken <= @reports[next - 1].taken }
   prove every i in next..@reports.size { @reports[next].taken <= @reports[i].taken }
 
   if next == 0 { return drifted(@reports[0], time) }
   before = @reports[next - 1]
   after = @reports.get(next) else return drifted(before, time)
-  if after.taken - before.taken <= max_gap { return interpolated(before, after, time) }
-  drifted(if time - before.taken <= after.taken - time { before } else { after }, time)
+  line = interpolated(before, after, time)
+  if after.taken - before.taken <= max_gap { return line }
+  drifted(if time - before.taken <= after.taken - time { before } else { after }, time).joined(line)
 }
 
 fn interpolated(before: Report, after: Report, time: Moment) -> Level {

@@ -20,6 +20,16 @@ test "outside the reports, or in a long gap, the level is less sure with each ho
   expect history.level_at(at(101h)) == Level { low: 21.98, high: 22.02 }
 }
 
+test "in a long gap, the level is widened just enough to take in the line" {
+  falling = History { reports: [report(0h, 24), report(49h, 20)] }
+  expect falling.level_at(at(0h)) == Level { low: 24, high: 24 }
+  expect falling.level_at(at(24h)) == Level { low: 22.04, high: 24.48 }
+  expect falling.level_at(at(24h + 30m)) == Level { low: 22, high: 24.48 }
+  expect falling.level_at(at(25h)) == Level { low: 19.52, high: 21.96 }
+  expect falling.level_at(at(-1h)) == Level { low: 23.98, high: 24.02 }
+  expect falling.level_at(at(50h)) == Level { low: 19.98, high: 20.02 }
+}
+
 test "a sounding's level covers a crest or a trough within its ten minutes, and nothing after them" {
   history = History {
     reports: [report(0m, 20), report(3m, 20.4), report(6m, 19.7), report(10m, 20), report(11m, 21)],

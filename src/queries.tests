@@ -256,6 +256,23 @@ test "on a steady river, missed reports neither accuse a true sounder nor excuse
   }
 }
 
+test "a true sounder isn't counted as shallow because the river rose fast in a long gap" {
+  var state = State.new()
+  for (age, height) in [(49h, Meters(20)), (0h, Meters(24))] {
+    state.record_level("shore", Report { taken: today - age, height }, today)
+  }
+
+  passes: List<(Name, Duration, Meters)> = [("ana", 24h, 6.04), ("bela", 0h, 8), ("cida", 0h, 8)]
+  for (boat, age, depth) in passes {
+    upload =
+      List.filled_by(10, at => some(Sounding { taken: today - age, cell: cell_at(at), depth }))
+    expect state.record_upload(boat, upload, one_reach, today).is_empty()
+  }
+
+  expect boats(state, one_reach, today)
+    == ["ana unchecked 0 0 0", "bela confirmed 10 0 0", "cida confirmed 10 0 0"]
+}
+
 // ## A river that moves within minutes
 
 type Minute = Int where 0 <= it <= 30
