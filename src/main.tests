@@ -320,6 +320,32 @@ test "a slow rise in a long gap still has the margin of 2 cm an hour" {
   })
 }
 
+test "a mistyped level adds half a meter at most, until it's corrected or borne out" {
+  (time, height, depth) =
+    each(("03-01T07:00", "20.20", "depth 1.96"), ("03-01T09:00", "23.20", "depth 5.00"))
+  with_levels(
+    [("02-27T09:00", "20.20"), ("02-28T07:00", "20.20"), ("03-01T07:00", "23.20")],
+    () => {
+      sail_east("ana", "02-28T03:00", [2; 12])
+      expect route_depth("twelfth") == "depth 2.50"
+      expect send("captain", "GAUGES") == "OK 2\nmanaus 23.20 2h00m\nitacoatiara silent"
+
+      report_level("manaus", "03-01T07:00", "23.20")  // Sending it again doesn't bear it out.
+      expect route_depth("twelfth") == "depth 2.50"
+      report_level("manaus", time, height)
+      expect route_depth("twelfth") == depth
+    },
+  )
+}
+
+test "a rise counts at once up to half a meter, and a fall counts in full" {
+  (height, depth) = each(("20.70", "depth 2.50"), ("20.71", "depth 2.50"), ("19.20", "depth 1.00"))
+  with_levels([("02-27T09:00", "20.20"), ("02-28T09:00", "20.20"), ("03-01T09:00", height)], () => {
+    sail_east("ana", "02-28T03:00", [2; 12])
+    expect route_depth("twelfth") == depth
+  })
+}
+
 test "soundings are compared at a common level" {
   with_steady_river(() => {
     report_level("manaus", "02-25T09:00", "23")
