@@ -47,6 +47,11 @@ pub fn History.current_level(self, now: Moment) -> Meters? {
   claim (result is not none) == @is_reporting(now)
   claim if result is some(level) { level == @level_at(now).low }
 
+  // Whatever the latest report says, it adds half a meter at most to the one before it.
+  claim if result is some(level) and @reports.size >= 2 {
+    level.units <= @reports[@reports.size - 2].height.units + 50
+  }
+
   if @reports[@reports.size - 1].is_current(now) { @level_at(now).low } else { none }
 }
 

@@ -343,3 +343,35 @@ test "however long a gauge's gaps, a captain is told of no more water than the l
   told = draw_chart(state, one_reach, today)[cell_at(0)].depth.units
   expect told <= 10_000 + 20_000 - stage_at(stages, (sounding.taken - start) / 1s)
 }
+
+// ## A gauge that sends a wrong level
+
+type MinutesAgo = Int where -5 <= it <= 47 * 60
+type Typo = Int where -600 <= it <= 600  // in centimeters
+
+// The river never moves, and is 2 m deep. One report is wrong, and the true ones are earlier, but
+// may arrive before or after it.
+test "whatever a gauge's latest report says, a captain is told half a meter too much at most" (
+  wrong_at: MinutesAgo,
+  typo: Typo,
+  earlier_by: List<(Hours, Bool)>,
+  sounded: SecondsAgo,
+) {
+  wrong = Report { taken: today - 1m * wrong_at, height: Meters.units(2_000 + typo) }
+  var reports: List<Report> = [wrong]
+  for (hours, arrives_first) in earlier_by {
+    report = Report { taken: wrong.taken - 1m - 1h * hours, height: 20 }
+    reports.insert(if arrives_first { 0 } else { reports.size }, report)
+  }
+
+  var state = State.new()
+  for report in reports {
+    state.record_level("shore", report, today) catch :jump {}
+  }
+
+  sounding = Sounding { taken: today - 1s * sounded, cell: cell_at(0), depth: 2 }
+  expect state.record_upload("ana", [sounding], one_reach, today).is_empty()
+  if draw_chart(state, one_reach, today).get(cell_at(0)) is some(water) {
+    expect water.depth <= 2.5
+  }
+}
