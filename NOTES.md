@@ -3,10 +3,6 @@
 ## Open questions about the spec
 The spec is a brief, so these were decided here. Someone who knows the river should check them.
 - **How soon does a sounding expire?** After 14 days, everywhere. A fast reach may need less.
-- **How big a jump should a gauge be believed on?** One that reports daily may move 3.4 m, so 23.20
-  typed for 20.20 adds 3 m to the earlier soundings near it. The true level is then refused as a
-  `jump` for up to 20 hours, unless the gauge replaces the wrong report. A tighter limit would
-  refuse real floods.
 - **Should one reading close a route?** A single 0 from a sounder that lost the bottom makes its cell
   dry for 14 days, whoever passes since, and nobody can withdraw it. It can't be told from a new bar.
 - **Which gauge speaks for a place?** The nearest in a straight line. At a confluence that may be on
@@ -29,6 +25,8 @@ The spec is a brief, so these were decided here. Someone who knows the river sho
 8. A shallow reading stands until it expires, unless its boat is outvoted and a confirmed boat has
    been there since.
 9. A long gap in a gauge's reports never gives me more water than the straight line between them would.
+10. A gauge's latest report, alone, never raises the present level more than 0.50 m above the report
+    before it.
 
 ## Other rules
 - The line between two reports is rounded down and up to a centimeter. Before a gauge's first report

@@ -62,6 +62,12 @@ square, and a sounding every 25 m leaves an unbroken track.
 `OK` means that a report is on disk. After `ERR down` or no reply it may not be, so send it again,
 which is always safe. The server closes the connection after `down`, `unknown`, `token` and `denied`.
 
+### Keeping a gauge
+- **To correct a report,** send `LEVEL` again with the same time and the right height. Do that before
+  your next report, since a true level that's far from a wrong one gets `ERR jump`.
+- **To confirm a flood,** read the gauge again and send that with its own, later time. A minute later
+  will do. Until then captains get only 0.50 m of the rise, and repeating the same time doesn't count.
+
 ## How it decides
 - **Level.** A cell follows its nearest gauge, which must be within 250 km. Its water counts as
   unmeasured while that gauge has been silent for over 48 hours. Boats and gauges may report in
@@ -70,6 +76,10 @@ which is always safe. The server closes the connection after `down`, `unknown`, 
   other. In a longer gap it's a range, which takes in both that line and the nearer report, give or
   take 2 cm for each whole hour. A captain is told the end with less water. The limit: a crest that
   rose past that range and fell again within the gap isn't seen.
+- **Rises.** The present level is never taken as more than 0.50 m above the gauge's last report but
+  one, by their times. So a big rise counts in full only once a second report bears it out, and a fall
+  counts at once. A gauge with one report has no such cap, and `GAUGES` shows what was reported. The
+  limit: a typo among the earlier reports is still believed.
 - **Boats.** A boat is trusted until it has crossed others in 10 cells. From then on it's `confirmed`
   and trusted while it agrees in most of them, `reads_shallow` if it's outvoted as too shallow in
   three quarters, and otherwise `doubted`. Only a trusted boat's soundings open a cell to routes.
@@ -112,10 +122,10 @@ word of Stet's libraries for what the store, the token check and a connection do
 - A cell follows its nearest gauge within 2.25 degrees, with all of that gauge's stored reports. The
   level at any time is interpolated or given a margin just as the rules here and in NOTES.md say. It
   always takes in the straight line between the stored reports on each side.
-- A sounding is corrected by the least that the river can have risen within those margins, from the
-  highest level of the sounding's ten minutes (at either end, or in a report) until now. For a sounding
-  in the past, that never adds more water than the gauge has reported rising. Whether the real river
-  kept within the margins can't be proved.
+- The present level is the low end of that range, or 0.50 m above the last report but one if that's less.
+- A sounding is corrected from the highest level of its ten minutes (at either end, or in a report) to
+  the present level. For a sounding in the past, that never adds more water than the gauge has reported
+  rising. Whether the real river kept within the margins can't be proved.
 
 **Boats** ([voting.stet](src/voting.stet))
 - Every boat's counts and standing are exactly what the rules here and in NOTES.md give, for any

@@ -58,7 +58,8 @@ pub fn draw(evidence: Evidence) -> Chart {
       sounding.cell == cell
         and sounding.taken == water.sounded
         and evidence.now - sounding.taken < 14 * 24h
-        and water.depth == sounding.depth + history.least_rise(sounding.taken, evidence.now)
+        and water.depth.units
+          == sounding.depth.units + history.least_rise(sounding.taken, evidence.now)
     }
   }
 
@@ -67,8 +68,7 @@ pub fn draw(evidence: Evidence) -> Chart {
     if evidence.now - sounding.taken < 14 * 24h
         and evidence.history_for(sounding.cell) is some(history)
         and result.get(sounding.cell) is some(water) {
-      water.depth.units
-          <= sounding.depth.units + history.least_rise(sounding.taken, evidence.now).units
+      water.depth.units <= sounding.depth.units + history.least_rise(sounding.taken, evidence.now)
         or (crosscheck.standing(tallies, boat) is :reads_shallow
           and evidence.is_rechecked(sounding, tallies))
     }
@@ -121,7 +121,7 @@ fn at_todays_level(at_zero: Chart, evidence: Evidence) -> Chart {
 fn Evidence.level_now(self, cell: Cell) -> Meters? {
   claim (result is not none) == (@history_for(cell) is not none)
   claim if result is some(level) and @history_for(cell) is some(history) {
-    level == history.level_at(@now).low
+    level == history.present_level(@now)
   }
 
   history = try @histories[try @river.gauge_for(cell)]

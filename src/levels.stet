@@ -11,6 +11,9 @@ const max_gap = 48h
 // Away from its reports, the river is taken to have moved by up to this much in each whole hour.
 const hourly_drift: Meters = 0.02
 
+// One report may be mistyped, so it raises the present level by this much at most.
+const max_lone_rise: Meters = 0.5
+
 pub data Report { taken: Moment, height: Height }
 
 pub fn Report.is_current(self, now: Moment) -> Bool { now - @taken <= max_gap }
@@ -42,44 +45,57 @@ pub fn History.if_any(take reports: List<Report>) -> History? {
   if reports.is_empty() { none } else { History { reports } }
 }
 
-// The lowest that the river can stand now, or none if there's no report from the last two days.
+// Returns none if there's no report from the last two days.
 pub fn History.current_level(self, now: Moment) -> Meters? {
   claim (result is not none) == @is_reporting(now)
-  claim if result is some(level) { level == @level_at(now).low }
+  claim if result is some(level) { level == @present_level(now) }
+
+  if @reports[@reports.size - 1].is_current(now) { @present_level(now) } else { none }
+}
+
+// The level that a captain can count on. A big rise counts once a second report bears it out.
+pub fn History.present_level(self, now: Moment) -> Meters {
+  claim result <= @level_at(now).low
 
   // Whatever the latest report says, it adds half a meter at most to the one before it.
-  claim if result is some(level) and @reports.size >= 2 {
-    level.units <= @reports[@reports.size - 2].height.units + 50
+  claim if @reports.size >= 2 {
+    result.units <= @reports[@reports.size - 2].height.units + 50
   }
 
-  if @reports[@reports.size - 1].is_current(now) { @level_at(now).low } else { none }
+  // Nothing more is taken off.
+  claim result == @level_at(now).low
+    or (@reports.size >= 2 and result.units == @reports[@reports.size - 2].height.units + 50)
+
+  lowest = @level_at(now).low
+  last_but_one = @reports.get(@reports.size - 2) else return lowest
+  min(lowest, last_but_one.height + max_lone_rise)
 }
 
 pub spec fn History.is_reporting(self, now: Moment) -> Bool {
   any report in @reports { now - report.taken <= 48h }
 }
 
-// The least that the river can have risen since a sounding that's dated `from`, which is negative
-// for a fall. Only claims use this: the chart goes by way of the gauge's zero, and is proved to add
+// The least that the river can have risen since a sounding that's dated `from`, in centimeters,
+// which is negative for a fall. The chart goes by way of the gauge's zero, and is proved to add
 // just as much.
-pub fn History.least_rise(self, from: Moment, to: Moment) -> Meters {
-  claim result == @level_at(to).low - @level_in_period(from).high
+pub spec fn History.least_rise(self, from: Moment, to: Moment) -> Int {
+  @present_level(to).units - @level_in_period(from).high.units
+}
 
+pub proof fn rise_is_never_overstated(history: History, from: Moment, to: Moment) {
   // Doubt about either level never adds water.
   claim every before: Meters {
     every after: Meters {
-      if @level_in_period(from).allows(before) and @level_at(to).allows(after) {
-        result <= after - before
+      if history.level_in_period(from).allows(before) and history.level_at(to).allows(after) {
+        history.least_rise(from, to) <= after.units - before.units
       }
     }
   }
 
   // Whatever the rules for levels, water is only added for a rise that the gauge has reported.
-  claim if from <= to { has_risen_by(@reports, result.units) }
+  claim if from <= to { has_risen_by(history.reports, history.least_rise(from, to)) }
 
-  later = @level_at(to)
-  proof rise_was_reported(self, from, to, @level_at(from), later)
-  later.low - @level_in_period(from).high
+  rise_was_reported(history, from, to, history.level_at(from), history.level_at(to))
 }
 
 // A sounding may be from any time in its ten minutes, so this is all that the river did in them.
@@ -223,12 +239,11 @@ fn interpolated(before: Report, after: Report, time: Moment) -> Level {
   claim result.high <= max(before.height, after.height)
   claim is_on_line(result, before, after, time)
 
-  gap = (after.taken - before.taken).micros()
-  rise = (after.height - before.height).units * (time - before.taken).micros()
-  Level {
-    low: before.height + Meters.units(rise.floor_div(gap)),
-    high: before.height + Meters.units(rise.ceil_div(gap)),
-  }
+  (elapsed, gap) = ((time - before.taken).micros(), (after.taken - before.taken).micros())
+  rise = (after.height - before.height).units
+  least = rise.mul_div(elapsed, gap, :floor) else panic("it's a part of the rise")
+  most = rise.mul_div(elapsed, gap, :ceiling) else panic("it's a part of the rise")
+  Level { low: before.height + Meters.units(least), high: before.height + Meters.units(most) }
 }
 
 fn drifted(report: Report, time: Moment) -> Level {

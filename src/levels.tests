@@ -30,6 +30,12 @@ test "in a long gap, the level is widened just enough to take in the line" {
   expect falling.level_at(at(50h)) == Level { low: 19.98, high: 20.02 }
 }
 
+test "no gap is too long for the line" {
+  years = 3_650 * 24h
+  history = History { reports: [report(0h, -100), report(years, 500)] }
+  expect history.level_at(at(years - 1m)) == Level { low: 499.99, high: 500 }
+}
+
 test "a sounding's level covers a crest or a trough within its ten minutes, and nothing after them" {
   history = History {
     reports: [report(0m, 20), report(3m, 20.4), report(6m, 19.7), report(10m, 20), report(11m, 21)],
@@ -44,6 +50,19 @@ test "a gauge has to have reported in the last two days" {
   expect History.if_any([]) is none
   expect history.current_level(at(48h)) == 19.04
   expect history.current_level(at(48h + 1s)) is none
+}
+
+test "the present level is capped by the last report but one, if there is one" {
+  expect History { reports: [report(0h, 23)] }.current_level(at(0h)) == 23
+
+  flood = History { reports: [report(0h, 19), report(24h, 20), report(48h, 23)] }
+  expect flood.current_level(at(48h - 5m)) == 20.5  // The gauge's clock is ahead.
+  expect flood.current_level(at(48h)) == 20.5
+  expect flood.current_level(at(58h)) == 20.5
+  expect flood.level_in_period(at(48h)) == Level { low: 23, high: 23 }
+
+  rise = History { reports: [report(0h, 20), report(24h, 20.6)] }
+  expect rise.current_level(at(34h)) == 20.4
 }
 
 test "a river can move a meter, and 10 cm more each hour" {

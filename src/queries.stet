@@ -55,7 +55,7 @@ fn draw_chart(state: State, river: River, now: Moment) -> Chart {
       if state.holds(boat, line) and now - taken < 14 * 24h {
         match (evidence.history_for(line.cell), result.get(line.cell)) {
           (some(history), some(water)) => water.depth.units
-              <= line.depth.units + history.least_rise(taken, now).units
+              <= line.depth.units + history.least_rise(taken, now)
             or (standing is :reads_shallow and is_rechecked(state, tallies, line.cell, taken))
           (some(_), none) => not standing.is_trusted
           (none, water) => water is none

@@ -306,9 +306,12 @@ test "however the river moves, a captain is never told of more water than there 
   told = draw_chart(state, one_reach, today)[cell_at(0)].depth.units
   expect told <= 500 + stages[30]
 
-  // Nor is more taken off than the river moved in the sounding's ten minutes.
+  // Nor is more taken off than the river moved in the sounding's ten minutes, and what only the
+  // latest report shows of a big rise.
+  last_but_one = stages.keys().sorted()[stages.size - 2]
+  present = min(stages[30], stages[last_but_one] + 50)
   period = List.filled_by(11, minute => stage_at(stages, sounded / 600 * 600 + 60 * minute))
-  expect period.any(stage => told >= depth.units + stages[30] - stage)
+  expect period.any(stage => told >= depth.units + present - stage)
 }
 
 // ## A river that moves fast while its gauge is down
