@@ -320,6 +320,18 @@ test "a slow rise in a long gap still has the margin of 2 cm an hour" {
   })
 }
 
+// The river fell 15 m in the 20 days that the gauge was down, and Ana sailed two days before it was
+// back, when the line stood at 21.50.
+test "a long gap still counts once the report that began it is 30 days old" {
+  with_levels([("01-30T09:30", "35"), ("02-19T09:30", "20"), ("03-01T09:00", "20")], () => {
+    sail_east("ana", "02-17T09:30", [5; 12])
+    expect route_depth("twelfth") == "depth 3.50"
+    wait(50m, jumps: 10)
+    close("captain")
+    expect route_depth("twelfth") == "depth 3.50"
+  })
+}
+
 test "a mistyped level adds half a meter at most, until it's corrected or borne out" {
   (time, height, depth) =
     each(("03-01T07:00", "20.20", "depth 1.96"), ("03-01T09:00", "23.20", "depth 5.00"))
