@@ -325,10 +325,10 @@ test "however long a gauge's gaps, a captain is told of no more water than the l
   gaps: List<(GapHours, FastRise)>,
   sounded: SecondsAgo,
 ) {
-  start = today - 29 * 24h
-  var minute = 29 * 24 * 60 - 1, stage = 20_000
+  start = today - 45 * 24h
+  var minute = 45 * 24 * 60 - 1, stage = 20_000
   var stages = Map.of_pairs([(minute + 1, stage), (minute, stage)])
-  for (hours, rise) in gaps + [(700, 0)] {
+  for (hours, rise) in gaps + [(700, 1), (700, 1)] {
     minutes = min(60 * hours, minute)
     minute -= minutes
     stage -= rise * (minutes / 60)
@@ -338,9 +338,10 @@ test "however long a gauge's gaps, a captain is told of no more water than the l
   var state = State.new()
   for at, height in stages {
     report = Report { taken: start + 1m * at, height: Meters.units(height) }
-    state.record_level("shore", report, today)
+    state.record_level("shore", report, report.taken)
   }
 
+  _ = state.remove_expired(today, stages.size)
   sounding = Sounding { taken: today - 1s * sounded, cell: cell_at(0), depth: 100 }
   expect state.record_upload("ana", [sounding], one_reach, today).is_empty()
   told = draw_chart(state, one_reach, today)[cell_at(0)].depth.units
