@@ -44,8 +44,8 @@ The spec is a brief, so these were decided here. Someone who knows the river sho
   would be shallow wherever the river stood in its range.
 - Boats that read shallow are left out when the others are judged, but `doubted` ones vote. A standing
   comes only from unexpired soundings, so a boat whose sounder is repaired recovers within 14 days.
-- Crossings still count while their gauge is silent, as long as one of its reports is kept, which is
-  for 30 days.
+- A gauge's report is kept for 30 days, and after that for as long as the next one is under 14 days
+  old. Crossings still count while their gauge is silent, as long as one of its reports is kept.
 - Of the ways that have the most water, the route is the cheapest, where a cell of depth d costs
   1 + (5 m / d)², rounded down to a thousandth. So it keeps to the channel, but doesn't wander for a
   few centimeters.

@@ -75,7 +75,8 @@ which is always safe. The server closes the connection after `down`, `unknown`, 
 - **Gaps.** Between reports at most 48 hours apart, the level is the straight line from one to the
   other. In a longer gap it's a range, which takes in both that line and the nearer report, give or
   take 2 cm for each whole hour. A captain is told the end with less water. The limit: a crest that
-  rose past that range and fell again within the gap isn't seen.
+  rose past that range and fell again within the gap isn't seen. And a gauge that's silent for 30 days
+  is forgotten, so there's no line across that gap.
 - **Rises.** The present level is never taken as more than 0.50 m above the gauge's last report but
   one, by their times. So a big rise counts in full only once a second report bears it out, and a fall
   counts at once. A gauge with one report has no such cap, and `GAUGES` shows what was reported. The

@@ -13,7 +13,7 @@ import ./units { Depth, Height, Name }
 // A sender's clock may be this far ahead of the server's.
 const max_clock_skew = 5m
 
-// The report that corrects a sounding can be as much as two weeks older than it.
+// The report nearest to a sounding can be as much as two weeks older than it.
 const level_lifetime = 30 * 24h
 const max_levels_per_gauge = 50_000  // This is more than one a minute.
 
@@ -116,7 +116,13 @@ fn State.expired_levels(self, gauge: Name, now: Moment, limit: Int) -> List<(Nam
   claim every key in result { now - key.1 >= 30 * 24h }
 
   oldest = @levels.all().under(gauge).before((gauge, now - level_lifetime)).limit(limit).keys()
-  oldest.filter(key => now - key.1 >= level_lifetime)
+  oldest.filter(key => now - key.1 >= level_lifetime and not @begins_gap_in_use(key, now))
+}
+
+// A sounding in a gap is corrected from the reports at both ends, however old the earlier one is.
+fn State.begins_gap_in_use(self, key: (Name, Moment), now: Moment) -> Bool {
+  first_report(@levels.all().under(key.0).after(key)) is some(next)
+    and not soundings.is_expired(next.taken, now)
 }
 
 spec fn State.keeps_fresh_soundings(self, was: State, now: Moment) -> Bool {
