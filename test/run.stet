@@ -1,5 +1,6 @@
 // Runs the built server at its limits: eight boats fill it with 2,000,000 soundings at once, in the
-// largest uploads, and captains ask for a route across all of them, before and after a kill.
+// largest uploads, and captains ask for a route across all of them, before and after a kill. A boat
+// also asks for it behind forty strangers.
 //
 // It starts in an empty folder, with the program's path in PROGRAM and a free port in PORT.
 import exec
@@ -103,12 +104,39 @@ fn fill(port: net.Port) {
   if one_more != ["OK 0", "ERR full"] { panic("a full server said {one_more}") }
 }
 
-fn check_route(port: net.Port) {
-  reply = ask(port, ["ROUTE south north"])
+fn check_route(port: net.Port) { check_is_route(ask(port, ["ROUTE south north"])) }
+
+fn check_is_route(reply: [Text]) {
   is_right = reply.size > 1_000
     and reply[1] == "depth 4.00"
     and reply[2].starts_with("shallowest 0.25025 0.85025 4.00 ")
   if not is_right { panic("the route began {reply.first_items(3)}") }
+}
+
+// Returns when the route came, or none if the server was busy.
+fn ask_as_stranger(port: net.Port) -> MonotonicTime? {
+  reply = ask(port, ["ROUTE south north"])
+  if reply == ["ERR busy"] { return none }
+  check_is_route(reply)
+  Clock.monotonic()
+}
+
+// Returns when the boat began to ask, and when its route came.
+fn ask_as_boat(port: net.Port) -> (MonotonicTime, MonotonicTime) {
+  _ = tasks.sleep(500ms)
+  asked = Clock.monotonic()
+  check_is_route(ask(port, ["BOAT {token("boat-0")}", "ROUTE south north"])[1..])
+  (asked, Clock.monotonic())
+}
+
+fn check_boat_among_strangers(port: net.Port) {
+  (strangers, (asked, answered)) =
+    tasks.all(() => tasks.map_index(40, _ => ask_as_stranger(port)), () => ask_as_boat(port))
+  ahead = strangers.count(stranger => stranger is some(at) and asked < at < answered)
+  if ahead > 2 { panic("a boat waited for {ahead} strangers") }
+  if not strangers.any(stranger => stranger is some(at) and at > answered) {
+    panic("no stranger was answered after the boat")
+  }
 }
 
 fn main() {
@@ -127,6 +155,7 @@ fn main() {
   with_server(port, :kill, () => {
     fill(port)
     _ = tasks.map_index(2, _ => check_route(port))
+    check_boat_among_strangers(port)
   })
 
   with_server(port, :term, () => check_route(port))
