@@ -5,7 +5,6 @@ import net
 import server/listener
 import server/rules
 import server/saved_state
-import server/slots
 import ./access { Caller, Credentials }
 import ./levels { Report }
 import ./protocol
@@ -14,6 +13,7 @@ import ./refusal { Refusal }
 import ./river { River }
 import ./soundings { Sounding }
 import ./state { database, Skipped, State }
+import ./turns
 import ./units { Name }
 
 const max_line_size = 512
@@ -100,6 +100,9 @@ fn answer_request(
 
   claim if (old caller) is :anonymous { queries.boats never called }
 
+  // A query waits its turn as whoever the connection has signed in as.
+  claim before turns.run(asking, _) { asking == old caller }
+
   match protocol.parse_request(connection.read_line(max_line_size)) {
     :login(role, token) => {
       caller = :anonymous  // If this fails, later reports mustn't go under the earlier name.
@@ -120,13 +123,13 @@ fn answer_request(
     :gauges => queries.gauges(database.state(), river, Clock.now())
     :boats => {
       if caller is :anonymous { fail Refusal.denied }
-      consult((state, now) => queries.boats(state, river, now))
+      consult(caller, (state, now) => queries.boats(state, river, now))
     }
     :route(from, to) => {
       (start, end) = (river.landing(from), river.landing(to))
-      consult((state, now) => queries.deepest_route(state, river, start, end, now))
+      consult(caller, (state, now) => queries.deepest_route(state, river, start, end, now))
     }
-    :depth(cell) => consult((state, now) => queries.depth(state, river, cell, now))
+    :depth(cell) => consult(caller, (state, now) => queries.depth(state, river, cell, now))
   }
 }
 
@@ -159,15 +162,16 @@ fn save_upload(boat: Name, upload: [Sounding?], river: River) -> List<Skipped> {
 }
 
 // Runs a query that draws the chart afresh from every sounding, so that no answer is ever stale.
-// That takes time and memory, so such queries take turns, and uploads go on meanwhile.
-fn consult(query: pure fn(State, Moment) -> List<Text> fails Refusal) -> List<Text> {
-  answer = slots.run_when_free("chart", () => 1, 30s, () => {
+// Such queries take turns, and uploads go on meanwhile.
+fn consult(
+  caller: Caller,
+  query: pure fn(State, Moment) -> List<Text> fails Refusal,
+) -> List<Text> {
+  turns.run(caller, () => {
     state = database.state()
     now = Clock.now()
     cores.compute(() => query(state, now)) else fail Refusal.busy
   })
-
-  answer else fail Refusal.busy
 }
 
 fn read_upload(edit connection: listener.Connection, line_count: Size) -> List<Sounding?> {
