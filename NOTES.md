@@ -12,7 +12,6 @@ The spec is a brief, so these were decided here. Someone who knows the river sho
   shoal in a refused upload isn't shown. A gauge that reports every 10 s fills its own quota in six
   days, and is then refused until its first reports are 30 days old. Should old reports be thinned?
 - **Who may read routes?** Anyone. A route shows where and when boats have passed, without names.
-  Strangers share the one queue too: on a full server, 40 of their queries held up a captain for 33 s.
 
 ## Rules that must always hold
 1. My route never crosses water that nobody has measured, or whose soundings have expired.

@@ -97,8 +97,9 @@ minutes. Past that, an upload gets `ERR full` until some expire. So does a gauge
 50,000 from the last 30 days, so have it report at most once a minute.
 
 `ROUTE`, `DEPTH` and `BOATS` each work from all the soundings, one query at a time, and one that waits
-30 s for its turn gets `ERR busy`. On a full server a query took 0.7 to 3.5 s, and memory peaked at
-about 700 MB, so give it 1 GB.
+30 s in all for its turn gets `ERR busy`. A signed-in boat or gauge waits for two strangers' queries at
+most, however many are waiting. On a full server a query took 0.6 to 3 s, and memory peaked at about
+740 MB, so give it 1 GB.
 
 ## What's proved
 These hold for all inputs and all stored data, whenever the code returns an answer. They take the
@@ -174,5 +175,5 @@ The tests also compare the replies with a plain version's, for drawn fleets with
 ## The code
 In src/, `talk` handles a connection, with `protocol` and `access`. `state` stores reports as they
 came, and `sweep` removes old ones. `queries` answers from them: `levels` and `crosscheck` feed
-`chart`, and `route` searches it. `voting` has the rules that `crosscheck` is proved to follow, and
-src/proofs/ has the lemmas.
+`chart`, and `route` searches it. `turns` decides whose query runs next. `voting` has the rules that
+`crosscheck` is proved to follow, and src/proofs/ has the lemmas.
