@@ -121,20 +121,40 @@ fn ask_as_stranger(port: net.Port) -> MonotonicTime? {
   Clock.monotonic()
 }
 
-// Returns when the boat began to ask, and when its route came.
-fn ask_as_boat(port: net.Port) -> (MonotonicTime, MonotonicTime) {
-  _ = tasks.sleep(500ms)
+data Wait { asked: MonotonicTime, answered: MonotonicTime }
+
+// Connects, signs in and sends the requests at once. The wait is until the first one's reply.
+fn ask_as_boat(port: net.Port, requests: [Text], check: fn([Text])) -> Wait {
   asked = Clock.monotonic()
-  check_is_route(ask(port, ["BOAT {token("boat-0")}", "ROUTE south north"])[1..])
-  (asked, Clock.monotonic())
+  check(ask(port, ["BOAT {token("boat-0")}", requests.join("\n")])[1..])
+  Wait { asked, answered: Clock.monotonic() }
+}
+
+fn check_is_depth(reply: [Text]) {
+  if reply.size != 2 or not reply[1].starts_with("0.00025 0.00025 6.00 ") {
+    panic("the depth was {reply}")
+  }
+}
+
+fn ask_in_each_way(port: net.Port) -> List<(Text, Wait)> {
+  _ = tasks.sleep(500ms)
+  route = ask_as_boat(port, ["ROUTE south north"], check_is_route)
+
+  depths = List.filled(4, Text("DEPTH 0.00025 0.00025"))
+  first_of_four = ask_as_boat(port, depths, check_is_depth)
+
+  [("route", route), ("first query of four", first_of_four)]
 }
 
 fn check_boat_among_strangers(port: net.Port) {
-  (strangers, (asked, answered)) =
-    tasks.all(() => tasks.map_index(40, _ => ask_as_stranger(port)), () => ask_as_boat(port))
-  ahead = strangers.count(stranger => stranger is some(at) and asked < at < answered)
-  if ahead > 2 { panic("a boat waited for {ahead} strangers") }
-  if not strangers.any(stranger => stranger is some(at) and at > answered) {
+  (strangers, waits) =
+    tasks.all(() => tasks.map_index(40, _ => ask_as_stranger(port)), () => ask_in_each_way(port))
+  for (what, wait) in waits {
+    ahead = strangers.count(stranger => stranger is some(at) and wait.asked < at < wait.answered)
+    if ahead > 2 { panic("a boat's {what} waited for {ahead} strangers") }
+  }
+
+  if not strangers.any(stranger => stranger is some(at) and at > waits[0].1.answered) {
     panic("no stranger was answered after the boat")
   }
 }
