@@ -123,13 +123,18 @@ fn answer_request(
     :gauges => queries.gauges(database.state(), river, Clock.now())
     :boats => {
       if caller is :anonymous { fail Refusal.denied }
-      consult(caller, (state, now) => queries.boats(state, river, now))
+      consult(edit connection, caller, (state, now) => queries.boats(state, river, now))
     }
     :route(from, to) => {
       (start, end) = (river.landing(from), river.landing(to))
-      consult(caller, (state, now) => queries.deepest_route(state, river, start, end, now))
+      consult(
+        edit connection,
+        caller,
+        (state, now) => queries.deepest_route(state, river, start, end, now),
+      )
     }
-    :depth(cell) => consult(caller, (state, now) => queries.depth(state, river, cell, now))
+    :depth(cell) =>
+      consult(edit connection, caller, (state, now) => queries.depth(state, river, cell, now))
   }
 }
 
@@ -164,9 +169,11 @@ fn save_upload(boat: Name, upload: [Sounding?], river: River) -> List<Skipped> {
 // Runs a query that draws the chart afresh from every sounding, so that no answer is ever stale.
 // Such queries take turns, and uploads go on meanwhile.
 fn consult(
+  edit connection: listener.Connection,
   caller: Caller,
   query: pure fn(State, Moment) -> List<Text> fails Refusal,
 ) -> List<Text> {
+  connection.flush()  // Earlier replies mustn't wait for this query's turn.
   turns.run(caller, () => {
     state = database.state()
     now = Clock.now()
