@@ -1,6 +1,6 @@
 // Runs the built server at its limits: eight boats fill it with 2,000,000 soundings at once, in the
 // largest uploads, and captains ask for a route across all of them, before and after a kill. A boat
-// also asks for it behind forty strangers.
+// also asks for it behind forty strangers, and then behind hundreds.
 //
 // It starts in an empty folder, with the program's path in PROGRAM and a free port in PORT.
 import exec
@@ -143,7 +143,13 @@ fn ask_in_each_way(port: net.Port) -> List<(Text, Wait)> {
   depths = List.filled(4, Text("DEPTH 0.00025 0.00025"))
   first_of_four = ask_as_boat(port, depths, check_is_depth)
 
-  [("route", route), ("first query of four", first_of_four)]
+  // These strangers never read their replies.
+  var crowd = List.filled_by(800, _ => net.connect("127.0.0.1", port))
+  for socket in crowd { _ = Net.write(socket.id(), "ROUTE south north\n") }
+  behind_crowd = ask_as_boat(port, depths[..1], check_is_depth)
+  crowd.clear()
+
+  [("route", route), ("first query of four", first_of_four), ("new connection", behind_crowd)]
 }
 
 fn check_boat_among_strangers(port: net.Port) {
