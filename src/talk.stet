@@ -18,7 +18,11 @@ import ./units { Name }
 
 const max_line_size = 512
 
-pub const options: listener.Options = listener.Options { idle_timeout: 5m, shutdown_timeout: 4s }
+pub const options: listener.Options = listener.Options {
+  idle_timeout: 5m,
+  shutdown_timeout: 4s,
+  queues_new_callers: false,  // A boat would wait behind every stranger, before it could sign in.
+}
 
 pub fn handle_connection(
   edit connection: listener.Connection,
