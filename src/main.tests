@@ -203,6 +203,25 @@ test "a mistyped level is refused, a corrected one replaces the first, and an ol
   })
 }
 
+test "a level is refused if it jumps from the nearest report before it" {
+  with_levels([("02-26T09:00", "20"), ("03-01T07:00", "20")], () => {
+    expect send("manaus", "LEVEL 2027-03-01T08:00:00Z 23.00") == "ERR jump"
+  })
+}
+
+test "a level is refused if it jumps from the nearest report after it" {
+  with_levels([("02-26T10:00", "20"), ("03-01T09:00", "20")], () => {
+    expect send("manaus", "LEVEL 2027-02-26T09:00:00Z 23.00") == "ERR jump"
+  })
+}
+
+test "a level that jumps is refused even in place of one for the same time" {
+  with_levels([("03-01T07:00", "20"), ("03-01T08:00", "20")], () => {
+    expect send("manaus", "LEVEL 2027-03-01T08:00:00Z 23.00") == "ERR jump"
+    expect send("captain", "GAUGES") == "OK 2\nmanaus 20.00 1h00m\nitacoatiara silent"
+  })
+}
+
 test "a wrong token or a line that isn't a command closes the connection" {
   with_server(() => {
     (line, expected) = each(

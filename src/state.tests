@@ -11,6 +11,42 @@ test "a gauge with a full quota can still correct a report, and other gauges hav
   expect state.latest_report("manaus")?.height == 20.5
 }
 
+// With few times and heights, reports often replace each other, and differ by just the limit.
+type Slot = Int where 0 <= it <= 7   // in steps of 150 minutes
+type Step = Int where 0 <= it <= 30  // of 10 cm
+type Gauge = manaus | obidos
+
+test "a level is refused just when it jumps from its gauge's nearest report on either side" (
+  reports: List<(Gauge, Slot, Step)>,
+) {
+  var state = State {}, model = [Map<Int, Int>(), Map<Int, Int>()]
+  start = now - 24h
+  for (gauge, slot, step) in reports {
+    (minute, height) = (150 * slot, 10 * step)
+    edit heights = model[Int(gauge)]
+    before = heights.keys().filter(other => other < minute).max()
+    after = heights.keys().filter(other => other > minute).min()
+    jumps = [before, after].any(neighbor => {
+      neighbor is some(other)
+        and (height - heights[other]).abs() > 100 + 10 * ((minute - other).abs() / 60)
+    })
+
+    report = Report { taken: start + 1m * minute, height: Height.units(height) }
+    if jumps {
+      expect state.record_level(gauge.name, report, now) fails :jump
+    } else {
+      state.record_level(gauge.name, report, now)
+      heights[minute] = height
+    }
+
+    stored = state.levels.all()
+      .under(gauge.name)
+      .map(row => { ((row.key().1 - start) / 1m, row.value().units) })
+
+    expect Map.of_pairs(stored) == heights
+  }
+}
+
 const amazon = River {
   gauges: [Place { name: "manaus", cell: Cell { row: 0, column: 1 } }],
   landings: [],
