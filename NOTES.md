@@ -1,17 +1,9 @@
 # Notes
 
 ## Open questions about the spec
-The spec is a brief, so these were decided here. Someone who knows the river should check them.
-- **How soon does a sounding expire?** After 14 days, everywhere. A fast reach may need less.
-- **Should one reading close a route?** A single 0 from a sounder that lost the bottom makes its cell
-  dry for 14 days, whoever passes since, and nobody can withdraw it. It can't be told from a new bar.
-- **Which gauge speaks for a place?** The nearest in a straight line. At a confluence that may be on
-  the other river, and tides aren't modeled.
-- **What should a full server do?** It refuses uploads, rather than drop evidence that hasn't expired.
-  Routes then rest on the older soundings, and show their age, until the boats can send again. A new
-  shoal in a refused upload isn't shown. A gauge that reports every 10 s fills its own quota in six
-  days, and is then refused until its first reports are 30 days old. Should old reports be thinned?
-- **Who may read routes?** Anyone. A route shows where and when boats have passed, without names.
+- **Should a gauge's last report be kept through a silence of over 30 days?** It isn't, so when the
+  gauge is back, rule 9 has no line to go by, and earlier soundings get only the margin of 2 cm an hour.
+  Keeping it would also keep that gauge's crossings, and cap its first new report by a very old one.
 
 ## Rules that must always hold
 1. My route never crosses water that nobody has measured, or whose soundings have expired.
@@ -30,6 +22,7 @@ The spec is a brief, so these were decided here. Someone who knows the river sho
 ## Other rules
 - The line between two reports is rounded down and up to a centimeter. Before a gauge's first report
   and after its last, the level is that report, give or take 2 cm for each whole hour.
+- Until a big rise is borne out, even a sounding taken since is told as less than was measured.
 - A level is refused if it differs from the gauge's report before or after it by more than 1 m plus
   10 cm for each whole hour between them. A report for the same time replaces the earlier one.
 - A sounding is dated from the start of its ten minutes, so it can expire that much early. Its level

@@ -89,12 +89,19 @@ which is always safe. The server closes the connection after `down`, `unknown`, 
   ten minutes. The limit: two sounders that are wrong alike confirm each other, and can still outvote
   a true one.
 
-NOTES.md has the finer rules, and the questions that the brief left open.
+NOTES.md has the finer rules.
 
 ## Limits
+- A sounding lasts 14 days everywhere, even in a reach where the bars move faster.
+- The nearest gauge is the nearest in a straight line, which at a confluence may be on the other
+  river. Tides aren't modeled.
+- One shallow reading can close a cell. A 0 from a sounder that lost the bottom can't be told from a
+  new bar, and nobody can withdraw it.
+- Anyone can read routes, which show where and when boats have passed, without their names.
+
 It holds 2,000,000 soundings, and 250,000 for one boat, counting one for each boat, cell and ten
-minutes. Past that, an upload gets `ERR full` until some expire. So does a gauge's level once it has
-50,000 from the last 30 days, so have it report at most once a minute.
+minutes. Past that, an upload gets `ERR full` until some expire, and a new shoal in it isn't shown. So
+does a gauge's level once it has 50,000 from the last 30 days, so have it report at most once a minute.
 
 `ROUTE`, `DEPTH` and `BOATS` each work from all the soundings, one query at a time, and one that waits
 30 s in all for its turn gets `ERR busy`. A signed-in boat or gauge waits for two strangers' queries at
@@ -124,7 +131,8 @@ word of Stet's libraries for what the store, the token check and a connection do
 - A cell follows its nearest gauge within 2.25 degrees, with all of that gauge's stored reports. The
   level at any time is interpolated or given a margin just as the rules here and in NOTES.md say. It
   always takes in the straight line between the stored reports on each side.
-- The present level is the low end of that range, or 0.50 m above the last report but one if that's less.
+- The present level is the low end of its range now, or 0.50 m above the last report but one if
+  that's less.
 - A sounding is corrected from the highest level of its ten minutes (at either end, or in a report) to
   the present level. For a sounding in the past, that never adds more water than the gauge has reported
   rising. Whether the real river kept within the margins can't be proved.
@@ -165,6 +173,9 @@ That a gauge's reports come from the store in order is checked at each query. Th
 - That a gauge's missed reports neither doubt a true sounder nor excuse a deep one on a steady river,
   and that a rise within a sounding's ten minutes isn't counted twice.
 - That a right token is accepted, that a level which jumps is refused, and that expired data is removed.
+- That the report which begins a long gap is kept past 30 days while a sounding may need it.
+- That a sounding is set aside whenever the rule allows. That no other is set aside is proved.
+- The order in which queries take turns, and how long they wait.
 - The replies to `LANDINGS`, `GAUGES` and `BOATS`, the `ERR` lines, and when a connection is closed.
 - That a stranger's replies and the log give away no token, and the replies no boat's name.
 - That drawing the chart and writing a reply end with an answer, and the time and memory they take.
