@@ -176,7 +176,15 @@ fn draw_at_zero(evidence: Evidence) -> Chart {
     }
   }
 
-  chart_of(by_cell, crosscheck.tally_boats(by_cell))
+  chart = chart_of(by_cell, crosscheck.tally_boats(by_cell))
+  prove every (boat, sounding) in evidence.soundings {
+    if evidence.reading_of(boat, sounding) is some(reading)
+        and chart.get(sounding.cell) is some(water) {
+      water.depth <= reading.depth.least or is_set_aside(reading, by_cell[sounding.cell], tallies)
+    }
+  }
+
+  chart
 }
 
 fn chart_of(by_cell: Map<Cell, List<Reading>>, tallies: Tallies) -> Chart {
