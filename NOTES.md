@@ -1,23 +1,26 @@
 # Notes
 
 ## Open questions about the spec
-- **Should a gauge's last report be kept through a silence of over 30 days?** It isn't, so when the
-  gauge is back, rule 9 has no line to go by, and earlier soundings get only the margin of 2 cm an hour.
-  Keeping it would also keep that gauge's crossings, and cap its first new report by a very old one.
+None.
 
 ## Rules that must always hold
 1. My route never crosses water that nobody has measured, or whose soundings have expired.
 2. A credible shallow reading is never averaged away, however many deeper ones there are.
 3. The depth that I'm told is exactly that of my route's shallowest cell.
-4. No other measured way between my landings has more water, and if there is a way, I'm given one.
+4. No other measured way between my landings has more water than my `ROUTE`, and if there is a way,
+   I'm given one.
 5. Depths are for the river as it stands now, and not as it stood when they were sounded.
 6. Once the server has confirmed my upload, it isn't lost, and sending it again changes nothing.
 7. Only a boat can report soundings, and only a gauge its level, each under its own name.
 8. A shallow reading stands until it expires, unless its boat is outvoted and a confirmed boat has
    been there since.
-9. A long gap in a gauge's reports never gives me more water than the straight line between them would.
+9. A long gap in a gauge's reports never gives me more water than the straight line between them would,
+   unless the gauge is silent for 30 days. Then it's forgotten, and there's no line across that gap.
 10. A gauge's latest report, alone, never raises the present level more than 0.50 m above the report
     before it.
+11. No leg of my plan touches water that's unmeasured, older than I allowed, or shallower than I need.
+12. A leg's stated depth is exactly that of the shallowest cell that it touches.
+13. If usable cells join my two ends, I get a plan.
 
 ## Other rules
 - The line between two reports is rounded down and up to a centimeter. Before a gauge's first report
@@ -25,8 +28,9 @@
 - Until a big rise is borne out, even a sounding taken since is told as less than was measured.
 - A level is refused if it differs from the gauge's report before or after it by more than 1 m plus
   10 cm for each whole hour between them. A report for the same time replaces the earlier one.
-- A sounding is dated from the start of its ten minutes, so it can expire that much early. Its level
-  is a range that covers both ends of those ten minutes and each report within them.
+- A sounding is dated from the start of its ten minutes, so it can expire, or be too old for a plan's
+  `hours`, that much early. Its level is a range that covers both ends of those ten minutes and each
+  report within them.
 - A sender's clock may be 5 minutes ahead. A later time is refused.
 - A line of an upload that's over 512 bytes is skipped as `bad`.
 - A failed sign-in also ends the one before it on that connection.
@@ -41,3 +45,8 @@
 - Of the ways that have the most water, the route is the cheapest, where a cell of depth d costs
   1 + (5 m / d)², rounded down to a thousandth. So it keeps to the channel, but doesn't wander for a
   few centimeters.
+- An end of a plan is a position if it has a comma, and otherwise a landing's name. A plan runs between
+  the centers of its ends' cells. `hours` is digits alone.
+- A heading that rounds to 360 is `000`.
+- The cell in `ERR shallow` or `ERR stale` is never up a dead end, even if one there is just as shallow
+  or as stale.
