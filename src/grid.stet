@@ -60,6 +60,28 @@ pub fn Cell.squared_distance(self, other: Cell) -> Int {
   north * north + east * east
 }
 
+// A straight line, in degrees, between two cells' centers.
+pub data Line { from: Cell, to: Cell }
+
+// The columns of the first and last cells that the line touches in one of its rows, even at just an
+// edge or a corner. It's all in whole numbers, so that no rounding can miss a corner.
+pub fn Line.columns_in(self, row: Int) -> (Int, Int) {
+  require min(@from.row, @to.row) <= row <= max(@from.row, @to.row)
+
+  // The line is cut into parts that are each half a row high. A level one is a single part.
+  parts = max(2 * (@to.row - @from.row).abs(), 1)
+  middle = 2 * (row - @from.row).abs()
+  east = @to.column - @from.column
+  enters = east * max(middle - 1, 0)
+  leaves = east * min(middle + 1, parts)
+
+  // A cell reaches one column to each side, and only every other column has one.
+  first = @from.column + min(enters, leaves).ceil_div(parts) - 1
+  last = @from.column + max(enters, leaves).floor_div(parts) + 1
+  shift = row - @from.row - @from.column
+  (first + (first + shift).floor_mod(2), last - (last + shift).floor_mod(2))
+}
+
 // The latitude and longitude of the cell's center, as the protocol writes them.
 pub fn Cell.center_text(self) -> Text { "{degrees_text(2 * @row + 1)} {degrees_text(@column)}" }
 
