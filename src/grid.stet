@@ -8,6 +8,7 @@ pub type Longitude = Degrees where -180 <= it <= 180
 pub data Position { latitude: Latitude, longitude: Longitude }
 
 const half_cell = 250_000  // in billionths of a degree
+const meters_per_degree = 111_000.0
 
 // A row is a whole cell high. The column is the longitude of the cell's center in half cells, so
 // it's odd in even rows and even in odd ones.
@@ -81,6 +82,30 @@ pub fn Line.columns_in(self, row: Int) -> (Int, Int) {
   shift = row - @from.row - @from.column
   (first + (first + shift).floor_mod(2), last - (last + shift).floor_mod(2))
 }
+
+// In whole degrees clockwise from true north, from 0 to 359.
+pub fn Line.heading(self) -> Int {
+  (north, east) = @meters()
+  nearest_whole(east.atan2(north).to_degrees()).floor_mod(360)
+}
+
+// In whole meters.
+pub fn Line.length(self) -> Int {
+  (north, east) = @meters()
+  nearest_whole(north.hypot(east))
+}
+
+// How far the line goes north and east.
+fn Line.meters(self) -> (F64, F64) {
+  middle_latitude = degrees(@from.row + @to.row + 1)
+  north = degrees(2 * (@to.row - @from.row))
+  east = degrees(@to.column - @from.column) * middle_latitude.to_radians().cos()
+  (north * meters_per_degree, east * meters_per_degree)
+}
+
+fn degrees(half_cells: Int) -> F64 { F64(half_cells * half_cell) / 1e9 }
+
+fn nearest_whole(number: F64) -> Int { number.round().to_int() else panic("it's on the globe") }
 
 // The latitude and longitude of the cell's center, as the protocol writes them.
 pub fn Cell.center_text(self) -> Text { "{degrees_text(2 * @row + 1)} {degrees_text(@column)}" }

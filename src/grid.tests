@@ -49,3 +49,36 @@ test "so does every short line" {
     }
   }
 }
+
+// The heading and length of a line that starts at this latitude, and goes so many rows and columns.
+fn course(latitude: Latitude, rows: Int, columns: Int) -> (Int, Int) {
+  from = Position { latitude, longitude: -60 }.cell()
+  line = Line { from, to: Cell { row: from.row + rows, column: from.column + columns } }
+  (line.heading(), line.length())
+}
+
+test "a heading is clockwise from north" {
+  expect course(-3.14, 2, 0) == (0, 111)
+  expect course(-3.14, 1, 1) == (27, 62)
+  expect course(-3.14, 0, 2) == (90, 55)
+  expect course(-3.14, -1, 1) == (153, 62)
+  expect course(-3.14, -2, 0) == (180, 111)
+  expect course(-3.14, -1, -1) == (207, 62)
+  expect course(-3.14, 0, -2) == (270, 55)
+  expect course(-3.14, 1, -1) == (333, 62)
+}
+
+test "a heading that's just west of north is 0, and never 360" {
+  expect course(-3.14, 99, -1) == (0, 5_495)
+  expect course(-3.14, 49, -1) == (359, 2_720)
+}
+
+test "a degree of longitude is as long as it is at the line's middle latitude" {
+  expect course(0, 0, 200) == (90, 5_550)
+  expect course(60, 0, 200) == (90, 2_775)
+  expect course(-60, 0, 200) == (90, 2_775)
+
+  // By the latitude of its start this would be 3,140 m, and by that of its end, the next 3,727 m.
+  expect course(60, 40, 160) == (45, 3_139)
+  expect course(45, 30, 170) == (63, 3_728)
+}
