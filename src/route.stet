@@ -87,7 +87,9 @@ pub fn find(chart: Chart, from: Cell, to: Cell) -> Route fails Refusal {
 
   least_depth = most_water(chart, from, to) else fail Refusal.unmeasured
   if least_depth <= 0 { fail Refusal.dry }
-  cells = easiest_way(chart, from, to, least_depth)
+
+  // One shoal, often at a landing, sets the depth of a great many ways.
+  cells = easiest_way(chart, from, to, least_depth) else panic("most_water found a way this deep")
   shallowest = cells.min_by(cell => chart[cell].depth) else panic("a way has a cell")
   Route { cells, shallowest, depth: chart[shallowest].depth }
 }
@@ -169,14 +171,18 @@ data Reached { cell: Cell, cost: Int }
 
 fn is_cheaper(a: Reached, b: Reached) -> Bool { a.cost < b.cost }
 
-// One shoal, often at a landing, sets the depth of a great many ways. Of those, this returns the
-// cheapest, by Dijkstra's search. A cell costs the same from every side, so the first way into it
-// is the best.
-fn easiest_way(chart: Chart, from: Cell, to: Cell, least_depth: Meters) -> List<Cell> {
-  proved require least_depth > 0 and has_way(chart, from, to, least_depth)
-  claim is_way(chart, from, to, result)
-  claim every cell in result { chart[cell].depth >= least_depth }
-  claim no_way_is_cheaper(chart, from, to, least_depth, result)
+// Returns the cheapest of the ways that keep to a depth, or none if none does, by Dijkstra's
+// search. A cell costs the same from every side, so the first way into it is the best.
+pub fn easiest_way(chart: Chart, from: Cell, to: Cell, least_depth: Meters) -> List<Cell>? {
+  proved require least_depth > 0
+  claim if result is none { not has_way(chart, from, to, least_depth) }
+  claim if result is some(cells) {
+    is_way(chart, from, to, cells)
+      and (every cell in cells { chart[cell].depth >= least_depth })
+      and no_way_is_cheaper(chart, from, to, least_depth, cells)
+  }
+
+  if (try chart.get(to)).depth < least_depth { return none }
 
   // It searches backward, so that following `next` gives the cells in order.
   var next = Map.of_pairs([(to, to)]), frontier = Heap<Reached>()
@@ -196,11 +202,11 @@ fn easiest_way(chart: Chart, from: Cell, to: Cell, least_depth: Meters) -> List<
 
     proof fits_in_chart(chart, next.keys())
     spec left = chart.size - next.size + frontier.size
-    prove frontier.size > 0 by {
-      if frontier.size == 0 { spreads_along_way(chart, next, costs, from, to, least_depth) }
+    prove if frontier.size == 0 and has_way(chart, from, to, least_depth) { next.has(from) } by {
+      spreads_along_way(chart, next, costs, from, to, least_depth)
     }
 
-    nearest = frontier.pop(is_cheaper) else panic("most_water found a way this deep")
+    nearest = try frontier.pop(is_cheaper)
     spec radius = nearest.cost
     neighbors = nearest.cell.neighbors()
     for at, cell in neighbors {

@@ -1,0 +1,140 @@
+import random
+import ./shapes
+
+const today = Moment.from_seconds(1_800_000_000)
+
+// ## A plain version, from README.md's words
+
+// A patch of river, and what a captain asks of it. Depths are whole meters, and ages whole hours.
+data Puzzle { chart: Chart, from: Cell, to: Cell, need: Int, hours: Int }
+
+const side = 7
+
+fn cell_at(index: Int) -> Cell {
+  Cell { row: index / side - 3, column: 2 * (index % side) + index / side % 2 - 6 }
+}
+
+// There are few depths and ages, so that cells often tie with each other and with the limits.
+fn draw_puzzle(seed: u64) -> Puzzle {
+  var rng = random.new(seed), chart = Chart()
+  (gaps, depths) = (rng.below(5), 1 + rng.below(7))
+  for index in 0..side * side {
+    if rng.below(10) < gaps { continue }
+    visited = today - 1h * rng.below(6)
+    depth = Meters(5 - rng.below(depths))
+    chart[cell_at(index)] = Water { depth, sounded: visited - 1h * rng.below(9), visited }
+  }
+
+  (from, to) = (cell_at(rng.below(side * side)), cell_at(rng.below(side * side)))
+  Puzzle { chart, from, to, need: 1 + rng.below(4), hours: 3 + rng.below(6) }
+}
+
+fn Puzzle.limits(self) -> Limits { Limits { need: Meters(@need), max_age: 1h * @hours } }
+
+fn Puzzle.depth(self, cell: Cell) -> Int { @chart[cell].depth.units / 100 }
+
+fn Puzzle.age(self, cell: Cell) -> Int { (today - @chart[cell].visited) / 1h }
+
+fn Puzzle.usable(self) -> List<Cell> {
+  @chart.keys().filter(cell => @depth(cell) >= @need and @age(cell) < @hours)
+}
+
+fn are_neighbors(a: Cell, b: Cell) -> Bool {
+  a != b and (a.row - b.row).abs() <= 1 and (a.column - b.column).abs() <= 2
+}
+
+// The least cost of a chain from the start to each of these cells that one reaches.
+fn Puzzle.costs(self, cells: [Cell], cost_of: fn(Cell) -> Int) -> Map<Cell, Int> {
+  var costs = Map<Cell, Int>(), has_improved = cells.has(@from)
+  if has_improved { costs[@from] = cost_of(@from) }
+  while has_improved {
+    has_improved = false
+    for a in cells {
+      cost = costs.get(a) else continue
+      for b in cells {
+        if are_neighbors(a, b) and not (costs.get(b) is some(best) and best <= cost + cost_of(b)) {
+          costs[b] = cost + cost_of(b)
+          has_improved = true
+        }
+      }
+    }
+  }
+
+  costs
+}
+
+fn Puzzle.joins(self, cells: [Cell]) -> Bool { @costs(cells, _ => 1).has(@to) }
+
+fn Puzzle.cost(self, cell: Cell) -> Int { 1_000 + 25_000 / (@depth(cell) * @depth(cell)) }
+
+// Any cheapest way will do, so this takes the server's, once it has checked it.
+fn Puzzle.way(self) -> List<Cell> {
+  usable = @usable()
+  open = Map.of(usable, cell => (cell, @chart[cell]))
+  way = route.easiest_way(open, @from, @to, Meters(@need)) else panic("usable cells join the ends")
+  expect way.first() == @from and way.last() == @to
+  for i in 1..way.size { expect are_neighbors(way[i - 1], way[i]) }
+  expect way.sum(cell => @cost(cell)) == @costs(usable, cell => @cost(cell))[@to]
+  way
+}
+
+// The cells at which the legs start and end.
+fn Puzzle.turns(self) -> List<Cell> {
+  (way, usable) = (@way(), @usable())
+  var turns: List<Cell> = [@from], at = 0
+  while way[at] != @to {
+    var farthest = at
+    for end in at + 1..way.size {
+      is_allowed = shapes.touched(way[at], way[end]).all(cell => {
+        usable.has(cell) and way[at..end + 1].any(replaced => @depth(replaced) <= @depth(cell))
+      })
+
+      if is_allowed { farthest = end }
+    }
+
+    expect farthest > at
+    at = farthest
+    turns.push(way[at])
+  }
+
+  turns
+}
+
+fn Puzzle.check_extremes(self, cells: [Cell], shallowest: Cell, stalest: Cell) {
+  expect cells.has(shallowest) and cells.all(cell => @depth(cell) >= @depth(shallowest))
+  expect cells.has(stalest) and cells.all(cell => @age(cell) <= @age(stalest))
+}
+
+fn Puzzle.check_plan(self, found: Plan) {
+  turns = @turns()
+  expect found.start == @from and found.legs.size == turns.size - 1
+  var touched: List<Cell> = [@from]
+  for i, leg in found.legs {
+    expect (leg.line.from, leg.line.to) == (turns[i], turns[i + 1])
+    cells = shapes.touched(turns[i], turns[i + 1])
+    @check_extremes(cells, leg.shallowest, leg.stalest)
+    touched.extend(cells)
+  }
+
+  @check_extremes(touched, found.shallowest, found.stalest)
+}
+
+// Returns what kind of answer the puzzle has.
+fn Puzzle.check(self) -> Text {
+  found = find(@chart, @from, @to, @limits(), today) else {
+    expect not @joins(@usable())
+    return "no way"
+  }
+
+  @check_plan(found)
+  min(found.legs.size, 3).with_noun("leg", "legs")
+}
+
+test "a plan is that of a plain version" (seed: u64) { _ = draw_puzzle(seed).check() }
+
+// Without this, a change to how puzzles are drawn could leave out a kind of answer.
+test "the same holds for puzzles with every kind of answer" {
+  var counts = Map<Text, Int>()
+  for seed in 0..1_000 { counts.increment(draw_puzzle(u64(seed)).check()) }
+  expect counts.size == 5 and counts.all((_, count) => count >= 5)
+}
