@@ -1,5 +1,6 @@
-// Finds the way with the most water between two cells of a chart.
-import ./chart { Chart }
+// Searches a chart for ways between two cells: the one with the most water, the cheapest, and the
+// cell that holds them all back.
+import ./chart { Chart, Water }
 import ./grid { Cell, touches }
 import ./refusal { Refusal }
 import ./units { Meters }
@@ -85,67 +86,115 @@ pub fn find(chart: Chart, from: Cell, to: Cell) -> Route fails Refusal {
   claim terminates
   claim never panics except [Cell.neighbors, cost_of]
 
-  least_depth = most_water(chart, from, to) else fail Refusal.unmeasured
+  :at(shoal) = bottleneck(chart, from, to, :depth) else fail Refusal.unmeasured
+  least_depth = chart[shoal].depth
   if least_depth <= 0 { fail Refusal.dry }
 
   // One shoal, often at a landing, sets the depth of a great many ways.
-  cells = easiest_way(chart, from, to, least_depth) else panic("most_water found a way this deep")
+  cells = easiest_way(chart, from, to, least_depth) else panic("the shoal is on a way this deep")
   shallowest = cells.min_by(cell => chart[cell].depth) else panic("a way has a cell")
   Route { cells, shallowest, depth: chart[shallowest].depth }
 }
 
-data Sounded { cell: Cell, depth: Meters }
+// What a way is judged by. It's only as good as its worst cell.
+pub type Measure = depth | freshness
 
-fn is_deeper(a: Sounded, b: Sounded) -> Bool { a.depth > b.depth }
+// More is better.
+pub fn Measure.score(self, water: Water) -> Int {
+  match self {
+    :depth => water.depth.units
+    :freshness => water.visited.micros()
+  }
+}
 
-// Returns the greatest depth that a way can keep to, or none if there's no way. It spreads out from
-// `from`, always into the deepest cell within reach, so it enters a shoal only when it has to.
-fn most_water(chart: Chart, from: Cell, to: Cell) -> Meters? {
-  claim if result is some(depth) { no_way_is_deeper(chart, from, to, depth) }
-  claim if result is some(depth) { chart.has(to) and chart[to].depth >= depth }
-  claim if result is some(depth) { has_way(chart, from, to, depth) }
-  claim if result is none {
+pub type Bottleneck =
+  | at(Cell)                     // the worst cell of the best way
+  | cut_off(reached: Set<Cell>)  // There's no way, and these are all the cells that one reaches.
+
+// Whether every way has a cell that scores no more than this.
+pub spec fn no_way_is_better(
+  chart: Chart,
+  from: Cell,
+  to: Cell,
+  measure: Measure,
+  score: Int,
+) -> Bool {
+  every way: [Cell] {
+    if is_way(chart, from, to, way) {
+      any cell in way { measure.score(chart[cell]) <= score }
+    }
+  }
+}
+
+// Whether the best way is just as good as this cell.
+pub spec fn is_bottleneck(
+  chart: Chart,
+  from: Cell,
+  to: Cell,
+  measure: Measure,
+  cell: Cell,
+) -> Bool {
+  chart.has(cell)
+    and no_way_is_better(chart, from, to, measure, measure.score(chart[cell]))
+    and has_way(chart, from, to, measure, measure.score(chart[cell]))
+}
+
+data Scored { cell: Cell, score: Int }
+
+fn is_better(a: Scored, b: Scored) -> Bool { a.score > b.score }
+
+// This spreads out from `from`, always into the best cell within reach, so it enters a poor one
+// only when it has to.
+pub fn bottleneck(chart: Chart, from: Cell, to: Cell, measure: Measure) -> Bottleneck {
+  claim if result is :at(cell) { is_bottleneck(chart, from, to, measure, cell) }
+  claim if result is :cut_off(_) {
     every way: [Cell] { not is_way(chart, from, to, way) }
   }
 
-  var least_depth = (try chart.get(from)).depth
-  var seen = Set.of([from]), frontier = Heap<Sounded>()
-  frontier.push(Sounded { cell: from, depth: least_depth }, is_deeper)
-  proof starts_way(chart, from)
+  start = chart.get(from) else return :cut_off(Set())
+  var worst = Scored { cell: from, score: measure.score(start) }
+  var seen = Set.of([from]), frontier = Heap<Scored>()
+  frontier.push(worst, is_better)
+  proof starts_way(chart, from, measure)
   loop {
     decreases chart.size - seen.size + frontier.size
     invariant every cell in seen { chart.has(cell) }
     invariant every item in frontier.items() {
-      has_way(chart, from, item.cell, min(least_depth, item.depth))
+      has_way(chart, from, item.cell, measure, min(worst.score, item.score))
     }
 
-    invariant is_heap(frontier.items(), is_deeper) and is_charted(chart, frontier.items())
-    invariant seen.has(from) and no_way_is_deeper(chart, from, to, least_depth)
+    invariant is_heap(frontier.items(), is_better) and is_charted(chart, measure, frontier.items())
+    invariant chart.has(worst.cell) and measure.score(chart[worst.cell]) == worst.score
+    invariant seen.has(from) and no_way_is_better(chart, from, to, measure, worst.score)
     invariant every cell in seen {
-      is_waiting(chart, frontier.items(), cell) or is_done(chart, seen, to, cell)
+      is_waiting(chart, measure, frontier.items(), cell) or is_done(chart, seen, to, cell)
     }
 
-    // So no way is deeper than the deepest cell of the frontier.
+    // So no way is better than the best cell of the frontier.
     prove every way: [Cell] {
       if is_way(chart, from, to, way) {
-        any cell in way { is_waiting(chart, frontier.items(), cell) }
+        any cell in way { is_waiting(chart, measure, frontier.items(), cell) }
       }
     } by {
-      meets_frontier(chart, from, to, seen, frontier.items(), way)
+      meets_frontier(chart, from, to, measure, seen, frontier.items(), way)
     }
 
     proof fits_in_chart(chart, seen.keys())
     spec left = chart.size - seen.size + frontier.size
-    deepest = try frontier.pop(is_deeper)
-    least_depth = min(least_depth, deepest.depth)
-    if deepest.cell == to { return least_depth }
-    neighbors = deepest.cell.neighbors()
+    best = frontier.pop(is_better) else return :cut_off(seen)
+
+    // Of cells that tie, the earlier ones may be dead ends. All that follows is reached by the
+    // last.
+    if best.score <= worst.score { worst = best }
+    if best.cell == to { return :at(worst.cell) }
+    neighbors = best.cell.neighbors()
     for at, cell in neighbors {
-      invariant is_heap(frontier.items(), is_deeper) and is_charted(chart, frontier.items())
+      invariant is_heap(frontier.items(), is_better)
+        and is_charted(chart, measure, frontier.items())
       invariant seen.has(from) and chart.size - seen.size + frontier.size < left
       invariant every other in seen { chart.has(other) }
       invariant every item in frontier.items() {
-        has_way(chart, from, item.cell, min(least_depth, item.depth))
+        has_way(chart, from, item.cell, measure, min(worst.score, item.score))
       }
 
       invariant every i in 0..at {
@@ -153,15 +202,15 @@ fn most_water(chart: Chart, from: Cell, to: Cell) -> Meters? {
       }
 
       invariant every other in seen {
-        other == deepest.cell
-          or is_waiting(chart, frontier.items(), other)
+        other == best.cell
+          or is_waiting(chart, measure, frontier.items(), other)
           or is_done(chart, seen, to, other)
       }
 
       water = chart.get(cell) else continue
-      proof extends_way(chart, from, deepest.cell, cell, least_depth)
+      proof extends_way(chart, from, best.cell, cell, measure, worst.score)
       if seen.add(cell) {
-        frontier.push(Sounded { cell, depth: water.depth }, is_deeper)
+        frontier.push(Scored { cell, score: measure.score(water) }, is_better)
       }
     }
   }
@@ -175,7 +224,7 @@ fn is_cheaper(a: Reached, b: Reached) -> Bool { a.cost < b.cost }
 // search. A cell costs the same from every side, so the first way into it is the best.
 pub fn easiest_way(chart: Chart, from: Cell, to: Cell, least_depth: Meters) -> List<Cell>? {
   proved require least_depth > 0
-  claim if result is none { not has_way(chart, from, to, least_depth) }
+  claim if result is none { not has_way(chart, from, to, :depth, least_depth.units) }
   claim if result is some(cells) {
     is_way(chart, from, to, cells)
       and (every cell in cells { chart[cell].depth >= least_depth })
@@ -202,7 +251,9 @@ pub fn easiest_way(chart: Chart, from: Cell, to: Cell, least_depth: Meters) -> L
 
     proof fits_in_chart(chart, next.keys())
     spec left = chart.size - next.size + frontier.size
-    prove if frontier.size == 0 and has_way(chart, from, to, least_depth) { next.has(from) } by {
+    prove if frontier.size == 0 and has_way(chart, from, to, :depth, least_depth.units) {
+      next.has(from)
+    } by {
       spreads_along_way(chart, next, costs, from, to, least_depth)
     }
 

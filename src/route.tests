@@ -140,3 +140,32 @@ test "of the deepest ways, a route is as cheap as the plain version's" (seed: u6
   cost = route.cells.sum(cell => plain_cost(chart[cell].depth.units / 100))
   expect cost == least_cost(depths, start, end)
 }
+
+// ## The cell that holds a way back
+
+fn bottleneck_of(picture: Str, measure: Measure) -> Bottleneck {
+  var chart = chart_of(picture)
+
+  // The deepest cells are the stalest.
+  for _, edit it in chart { it.visited += 1h * (9 - it.depth.units / 100) }
+  to = Cell { row: 0, column: picture.lines()[0].size - 1 }
+  bottleneck(chart, Cell { row: 0, column: 0 }, to, measure)
+}
+
+test "the best way by depth and the best by freshness each have their own worst cell" {
+  picture = "5 2 6 5\n 4 . 5\n. 8 5"
+  expect bottleneck_of(picture, :depth) == :at(Cell { row: 1, column: 1 })
+  expect bottleneck_of(picture, :freshness) == :at(Cell { row: 0, column: 4 })
+}
+
+test "a shoal up a dead end isn't the bottleneck, though it's as shallow" {
+  expect bottleneck_of("9 9 3 9\n . . .", :depth) == :at(Cell { row: 0, column: 4 })
+  expect bottleneck_of("9 9 3 9\n 3 . .\n3 9", :depth) == :at(Cell { row: 0, column: 4 })
+  expect bottleneck_of("9 3 . 9\n 9 . 9\n. 3 9", :depth) == :at(Cell { row: 2, column: 2 })
+}
+
+test "without a way, the search gives all the cells that it reached" {
+  reached = [Cell { row: 0, column: 0 }, Cell { row: 0, column: 2 }]
+  expect bottleneck_of("9 0 . 9", :depth) == :cut_off(Set.of(reached))
+  expect bottleneck_of(". 9", :depth) == :cut_off(Set())
+}

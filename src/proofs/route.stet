@@ -7,28 +7,44 @@ spec fn is_deep_enough(chart: Chart, cell: Cell, depth: Meters) -> Bool {
 
 spec data Way { cells: List<Cell> }  // Unlike a list in code, this can always be made longer.
 
-spec fn is_deep_way(chart: Chart, from: Cell, to: Cell, depth: Meters, way: Way) -> Bool {
-  is_way(chart, from, to, way.cells) and every cell in way.cells { chart[cell].depth >= depth }
+spec fn is_good_way(
+  chart: Chart,
+  from: Cell,
+  to: Cell,
+  measure: Measure,
+  least: Int,
+  way: Way,
+) -> Bool {
+  is_way(chart, from, to, way.cells)
+    and every cell in way.cells { measure.score(chart[cell]) >= least }
 }
 
-spec fn has_way(chart: Chart, from: Cell, to: Cell, depth: Meters) -> Bool {
-  any way: Way { is_deep_way(chart, from, to, depth, way) }
+// Whether there's a way whose cells all score at least this much.
+pub spec fn has_way(chart: Chart, from: Cell, to: Cell, measure: Measure, least: Int) -> Bool {
+  any way: Way { is_good_way(chart, from, to, measure, least, way) }
 }
 
-proof fn starts_way(chart: Chart, from: Cell) {
+proof fn starts_way(chart: Chart, from: Cell, measure: Measure) {
   require chart.has(from)
-  claim has_way(chart, from, from, chart[from].depth)
+  claim has_way(chart, from, from, measure, measure.score(chart[from]))
 
-  prove is_deep_way(chart, from, from, chart[from].depth, Way { cells: [from] })
+  prove is_good_way(chart, from, from, measure, measure.score(chart[from]), Way { cells: [from] })
 }
 
-proof fn extends_way(chart: Chart, from: Cell, end: Cell, onward: Cell, depth: Meters) {
-  require has_way(chart, from, end, depth) and touches(end, onward) and chart.has(onward)
-  claim has_way(chart, from, onward, min(depth, chart[onward].depth))
+proof fn extends_way(
+  chart: Chart,
+  from: Cell,
+  end: Cell,
+  onward: Cell,
+  measure: Measure,
+  least: Int,
+) {
+  require has_way(chart, from, end, measure, least) and touches(end, onward) and chart.has(onward)
+  claim has_way(chart, from, onward, measure, min(least, measure.score(chart[onward])))
 
   prove every way: Way {
-    if is_deep_way(chart, from, end, depth, way) {
-      is_deep_way(chart, from, onward, min(depth, chart[onward].depth), Way {
+    if is_good_way(chart, from, end, measure, least, way) {
+      is_good_way(chart, from, onward, measure, min(least, measure.score(chart[onward])), Way {
         cells: way.cells + [onward],
       })
     }
@@ -43,16 +59,16 @@ proof fn fits_in_chart(chart: Chart, cells: [Cell]) {
   pigeonhole(cells, cell => cell, chart.keys())
 }
 
-// ## most_water
+// ## bottleneck
 
-spec fn is_charted(chart: Chart, frontier: [Sounded]) -> Bool {
+spec fn is_charted(chart: Chart, measure: Measure, frontier: [Scored]) -> Bool {
   every item in frontier {
-    chart.has(item.cell) and chart[item.cell].depth == item.depth
+    chart.has(item.cell) and measure.score(chart[item.cell]) == item.score
   }
 }
 
-spec fn is_waiting(chart: Chart, frontier: [Sounded], cell: Cell) -> Bool {
-  chart.has(cell) and frontier.has(Sounded { cell, depth: chart[cell].depth })
+spec fn is_waiting(chart: Chart, measure: Measure, frontier: [Scored], cell: Cell) -> Bool {
+  chart.has(cell) and frontier.has(Scored { cell, score: measure.score(chart[cell]) })
 }
 
 spec fn is_done(chart: Chart, seen: Set<Cell>, to: Cell, cell: Cell) -> Bool {
@@ -66,18 +82,19 @@ proof fn meets_frontier(
   chart: Chart,
   from: Cell,
   to: Cell,
+  measure: Measure,
   seen: Set<Cell>,
-  frontier: [Sounded],
+  frontier: [Scored],
   way: [Cell],
 ) {
   require is_way(chart, from, to, way) and seen.has(from)
   require every cell in seen {
-    is_waiting(chart, frontier, cell) or is_done(chart, seen, to, cell)
+    is_waiting(chart, measure, frontier, cell) or is_done(chart, seen, to, cell)
   }
 
-  claim any cell in way { is_waiting(chart, frontier, cell) }
+  claim any cell in way { is_waiting(chart, measure, frontier, cell) }
 
-  if every cell in way { not is_waiting(chart, frontier, cell) } {
+  if every cell in way { not is_waiting(chart, measure, frontier, cell) } {
     prove every i in 0..way.size { seen.has(way[i]) }
   }
 }
@@ -159,12 +176,12 @@ proof fn spreads_along_way(
   to: Cell,
   least_depth: Meters,
 ) {
-  require has_way(chart, from, to, least_depth) and next.has(to)
+  require has_way(chart, from, to, :depth, least_depth.units) and next.has(to)
   require every cell, _ in next { is_expanded(chart, next, costs, least_depth, cell) }
   claim next.has(from)
 
   prove every way: Way {
-    if is_deep_way(chart, from, to, least_depth, way) { next.has(from) }
+    if is_good_way(chart, from, to, :depth, least_depth.units, way) { next.has(from) }
   } by {
     prove every i in 0..way.cells.size { next.has(way.cells[way.cells.size - 1 - i]) }
     prove next.has(way.cells[way.cells.size - 1 - (way.cells.size - 1)])
