@@ -3,6 +3,17 @@ import ./shapes
 
 const today = Moment.from_seconds(1_800_000_000)
 
+// A cell's neighbors in its own row are nearer than those in the next.
+test "of the cells that are as near to the end, a captain is told of the southern, then the western" {
+  end = Cell { row: 0, column: 1 }
+  var ring = copy end.neighbors()[..]
+  for (row, column) in [(0, -1), (0, 3), (-1, 0), (-1, 2), (1, 0)] {
+    expect nearest(ring.reversed(), end) == Cell { row, column }
+    expect nearest(ring, end) == Cell { row, column }
+    ring.retain(cell => cell != Cell { row, column })
+  }
+}
+
 // ## A plain version, from README.md's words
 
 // A patch of river, and what a captain asks of it. Depths are whole meters, and ages whole hours.
@@ -119,12 +130,48 @@ fn Puzzle.check_plan(self, found: Plan) {
   @check_extremes(touched, found.shallowest, found.stalest)
 }
 
+// Whether a chain of these cells can pass through one of them on its way, without doubling back. It
+// can unless some other cell stands between that one and both ends.
+fn Puzzle.passes(self, cells: [Cell], cell: Cell) -> Bool {
+  outward = Puzzle { ..self, from: cell }
+  cells.has(cell) and @joins(cells) and outward.joins(cells) and cells.all(gate => {
+    reached = outward.costs(cells.filter(other => other != gate), _ => 1)
+    gate == cell or reached.has(@from) or reached.has(@to)
+  })
+}
+
+// No chain of these cells scores better than the one that's named, and one through it scores as
+// well.
+fn Puzzle.check_worst(self, cells: [Cell], named: Cell, score: fn(Cell) -> Int) {
+  expect not @joins(cells.filter(cell => score(cell) > score(named)))
+  expect @passes(cells.filter(cell => score(cell) >= score(named)), named)
+}
+
+fn Puzzle.check_obstacle(self, found: Obstacle) -> Text {
+  expect not @joins(@usable())
+  charted = @chart.keys()
+  deep = charted.filter(cell => @depth(cell) >= @need)
+  if not @joins(charted) {
+    by_nearness = @costs(charted, _ => 1).keys().sorted().sorted_by(cell => {
+      (50 * (cell.row - @to.row)).pow(2) + (25 * (cell.column - @to.column)).pow(2)
+    })
+
+    expect found == :unmeasured(if charted.has(@from) { by_nearness[0] } else { @from })
+    "unmeasured"
+  } else if not @joins(deep) {
+    :shallow(named) = found else panic("it should be shallow")
+    @check_worst(charted, named, cell => @depth(cell))
+    "shallow"
+  } else {
+    :stale(named) = found else panic("it should be stale")
+    @check_worst(deep, named, cell => -@age(cell))
+    "stale"
+  }
+}
+
 // Returns what kind of answer the puzzle has.
 fn Puzzle.check(self) -> Text {
-  found = find(@chart, @from, @to, @limits(), today) else {
-    expect not @joins(@usable())
-    return "no way"
-  }
+  found = find(@chart, @from, @to, @limits(), today) catch e { return @check_obstacle(e) }
 
   @check_plan(found)
   min(found.legs.size, 3).with_noun("leg", "legs")
@@ -136,5 +183,5 @@ test "a plan is that of a plain version" (seed: u64) { _ = draw_puzzle(seed).che
 test "the same holds for puzzles with every kind of answer" {
   var counts = Map<Text, Int>()
   for seed in 0..1_000 { counts.increment(draw_puzzle(u64(seed)).check()) }
-  expect counts.size == 5 and counts.all((_, count) => count >= 5)
+  expect counts.size == 7 and counts.all((_, count) => count >= 5)
 }
