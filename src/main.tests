@@ -33,7 +33,7 @@ fn token_of(name: Str) -> Text { "0123456789abcdef-{name}" }
 
 fn token_list(names: [Str]) -> Text { names.map(name => "{name}:{token_of(name)}").join(",") }
 
-fn with_server(program: concurrent fn() -> u8 = main, scene: fn()) {
+fn with_server(program: concurrent fn() -> u8 = main, river: Str = river_file, scene: fn()) {
   scenarios.run(
     program,
     settings: [
@@ -44,7 +44,7 @@ fn with_server(program: concurrent fn() -> u8 = main, scene: fn()) {
       "BOAT_TOKENS={token_list(boats)}",
       "GAUGE_TOKENS={token_list(gauges)}",
     ],
-    files: [("river.json", river_file)],
+    files: [("river.json", river)],
     scene,
   )
 }
@@ -601,5 +601,113 @@ test "expired soundings leave the disk" {
     expect stored_rows("soundings").size == 4
     wait(50m, jumps: 10)
     expect stored_rows("soundings").size == 1
+  })
+}
+
+// ## Plans
+
+// `west` is in the first cell of the south row, and `east` in its twelfth.
+const two_rows_file = """
+  \{
+    "gauges": \{
+      "manaus": \{"latitude": -3.14, "longitude": -60.03},
+      "itacoatiara": \{"latitude": -3.15, "longitude": -58.44}
+    },
+    "landings": \{
+      "west": \{"latitude": -3.1402, "longitude": -60.0201},
+      "east": \{"latitude": -3.1403, "longitude": -60.0144}
+    }
+  }
+  """
+
+data Found { position: Text, depth: Text, hours_ago: Int }
+
+fn south(step: Int, depth: Str = "5", hours_ago: Int = 2) -> Found {
+  longitude = grid.Degrees.units(-60_020_000_000 + 500_000 * step)
+  Found { position: "-3.14025 {longitude}", depth, hours_ago }
+}
+
+fn middle(step: Int, depth: Str = "5") -> Found {
+  longitude = grid.Degrees.units(-60_019_750_000 + 500_000 * step)
+  Found { position: "-3.13975 {longitude}", depth, hours_ago: 2 }
+}
+
+// The twelve cells from `west` to `east` at 5 m, but for these soundings, which may add others.
+fn south_row(changes: [Found]) -> List<Found> {
+  usual = List.filled_by(12, step => south(step))
+  usual.filter(it => not changes.any(change => change.position == it.position)) + changes
+}
+
+// The river has stood at 20 m for five days, and Ana has made these soundings.
+fn with_soundings(found: [Found], scene: fn()) {
+  nine_o_clock = Moment.from_seconds(1_803_891_600)
+  with_server(river: two_rows_file, () => {
+    for name in ["manaus", "ana"] { sign_in(name) }
+    for days_ago in reverse 0..=5 {
+      expect send("manaus", "LEVEL {nine_o_clock - 24h * days_ago} 20.00") == "OK 0"
+    }
+
+    lines = found.map(it => "{nine_o_clock - 1h * it.hours_ago} {it.position} {it.depth}")
+    expect send("ana", "UPLOAD {lines.size}\n{lines.join("\n")}") == "OK 0"
+    scene()
+  })
+}
+
+fn plan(words: Str) -> Text { send("captain", "PLAN {words}") }
+
+// Returns a plan's depth, distance and legs.
+fn legs_of(words: Str) -> List<Text> {
+  lines = plan(words).lines().map(line => Text(line))
+  expect lines[0] == "OK {lines.size - 1}"
+  lines[1..3] + lines[6..]
+}
+
+test "a captain gets a plan, its shallowest spot and the age of its evidence" {
+  with_soundings(south_row([south(6, "3.20"), south(3, hours_ago: 30)]), () => {
+    expect plan("west east 3.20") == """
+      OK 6
+      depth 3.20
+      distance 610
+      shallowest -3.14025 -60.01700 3.20 2h00m 2h00m
+      stalest -3.14025 -60.01850 5.00 30h00m 30h00m
+      start -3.14025 -60.02000
+      leg -3.14025 -60.01450 090 610 3.20
+      """
+    expect legs_of("east west 3.20")
+      == ["depth 3.20", "distance 610", "leg -3.14025 -60.02000 270 610 3.20"]
+    expect plan("west east 3.21") == "ERR shallow -3.14025 -60.01700 3.20 2h00m 2h00m"
+  })
+}
+
+test "a bar that has dried out is too shallow for a plan" {
+  with_soundings(south_row([south(6, "0"), south(3, hours_ago: 30)]), () => {
+    expect send("captain", "ROUTE west east") == "ERR dry"
+    expect plan("west east 1") == "ERR shallow -3.14025 -60.01700 0.00 2h00m 2h00m"
+  })
+}
+
+test "a plan's values are checked before its landings" {
+  with_soundings(south_row([]), () => {
+    for words in [
+      "west east 0",
+      "west east 200.01",
+      "west east 3 0",
+      "west east 3 337",
+      "west east 3 1.5",
+      "west 91,0 3",
+      "nowhere east 0",
+      "nowhere 0,181 3",
+      "nowhere east 3 x",
+      "west -3.14, 3",
+      "west -3.14,-60,0 3",
+      "west east 3.001",
+    ] {
+      expect plan(words) == "ERR bad"
+    }
+
+    for words in ["nowhere east 3", "west -3.14 3"] { expect plan(words) == "ERR no_landing" }
+    expect legs_of("west east 0.01 336")[0] == "depth 5.00"
+    expect plan("west west 200 1") == "ERR shallow -3.14025 -60.02000 5.00 2h00m 2h00m"
+    expect plan(each("west east", "west east 3 30 1")) == "ERR unknown"
   })
 }

@@ -3,11 +3,14 @@ import time
 import ./access { Role }
 import ./grid { Cell, Degrees, Latitude, Longitude, Position }
 import ./levels { Report }
+import ./plan { Limits, Need }
 import ./refusal { Refusal }
-import ./soundings { Sounding }
+import ./river { End }
+import ./soundings { lifetime, Sounding }
 import ./units { Depth, Height, Meters }
 
 type UploadSize = Int where 0 <= it <= 5_000
+type Hours = Int where 1 <= it <= 336
 
 pub type Request =
   | login(role: Role, token: Text)
@@ -18,6 +21,7 @@ pub type Request =
   | boats
   | depth(Cell)
   | route(from: Text, to: Text)
+  | plan(from: End, to: End, limits: Limits)
 
 pub fn parse_request(line: [u8]) -> Request {
   text = line.utf8() else fail Refusal.unknown
@@ -33,9 +37,27 @@ pub fn parse_request(line: [u8]) -> Request {
     ["BOATS"] => :boats
     ["DEPTH", latitude, longitude] => :depth(parse_cell(latitude, longitude))
     ["ROUTE", from, to] => :route(from, to)
+    ["PLAN", from, to, need] => parse_plan(from, to, need, lifetime)
+    ["PLAN", from, to, need, hours] =>
+      parse_plan(from, to, need, 1h * (parse_hours(hours) else fail Refusal.bad))
     else => fail Refusal.unknown
   }
 }
+
+fn parse_plan(from: Str, to: Str, need: Str, max_age: Duration) -> Request {
+  limits = Limits { need: Need.of(parse_meters(need)) else fail Refusal.bad, max_age }
+  :plan(parse_end(from), parse_end(to), limits)
+}
+
+// No landing's name has a comma.
+fn parse_end(word: Str) -> End {
+  match word.cut(',') {
+    (latitude, some(longitude)) => :position(parse_cell(latitude, longitude))
+    (name, none) => :landing(name)
+  }
+}
+
+fn parse_hours(word: Str) -> Hours? { Hours.of(try word.parse_digits(10)) }
 
 pub fn parse_sounding(line: [u8]) -> Sounding {
   text = line.utf8() else fail Refusal.bad

@@ -2,7 +2,9 @@
 import ./chart { Chart }
 import ./crosscheck { Tallies }
 import ./grid { Cell }
-import ./refusal { Refusal }
+import ./legs { Leg }
+import ./plan { Limits, Obstacle, Plan }
+import ./refusal { Refusal, RefusalAt }
 import ./river { River }
 import ./route { Route }
 import ./soundings { Sounding }
@@ -123,6 +125,47 @@ fn route_lines(found: Route, waters: Chart, now: Moment) -> List<Text> {
   }
 
   lines
+}
+
+pub fn passage(
+  state: State,
+  river: River,
+  from: Cell,
+  to: Cell,
+  limits: Limits,
+  now: Moment,
+) -> List<Text> {
+  waters = draw_chart(state, river, now)
+  found = plan.find(waters, from, to, limits, now) catch obstacle {
+    fail refusal_for(obstacle, waters, now)
+  }
+
+  plan_lines(found, waters, now)
+}
+
+fn plan_lines(found: Plan, waters: Chart, now: Moment) -> List<Text> {
+  var lines: List<Text> = [
+    "depth {waters[found.shallowest].depth}",
+    "distance {found.legs.sum(leg => leg.line.length())}",
+    cell_line("shallowest ", found.shallowest, waters, now),
+    cell_line("stalest ", found.stalest, waters, now),
+    "start {found.start.center_text()}",
+  ]
+  for leg in found.legs { lines.push(leg_line(leg, waters)) }
+  lines
+}
+
+fn leg_line(leg: Leg, waters: Chart) -> Text {
+  course = "{leg.line.heading().zero_pad(3)} {leg.line.length()}"
+  "leg {leg.line.to.center_text()} {course} {waters[leg.shallowest].depth}"
+}
+
+fn refusal_for(obstacle: Obstacle, waters: Chart, now: Moment) -> RefusalAt {
+  match obstacle {
+    :unmeasured(cell) => RefusalAt { reason: :unmeasured, place: cell.center_text() }
+    :shallow(cell) => RefusalAt { reason: :shallow, place: cell_line("", cell, waters, now) }
+    :stale(cell) => RefusalAt { reason: :stale, place: cell_line("", cell, waters, now) }
+  }
 }
 
 pub fn depth(state: State, river: River, cell: Cell, now: Moment) -> List<Text> {

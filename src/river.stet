@@ -12,6 +12,9 @@ pub data RiverFile is Json { gauges: Map<Name, Position>, landings: Map<Name, Po
 pub data Place { name: Name, cell: Cell }
 pub data River { gauges: List<Place>, landings: List<Place> }
 
+// An end of a passage, as a captain names it.
+pub type End = landing(Text) | position(Cell)
+
 pub fn River.new(file: RiverFile) -> River {
   River { gauges: places(file.gauges), landings: places(file.landings) }
 }
@@ -24,6 +27,13 @@ pub fn River.has_gauge(self, name: Str) -> Bool { @gauges.any(gauge => gauge.nam
 
 pub fn River.landing(self, name: Str) -> Cell {
   @landings.first_where(landing => landing.name == name)?.cell else fail Refusal.no_landing
+}
+
+pub fn River.cell_of(self, end: End) -> Cell {
+  match end {
+    :landing(name) => @landing(name)
+    :position(cell) => cell
+  }
 }
 
 // Returns the position in `gauges` of the one that speaks for a cell, if any is close enough.

@@ -9,7 +9,7 @@ import ./access { Caller, Credentials }
 import ./levels { Report }
 import ./protocol
 import ./queries
-import ./refusal { Refusal }
+import ./refusal { Refusal, RefusalAt }
 import ./river { River }
 import ./soundings { Sounding }
 import ./state { database, Skipped, State }
@@ -56,6 +56,10 @@ pub fn handle_connection(
         Refusal(reason) => {
           connection.send("ERR {reason.name}\n")
           if ends_connection(reason) { return }
+          continue
+        }
+        RefusalAt(refusal) => {
+          connection.send("ERR {refusal.reason.name} {refusal.place}\n")
           continue
         }
         error.Error(failure) => {
@@ -137,6 +141,14 @@ fn answer_request(
         (state, now) => queries.deepest_route(state, river, start, end, now),
       )
     }
+    :plan(from, to, limits) => {
+      (start, end) = (river.cell_of(from), river.cell_of(to))
+      consult(
+        edit connection,
+        caller,
+        (state, now) => queries.passage(state, river, start, end, limits, now),
+      )
+    }
     :depth(cell) =>
       consult(edit connection, caller, (state, now) => queries.depth(state, river, cell, now))
   }
@@ -172,10 +184,10 @@ fn save_upload(boat: Name, upload: [Sounding?], river: River) -> List<Skipped> {
 
 // Runs a query that draws the chart afresh from every sounding, so that no answer is ever stale.
 // Such queries take turns, and uploads go on meanwhile.
-fn consult(
+fn consult<E: Copy>(
   edit connection: listener.Connection,
   caller: Caller,
-  query: pure fn(State, Moment) -> List<Text> fails Refusal,
+  query: pure fn(State, Moment) -> List<Text> fails E,
 ) -> List<Text> {
   connection.flush()  // Earlier replies mustn't wait for this query's turn.
   turns.run(caller, () => {
