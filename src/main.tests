@@ -711,3 +711,128 @@ test "a plan's values are checked before its landings" {
     expect plan(each("west east", "west east 3 30 1")) == "ERR unknown"
   })
 }
+
+const around_the_shoal: List<Text> = [
+  "depth 5.00",
+  "distance 654",
+  "leg -3.14025 -60.01750 090 277 5.00",
+  "leg -3.13975 -60.01725 027 62 5.00",
+  "leg -3.14025 -60.01600 112 149 5.00",
+  "leg -3.14025 -60.01450 090 166 5.00",
+]
+
+test "a plan crosses a shoal that's deep enough, though a route goes around it" {
+  with_soundings(south_row([south(6, "4"), middle(5), middle(6)]), () => {
+    expect route_depth() == "depth 5.00"
+    expect legs_of("west east 4")
+      == ["depth 4.00", "distance 610", "leg -3.14025 -60.01450 090 610 4.00"]
+    expect legs_of("west east 4.01") == around_the_shoal
+  })
+}
+
+test "no leg cuts across a shoal that the way goes around, even if it's usable" {
+  with_soundings(south_row([south(6, "2"), middle(5), middle(6)]), () => {
+    expect legs_of("west east 1.50") == around_the_shoal
+  })
+}
+
+test "a leg runs along the edge of a cell only if that's as deep as the way" {
+  bend: List<Text> = [
+    "distance 124",
+    "leg -3.13975 -60.01975 027 62 5.00",
+    "leg -3.13925 -60.02000 333 62 5.00",
+  ]
+  straight: List<Text> = ["distance 111", "leg -3.13925 -60.02000 000 111 5.00"]
+  (depth_beside, expected) = each(("", bend), ("4", bend), ("5", straight))
+  north = Found { position: "-3.13925 -60.02000", depth: "5", hours_ago: 2 }
+  var found: List<Found> = [south(0), middle(0), north]
+  if depth_beside != "" { found.push(middle(-1, depth_beside)) }
+  with_soundings(found, () => {
+    expect legs_of("west -3.1392,-60.0201 3") == ["depth 5.00"] + expected
+  })
+}
+
+test "a plan uses only cells that were sounded within the hours allowed" {
+  with_soundings(south_row([south(3, hours_ago: 30)]), () => {
+    expect legs_of("west east 3 31")
+      == ["depth 5.00", "distance 610", "leg -3.14025 -60.01450 090 610 5.00"]
+    expect plan("west east 3 30") == "ERR stale -3.14025 -60.01850 5.00 30h00m 30h00m"
+  })
+}
+
+test "a shoal still counts when it's older than the hours allowed" {
+  with_soundings(south_row([south(3, hours_ago: 30)]) + [south(6, "2", 100)], () => {
+    for hours in [31, 30] {
+      expect plan("west east 3 {hours}") == "ERR shallow -3.14025 -60.01700 2.00 100h00m 2h00m"
+    }
+
+    // What's too old is the last visit, and not the sounding that gives the depth.
+    expect legs_of("west east 2 31")[0] == "depth 2.00"
+  })
+}
+
+test "without hours, a plan uses every sounding until it expires" {
+  with_soundings(south_row([south(3, hours_ago: 335)]), () => {
+    expect plan("west east 0.01 335").starts_with("ERR stale -3.14025 -60.01850 ")
+    move_clock(59m)
+    expect legs_of("west east 0.01").size == 3
+    move_clock(1m)
+    expect plan("west east 0.01") == "ERR unmeasured -3.14025 -60.01900"
+  })
+}
+
+test "a captain is told where the measured water ends" {
+  with_soundings(south_row([]).filter(it => it != south(7)), () => {
+    expect plan("west east 3") == "ERR unmeasured -3.14025 -60.01700"
+    expect plan("east west 3") == "ERR unmeasured -3.14025 -60.01600"
+    expect plan("-3.1402,-60.0166 east 3") == "ERR unmeasured -3.14025 -60.01650"
+    expect plan("west 90,180 3") == "ERR unmeasured -3.14025 -60.01700"
+    expect send("captain", "ROUTE west east") == "ERR unmeasured"
+
+    cell = "-3.14025 -60.02000 5.00 2h00m 2h00m"
+    expect plan("west west 3")
+      == "OK 5\ndepth 5.00\ndistance 0\nshallowest {cell}\nstalest {cell}\nstart -3.14025 -60.02000"
+  })
+}
+
+test "a long reach is planned in legs of 100 cells" {
+  with_soundings(List.filled_by(250, step => south(step)), () => {
+    expect legs_of("west -3.14025,-59.8955 3") == [
+      "depth 5.00",
+      "distance 13799",
+      "leg -3.14025 -59.97000 090 5542 5.00",
+      "leg -3.14025 -59.92000 090 5542 5.00",
+      "leg -3.14025 -59.89550 090 2715 5.00",
+    ]
+  })
+}
+
+test "a plan that's refused leaves the connection open" {
+  with_soundings(south_row([]), () => {
+    reply = write_bytes("captain", "PLAN west 0,0 3\nPLAN west west 6\nPLAN west west 3 2\n", 10s)
+    expect reply.bytes().utf8_lossy() == """
+      ERR unmeasured -3.14025 -60.01450
+      ERR shallow -3.14025 -60.02000 5.00 2h00m 2h00m
+      ERR stale -3.14025 -60.02000 5.00 2h00m 2h00m
+
+      """
+    expect not reply.is_closed()
+  })
+}
+
+test "a plan that's made during an upload shows all of it or none" {
+  with_soundings(south_row([]), () => {
+    shoals = [3, 9].map(step => "2027-03-01T09:00:00Z {south(step).position} {4 - step / 9}")
+    simulate(only: [], () => {
+      _ = tasks.map_index(3, i => {
+        if i == 1 {
+          expect send("ana", "UPLOAD 2\n{shoals.join("\n")}") == "OK 0"
+        } else {
+          expect send("captain-{i}", "PLAN west east 3").lines()[1] is "depth 5.00" | "depth 3.00"
+        }
+      })
+    })
+
+    expect legs_of("west east 3")[0] == "depth 3.00"
+  })
+}
