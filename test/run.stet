@@ -1,6 +1,6 @@
 // Runs the built server at its limits: eight boats fill it with 2,000,000 soundings at once, in the
 // largest uploads, and captains ask for a route across all of them, before and after a kill. A boat
-// also asks for it behind forty strangers, and then behind hundreds.
+// also asks for it behind forty strangers, and then behind hundreds. Plans take turns with routes.
 //
 // It starts in an empty folder, with the program's path in PROGRAM and a free port in PORT.
 import exec
@@ -113,11 +113,30 @@ fn check_is_route(reply: [Text]) {
   if not is_right { panic("the route began {reply.first_items(3)}") }
 }
 
-// Returns when the route came, or none if the server was busy.
-fn ask_as_stranger(port: net.Port) -> MonotonicTime? {
-  reply = ask(port, ["ROUTE south north"])
+// This boat can only get through the gap in the bar.
+const plan_request = "PLAN south north 4"
+
+fn check_is_plan(reply: [Text]) {
+  is_right = reply.size > 25
+    and reply[1] == "depth 4.00"
+    and reply[3].starts_with("shallowest 0.25025 0.85025 4.00 ")
+    and reply[reply.size - 1].starts_with("leg 0.49975 1.00000 ")
+  if not is_right { panic("the plan began {reply.first_items(4)}") }
+}
+
+// Each of these refusals searches a million cells or more, twice.
+fn check_refused_plans(port: net.Port) {
+  reply = ask(port, ["PLAN south north 4.01", "PLAN south 1,1 4"])
+  is_right = reply[0].starts_with("ERR shallow 0.25025 0.85025 4.00 ")
+    and reply[1] == "ERR unmeasured 0.49975 1.00000"
+  if not is_right { panic("the refusals were {reply}") }
+}
+
+// Returns when the route or the plan came, or none if the server was busy.
+fn ask_as_stranger(port: net.Port, wants_plan: Bool) -> MonotonicTime? {
+  reply = ask(port, [if wants_plan { plan_request } else { "ROUTE south north" }])
   if reply == ["ERR busy"] { return none }
-  check_is_route(reply)
+  if wants_plan { check_is_plan(reply) } else { check_is_route(reply) }
   Clock.monotonic()
 }
 
@@ -139,6 +158,7 @@ fn check_is_depth(reply: [Text]) {
 fn ask_in_each_way(port: net.Port) -> List<(Text, Wait)> {
   _ = tasks.sleep(500ms)
   route = ask_as_boat(port, ["ROUTE south north"], check_is_route)
+  plan = ask_as_boat(port, [plan_request], check_is_plan)
 
   depths = List.filled(4, Text("DEPTH 0.00025 0.00025"))
   first_of_four = ask_as_boat(port, depths, check_is_depth)
@@ -149,12 +169,19 @@ fn ask_in_each_way(port: net.Port) -> List<(Text, Wait)> {
   behind_crowd = ask_as_boat(port, depths[..1], check_is_depth)
   crowd.clear()
 
-  [("route", route), ("first query of four", first_of_four), ("new connection", behind_crowd)]
+  [
+    ("route", route),
+    ("plan", plan),
+    ("first query of four", first_of_four),
+    ("new connection", behind_crowd),
+  ]
 }
 
 fn check_boat_among_strangers(port: net.Port) {
-  (strangers, waits) =
-    tasks.all(() => tasks.map_index(40, _ => ask_as_stranger(port)), () => ask_in_each_way(port))
+  (strangers, waits) = tasks.all(
+    () => tasks.map_index(50, i => ask_as_stranger(port, i % 5 == 0)),
+    () => ask_in_each_way(port),
+  )
   for (what, wait) in waits {
     ahead = strangers.count(stranger => stranger is some(at) and wait.asked < at < wait.answered)
     if ahead > 2 { panic("a boat's {what} waited for {ahead} strangers") }
@@ -184,5 +211,8 @@ fn main() {
     check_boat_among_strangers(port)
   })
 
-  with_server(port, :term, () => check_route(port))
+  with_server(port, :term, () => {
+    check_route(port)
+    check_refused_plans(port)
+  })
 }
