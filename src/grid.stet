@@ -2,6 +2,8 @@
 // can pass from one cell to another at a corner, and a route that did that could slip between two
 // shoals. Bricks that touch always share an edge.
 
+part proofs/grid
+
 pub type Degrees = Decimal(9)
 pub type Latitude = Degrees where -90 <= it <= 90
 pub type Longitude = Degrees where -180 <= it <= 180
@@ -19,6 +21,7 @@ pub fn Position.cell(self) -> Cell {
   // The position is within half a cell of the center.
   claim 0 <= @latitude.units - 2 * result.row * half_cell < 2 * half_cell
   claim -half_cell <= @longitude.units - result.column * half_cell < half_cell
+  claim (result.row + result.column).floor_mod(2) == 1
 
   row = @latitude.units.floor_div(2 * half_cell)
   shift = row.floor_mod(2)
@@ -64,10 +67,38 @@ pub fn Cell.squared_distance(self, other: Cell) -> Int {
 // A straight line, in degrees, between two cells' centers.
 pub data Line { from: Cell, to: Cell }
 
+// A point that's `done / whole` of the way along a line.
+spec data Point { done: Int, whole: Int }
+
+// Whether the line has a point in the cell, or on its edge.
+pub spec fn Line.meets(self, cell: Cell) -> Bool {
+  opaque
+  is_laid_with(@from, cell) and any point: Point { is_within(self, point, cell) }
+}
+
+// Whether two cells belong to the same bricks. Those of any two positions do.
+pub spec fn is_laid_with(a: Cell, b: Cell) -> Bool {
+  (a.row + a.column).floor_mod(2) == (b.row + b.column).floor_mod(2)
+}
+
+// Whether the point is within half a cell of the cell's center, both north and east.
+spec fn is_within(line: Line, point: Point, cell: Cell) -> Bool {
+  (done, whole) = (point.done, point.whole)
+  north = 2 * (done * (line.to.row - line.from.row) - whole * (cell.row - line.from.row))
+  east = done * (line.to.column - line.from.column) - whole * (cell.column - line.from.column)
+  0 <= done <= whole and whole > 0 and -whole <= north <= whole and -whole <= east <= whole
+}
+
 // The columns of the first and last cells that the line touches in one of its rows, even at just an
 // edge or a corner. It's all in whole numbers, so that no rounding can miss a corner.
 pub fn Line.columns_in(self, row: Int) -> (Int, Int) {
   require min(@from.row, @to.row) <= row <= max(@from.row, @to.row)
+  claim is_laid_with(@from, Cell { row, column: result.0 })
+  claim every cell: Cell {
+    if cell.row == row {
+      @meets(cell) == (is_laid_with(@from, cell) and result.0 <= cell.column <= result.1)
+    }
+  }
 
   // The line is cut into parts that are each half a row high. A level one is a single part.
   parts = max(2 * (@to.row - @from.row).abs(), 1)
@@ -79,6 +110,16 @@ pub fn Line.columns_in(self, row: Int) -> (Int, Int) {
   // A cell reaches one column to each side, and only every other column has one.
   first = @from.column + min(enters, leaves).ceil_div(parts) - 1
   last = @from.column + max(enters, leaves).floor_div(parts) + 1
+  prove every cell: Cell {
+    if cell.row == row {
+      @meets(cell) == (is_laid_with(@from, cell) and first <= cell.column <= last)
+    }
+  } by {
+    meets_in_row(self, cell, parts, max(middle - 1, 0), min(middle + 1, parts))
+    rounds_up(min(enters, leaves), parts, cell.column - @from.column + 1)
+    rounds_down(max(enters, leaves), parts, cell.column - @from.column - 1)
+  }
+
   shift = row - @from.row - @from.column
   (first + (first + shift).floor_mod(2), last - (last + shift).floor_mod(2))
 }
