@@ -21,6 +21,10 @@ pub spec fn is_way(chart: Chart, from: Cell, to: Cell, cells: [Cell]) -> Bool {
     and (every i in 1..cells.size { touches(cells[i - 1], cells[i]) })
 }
 
+pub spec fn are_joined(chart: Chart, from: Cell, to: Cell) -> Bool {
+  any way: Way { is_way(chart, from, to, way.cells) }
+}
+
 // Whether every way has a cell that's no deeper than `depth`.
 pub spec fn no_way_is_deeper(chart: Chart, from: Cell, to: Cell, depth: Meters) -> Bool {
   every way: [Cell] {
@@ -126,7 +130,7 @@ pub spec fn no_way_is_better(
   }
 }
 
-// Whether the best way is just as good as this cell.
+// Whether the best way is just as good as this cell, which is joined to both ends by cells as good.
 pub spec fn is_bottleneck(
   chart: Chart,
   from: Cell,
@@ -134,9 +138,12 @@ pub spec fn is_bottleneck(
   measure: Measure,
   cell: Cell,
 ) -> Bool {
-  chart.has(cell)
-    and no_way_is_better(chart, from, to, measure, measure.score(chart[cell]))
-    and has_way(chart, from, to, measure, measure.score(chart[cell]))
+  water = chart.get(cell) else return false
+  score = measure.score(water)
+  no_way_is_better(chart, from, to, measure, score)
+    and has_way(chart, from, to, measure, score)
+    and has_way(chart, from, cell, measure, score)
+    and has_way(chart, cell, to, measure, score)
 }
 
 data Scored { cell: Cell, score: Int }
@@ -151,6 +158,10 @@ pub fn bottleneck(chart: Chart, from: Cell, to: Cell, measure: Measure) -> Bottl
     every way: [Cell] { not is_way(chart, from, to, way) }
   }
 
+  claim if result is :cut_off(reached) {
+    every cell: Cell { reached.has(cell) == are_joined(chart, from, cell) }
+  }
+
   start = chart.get(from) else return :cut_off(Set())
   var worst = Scored { cell: from, score: measure.score(start) }
   var seen = Set.of([from]), frontier = Heap<Scored>()
@@ -158,9 +169,14 @@ pub fn bottleneck(chart: Chart, from: Cell, to: Cell, measure: Measure) -> Bottl
   proof starts_way(chart, from, measure)
   loop {
     decreases chart.size - seen.size + frontier.size
-    invariant every cell in seen { chart.has(cell) }
+    invariant every cell in seen { chart.has(cell) and are_joined(chart, from, cell) }
     invariant every item in frontier.items() {
       has_way(chart, from, item.cell, measure, min(worst.score, item.score))
+    }
+
+    invariant has_way(chart, from, worst.cell, measure, worst.score)
+    invariant every item in frontier.items() {
+      item.score <= worst.score or has_way(chart, worst.cell, item.cell, measure, worst.score)
     }
 
     invariant is_heap(frontier.items(), is_better) and is_charted(chart, measure, frontier.items())
@@ -179,22 +195,33 @@ pub fn bottleneck(chart: Chart, from: Cell, to: Cell, measure: Measure) -> Bottl
       meets_frontier(chart, from, to, measure, seen, frontier.items(), way)
     }
 
+    prove every cell: Cell {
+      if frontier.size == 0 and are_joined(chart, from, cell) { seen.has(cell) }
+    } by {
+      holds_every_way(chart, from, to, seen, cell)
+    }
+
     proof fits_in_chart(chart, seen.keys())
     spec left = chart.size - seen.size + frontier.size
     best = frontier.pop(is_better) else return :cut_off(seen)
 
-    // Of cells that tie, the earlier ones may be dead ends. All that follows is reached by the
-    // last.
+    // Of cells that tie, only the last is sure not to be a dead end.
     if best.score <= worst.score { worst = best }
+    proof starts_way(chart, best.cell, measure)
+    prove has_way(chart, worst.cell, best.cell, measure, worst.score)
     if best.cell == to { return :at(worst.cell) }
     neighbors = best.cell.neighbors()
     for at, cell in neighbors {
       invariant is_heap(frontier.items(), is_better)
         and is_charted(chart, measure, frontier.items())
       invariant seen.has(from) and chart.size - seen.size + frontier.size < left
-      invariant every other in seen { chart.has(other) }
+      invariant every other in seen { chart.has(other) and are_joined(chart, from, other) }
       invariant every item in frontier.items() {
         has_way(chart, from, item.cell, measure, min(worst.score, item.score))
+      }
+
+      invariant every item in frontier.items() {
+        item.score <= worst.score or has_way(chart, worst.cell, item.cell, measure, worst.score)
       }
 
       invariant every i in 0..at {
@@ -209,6 +236,7 @@ pub fn bottleneck(chart: Chart, from: Cell, to: Cell, measure: Measure) -> Bottl
 
       water = chart.get(cell) else continue
       proof extends_way(chart, from, best.cell, cell, measure, worst.score)
+      proof extends_way(chart, worst.cell, best.cell, cell, measure, worst.score)
       if seen.add(cell) {
         frontier.push(Scored { cell, score: measure.score(water) }, is_better)
       }

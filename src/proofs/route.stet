@@ -99,6 +99,19 @@ proof fn meets_frontier(
   }
 }
 
+// A search that has no cell left to expand has seen every cell that a way reaches.
+proof fn holds_every_way(chart: Chart, from: Cell, to: Cell, seen: Set<Cell>, end: Cell) {
+  require are_joined(chart, from, end) and seen.has(from)
+  require every cell in seen { is_done(chart, seen, to, cell) }
+  claim seen.has(end)
+
+  prove every way: Way {
+    if is_way(chart, from, end, way.cells) { seen.has(end) }
+  } by {
+    prove every i in 0..way.cells.size { seen.has(way.cells[i]) }
+  }
+}
+
 // ## easiest_way
 
 // Whether each cell that the search has reached is deep enough, and touches the next one.
