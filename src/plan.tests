@@ -1,4 +1,5 @@
 import random
+import ./chart { Water }
 import ./shapes
 
 const today = Moment.from_seconds(1_800_000_000)

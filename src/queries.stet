@@ -135,6 +135,17 @@ pub fn passage(
   limits: Limits,
   now: Moment,
 ) -> List<Text> {
+  spec drawn = draw_chart(state, river, now)
+
+  // A captain reads the plan that `plan.find` is proved to give, or else its obstacle.
+  claim if plan.find(drawn, from, to, limits, now) returns found {
+    succeeds and shows_plan(result, found, drawn, now)
+  }
+
+  claim if plan.find(drawn, from, to, limits, now) fails obstacle {
+    fails refusal and shows_obstacle(refusal, obstacle, drawn, now)
+  }
+
   waters = draw_chart(state, river, now)
   found = plan.find(waters, from, to, limits, now) catch obstacle {
     fail refusal_for(obstacle, waters, now)
@@ -144,6 +155,8 @@ pub fn passage(
 }
 
 fn plan_lines(found: Plan, waters: Chart, now: Moment) -> List<Text> {
+  claim shows_plan(result, found, waters, now)
+
   var lines: List<Text> = [
     "depth {waters[found.shallowest].depth}",
     "distance {found.legs.sum(leg => leg.line.length())}",
@@ -151,16 +164,27 @@ fn plan_lines(found: Plan, waters: Chart, now: Moment) -> List<Text> {
     cell_line("stalest ", found.stalest, waters, now),
     "start {found.start.center_text()}",
   ]
-  for leg in found.legs { lines.push(leg_line(leg, waters)) }
+  spec summary = lines
+  for at, leg in found.legs {
+    invariant lines.size == 5 + at and lines[..5] == summary
+    invariant every i in 0..at { shows_leg(lines[5 + i], found.legs[i], waters) }
+
+    lines.push(leg_line(leg, waters))
+  }
+
   lines
 }
 
 fn leg_line(leg: Leg, waters: Chart) -> Text {
+  claim shows_leg(result, leg, waters)
+
   course = "{leg.line.heading().zero_pad(3)} {leg.line.length()}"
   "leg {leg.line.to.center_text()} {course} {waters[leg.shallowest].depth}"
 }
 
 fn refusal_for(obstacle: Obstacle, waters: Chart, now: Moment) -> RefusalAt {
+  claim shows_obstacle(result, obstacle, waters, now)
+
   match obstacle {
     :unmeasured(cell) => RefusalAt { reason: :unmeasured, place: cell.center_text() }
     :shallow(cell) => RefusalAt { reason: :shallow, place: cell_line("", cell, waters, now) }
@@ -191,6 +215,33 @@ spec fn shows_route(lines: [Text], found: Route, waters: Chart, now: Moment) -> 
         and is_stalest(stalest, found.cells, waters)
     })
     and every i, cell in found.cells { shows_cell(lines[3 + i], "via ", cell, waters, now) }
+}
+
+// Whether these lines are README.md's reply to PLAN, leaving out its distance.
+spec fn shows_plan(lines: [Text], found: Plan, waters: Chart, now: Moment) -> Bool {
+  lines.size == 5 + found.legs.size
+    and waters.has(found.shallowest)
+    and lines[0] == "depth {waters[found.shallowest].depth}"
+    and shows_cell(lines[2], "shallowest ", found.shallowest, waters, now)
+    and shows_cell(lines[3], "stalest ", found.stalest, waters, now)
+    and lines[4] == "start {found.start.center_text()}"
+    and every i, leg in found.legs { shows_leg(lines[5 + i], leg, waters) }
+}
+
+spec fn shows_leg(line: Text, leg: Leg, waters: Chart) -> Bool {
+  opaque
+  water = waters.get(leg.shallowest) else return false
+  (heading, length) = (leg.line.heading().zero_pad(3), leg.line.length())
+  line == "leg {leg.line.to.center_text()} {heading} {length} {water.depth}"
+}
+
+spec fn shows_obstacle(refusal: RefusalAt, obstacle: Obstacle, waters: Chart, now: Moment) -> Bool {
+  match obstacle {
+    :unmeasured(cell) => refusal.reason is :unmeasured and refusal.place == cell.center_text()
+    :shallow(cell) =>
+      refusal.reason is :shallow and shows_cell(refusal.place, "", cell, waters, now)
+    :stale(cell) => refusal.reason is :stale and shows_cell(refusal.place, "", cell, waters, now)
+  }
 }
 
 spec fn is_stalest(cell: Cell, cells: [Cell], waters: Chart) -> Bool {

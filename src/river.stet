@@ -54,7 +54,7 @@ pub fn River.gauge_for(self, cell: Cell) -> Size? {
 }
 
 // Between two cells' centers, in the units that they're printed in, of 0.00001 degrees.
-spec fn squared_gap(a: Cell, b: Cell) -> Int {
+pub spec fn squared_gap(a: Cell, b: Cell) -> Int {
   north = 50 * (a.row - b.row)
   east = 25 * (a.column - b.column)
   north * north + east * east

@@ -159,7 +159,9 @@ pub fn bottleneck(chart: Chart, from: Cell, to: Cell, measure: Measure) -> Bottl
   }
 
   claim if result is :cut_off(reached) {
-    every cell: Cell { reached.has(cell) == are_joined(chart, from, cell) }
+    reached.has(from) == chart.has(from)
+      and not reached.has(to)
+      and every cell: Cell { reached.has(cell) == are_joined(chart, from, cell) }
   }
 
   start = chart.get(from) else return :cut_off(Set())

@@ -98,6 +98,12 @@ fn answer_request(
         :route(from, to) => any queries.deepest_route(_, _, start, end, _) returned lines {
           lines == result and river.landing(from) == start and river.landing(to) == end
         }
+        :plan(from, to, limits) => any queries.passage(_, _, start, end, asked, _) returned lines {
+          lines == result
+            and river.cell_of(from) == start
+            and river.cell_of(to) == end
+            and asked == limits
+        }
         :depth(cell) => any queries.depth(_, _, asked, _) returned lines {
           lines == result and asked == cell
         }

@@ -229,3 +229,27 @@ proof fn no_way_costs_less(
     prove touches(way[1], way[0])
   }
 }
+
+// ## For callers that search a part of the chart
+
+// Cells that lead from end to end through water this deep are a way that's as deep.
+pub proof fn is_deep_way(chart: Chart, from: Cell, to: Cell, depth: Meters, cells: [Cell]) {
+  require is_way(chart, from, to, cells), every cell in cells { chart[cell].depth >= depth }
+  claim has_way(chart, from, to, :depth, depth.units)
+
+  prove is_good_way(chart, from, to, :depth, depth.units, Way { cells })
+}
+
+// A way that's deep enough is still there when only shallower cells are taken out.
+pub proof fn keeps_way(chart: Chart, kept: Chart, from: Cell, to: Cell, depth: Meters) {
+  require has_way(chart, from, to, :depth, depth.units)
+  require every cell, water in chart {
+    if water.depth >= depth { kept.has(cell) }
+  }
+
+  claim are_joined(kept, from, to)
+
+  prove every way: Way {
+    if is_good_way(chart, from, to, :depth, depth.units, way) { is_way(kept, from, to, way.cells) }
+  }
+}
