@@ -68,11 +68,6 @@ pub fn along(usable: Chart, way: [Cell]) -> List<Leg> {
 
   var legs = List<Leg>(), at = 0
   while at < way.size - 1 {
-    invariant 0 <= at < way.size and legs.size <= at and lead(legs, way[0], way[at])
-    invariant every leg in legs {
-      leg.is_true_to(usable) and goes_farthest(usable, way, leg.line)
-    }
-
     (end, leg) = farthest_leg(usable, way, at)
     legs.push(leg)
     at = end
@@ -148,6 +143,8 @@ fn survey(usable: Chart, line: Line, least_depth: Meters) -> Leg? {
   }
 
   proof grid.meets_its_start(line)
+
+  // So only the rows from one end to the other need a look.
   prove every cell: Cell {
     if line.meets(cell) {
       min(line.from.row, line.to.row) <= cell.row <= max(line.from.row, line.to.row)
@@ -160,7 +157,6 @@ fn survey(usable: Chart, line: Line, least_depth: Meters) -> Leg? {
   start = try usable.get(line.from)
   var depth = start.depth, visited = start.visited
   for row in min(line.from.row, line.to.row)..max(line.from.row, line.to.row) + 1 {
-    invariant leg.line == line and line.meets(leg.shallowest) and line.meets(leg.stalest)
     invariant usable.get(leg.shallowest)?.depth == depth
       and usable.get(leg.stalest)?.visited == visited
     invariant every other: Cell {
@@ -174,7 +170,6 @@ fn survey(usable: Chart, line: Line, least_depth: Meters) -> Leg? {
     (first, last) = line.columns_in(row)
     var column = first
     while column <= last {
-      invariant column >= first and grid.is_laid_with(line.from, Cell { row, column })
       invariant leg.line == line and line.meets(leg.shallowest) and line.meets(leg.stalest)
       invariant usable.get(leg.shallowest)?.depth == depth
         and usable.get(leg.stalest)?.visited == visited

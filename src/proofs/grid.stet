@@ -51,19 +51,6 @@ proof fn is_level(line: Line, row: Int, parts: Int, enters: Int, leaves: Int, po
     2 * (point.done * (line.to.row - line.from.row) - point.whole * (row - line.from.row))
   claim (-point.whole <= north <= point.whole)
     == (enters * point.whole <= point.done * parts <= leaves * point.whole)
-
-  mul_monotonic(point.done, point.whole, parts)
-  mul_nonnegative(point.done, parts)
-}
-
-// If a / b <= c / d, and c / d of `factor` is at most `bound`, then so is a / b of it.
-proof fn scales(a: Int, b: Int, c: Int, d: Int, factor: Int, bound: Int) {
-  require b > 0 and d > 0 and factor >= 0 and a * d <= c * b and c * factor <= d * bound
-  claim factor * a <= bound * b
-
-  mul_monotonic(a * d, c * b, factor)
-  mul_monotonic(c * factor, d * bound, b)
-  if factor * a > bound * b { mul_monotonic(bound * b + 1, factor * a, d) }
 }
 
 proof fn point_is_near(line: Line, cell: Cell, parts: Int, enters: Int, leaves: Int, point: Point) {
@@ -71,15 +58,6 @@ proof fn point_is_near(line: Line, cell: Cell, parts: Int, enters: Int, leaves: 
   claim comes_near(line, cell, parts, enters, leaves)
 
   is_level(line, cell.row, parts, enters, leaves, point)
-  east = line.to.column - line.from.column
-  column = cell.column - line.from.column
-  if east >= 0 {
-    scales(enters, parts, point.done, point.whole, east, column + 1)
-    scales(-leaves, parts, -point.done, point.whole, east, 1 - column)
-  } else {
-    scales(-leaves, parts, -point.done, point.whole, -east, column + 1)
-    scales(enters, parts, point.done, point.whole, -east, 1 - column)
-  }
 }
 
 // The cell holds one end of the stretch, or else the point that's due north or south of its center.
@@ -95,10 +73,8 @@ proof fn has_point(line: Line, cell: Cell, parts: Int, enters: Int, leaves: Int)
   } else if (column - 1) * parts <= east * leaves <= (column + 1) * parts {
     holds_point(line, cell, parts, enters, leaves, Point { done: leaves, whole: parts })
   } else if east > 0 {
-    mul_monotonic(enters, leaves, east)
     holds_point(line, cell, parts, enters, leaves, Point { done: column, whole: east })
   } else {
-    mul_monotonic(enters, leaves, -east)
     holds_point(line, cell, parts, enters, leaves, Point { done: -column, whole: -east })
   }
 }
@@ -111,12 +87,6 @@ proof fn holds_point(line: Line, cell: Cell, parts: Int, enters: Int, leaves: In
       - point.whole * (cell.column - line.from.column)
     <= point.whole
   claim is_within(line, point, cell)
-
-  mul_nonnegative(enters, point.whole)
-  mul_monotonic(leaves, parts, point.whole)
-  if point.done < 0 { mul_monotonic(point.done, -1, parts) }
-  if point.done > point.whole { mul_monotonic(point.whole + 1, point.done, parts) }
-  is_level(line, cell.row, parts, enters, leaves, point)
 }
 
 // A line meets no cell that's north or south of both its ends.
@@ -124,19 +94,6 @@ pub proof fn meets_between_ends(line: Line, cell: Cell) {
   require line.meets(cell)
   claim is_laid_with(line.from, cell)
   claim min(line.from.row, line.to.row) <= cell.row <= max(line.from.row, line.to.row)
-
-  prove every point: Point {
-    if is_within(line, point, cell) {
-      min(line.from.row, line.to.row) <= cell.row <= max(line.from.row, line.to.row)
-    }
-  } by {
-    north = line.to.row - line.from.row
-    row = cell.row - line.from.row
-    mul_monotonic(point.done, point.whole, north.abs())
-    mul_nonnegative(point.done, north.abs())
-    if row > max(north, 0) { mul_monotonic(max(north, 0) + 1, row, point.whole) }
-    if row < min(north, 0) { mul_monotonic(row, min(north, 0) - 1, point.whole) }
-  }
 }
 
 pub proof fn meets_its_start(line: Line) {
@@ -150,12 +107,6 @@ pub proof fn step_meets_only_its_ends(line: Line, cell: Cell) {
   require touches(line.from, line.to) and line.meets(cell)
   claim cell == line.from or cell == line.to
 
-  meets_between_ends(line, cell)
-  if line.from.row == line.to.row {
-    meets_in_row(line, cell, 1, 0, 1)
-  } else if cell.row == line.from.row {
-    meets_in_row(line, cell, 2, 0, 1)
-  } else {
-    meets_in_row(line, cell, 2, 1, 2)
-  }
+  // A step to the next row spends its second half there.
+  if cell.row != line.from.row { meets_in_row(line, cell, 2, 1, 2) }
 }

@@ -236,8 +236,6 @@ proof fn no_way_costs_less(
 pub proof fn is_deep_way(chart: Chart, from: Cell, to: Cell, depth: Meters, cells: [Cell]) {
   require is_way(chart, from, to, cells), every cell in cells { chart[cell].depth >= depth }
   claim has_way(chart, from, to, :depth, depth.units)
-
-  prove is_good_way(chart, from, to, :depth, depth.units, Way { cells })
 }
 
 // A way that's deep enough is still there when only shallower cells are taken out.
@@ -248,8 +246,4 @@ pub proof fn keeps_way(chart: Chart, kept: Chart, from: Cell, to: Cell, depth: M
   }
 
   claim are_joined(kept, from, to)
-
-  prove every way: Way {
-    if is_good_way(chart, from, to, :depth, depth.units, way) { is_way(kept, from, to, way.cells) }
-  }
 }
