@@ -119,8 +119,7 @@ fn sum_up(chart: Chart, start: Cell, take steered: List<Leg>) -> Plan {
   }
 }
 
-// Whether this is the first of README.md's three refusals that applies, with the cell that it
-// gives.
+// Whether this is the first of README.md's three refusals that applies, with its cell.
 spec fn explains(reason: Obstacle, chart: Chart, from: Cell, to: Cell, need: Need) -> Bool {
   match reason {
     :unmeasured(cell) => (every way: [Cell] { not is_way(chart, from, to, way) })

@@ -5,7 +5,7 @@ import ./shapes
 const today = Moment.from_seconds(1_800_000_000)
 
 // A cell's neighbors in its own row are nearer than those in the next.
-test "of the cells that are as near to the end, a captain is told of the southern, then the western" {
+test "of cells that are as near to the end, the nearest is the southern, and then the western" {
   end = Cell { row: 0, column: 1 }
   var ring = copy end.neighbors()[..]
   for (row, column) in [(0, -1), (0, 3), (-1, 0), (-1, 2), (1, 0)] {
