@@ -2,7 +2,7 @@
 
 A TCP server that collects riverboats' soundings and shore gauges' levels. It corrects the soundings
 to the river's present level, checks boats against each other, lets evidence expire after 14 days,
-and tells a captain the way with the most water between two landings.
+and tells a captain the way with the most water between two landings, or plans a passage in legs.
 
 ## Run it
 Build it with `stet build`. The river file names the gauges and landings. Put each landing on the
@@ -36,6 +36,24 @@ After five `OK 0`, it prints this, give or take ten minutes in the ages:
     via -3.14275 -60.02325 2.90 24h00m 24h00m
     via -3.14325 -60.02300 5.50 24h00m 24h00m
 
+To get legs that you can steer, for a boat that needs 2.50 m of water:
+
+    echo 'PLAN market fuel-barge 2.50' >&3
+    head -8 <&3
+
+That's 55 m due east, and then 62 m on a heading of 153:
+
+    OK 7
+    depth 2.90
+    distance 117
+    shallowest -3.14275 -60.02325 2.90 24h00m 24h00m
+    stalest -3.14275 -60.02375 6.20 24h00m 24h00m
+    start -3.14275 -60.02375
+    leg -3.14275 -60.02325 090 55 2.90
+    leg -3.14325 -60.02300 153 62 2.90
+
+A boat that needs 3 m gets `ERR shallow -3.14275 -60.02325 2.90 24h00m 24h00m`.
+
 ## The protocol
 A request is a line of words, of up to 512 bytes. The reply is `OK n` and then n lines, or `ERR word`
 ([refusal.stet](src/refusal.stet) explains each word). Times are RFC 3339, positions are degrees with
@@ -47,6 +65,7 @@ up to 9 decimals, and lengths are meters with up to 2.
 | `LEVEL time height` | a gauge | None. The height is on the gauge's own scale, from -100 to 500. |
 | `UPLOAD n`, then n ≤ 5,000 lines of `time latitude longitude depth` | a boat | `line word` for each line that was skipped, counting from 1. The rest are saved together. |
 | `ROUTE landing landing` | anyone | `depth meters`, `shallowest CELL`, `stalest CELL`, and `via CELL` for each cell in order |
+| `PLAN from to need [hours]` | anyone | `depth meters`, `distance meters`, `shallowest CELL`, `stalest CELL`, `start latitude longitude`, and `leg latitude longitude heading length depth` for each leg in order |
 | `DEPTH latitude longitude` | anyone | `CELL` |
 | `LANDINGS` | anyone | `name latitude longitude` |
 | `GAUGES` | anyone | `name height age`, or `name silent` |
@@ -61,6 +80,34 @@ square, and a sounding every 25 m leaves an unbroken track.
 
 `OK` means that a report is on disk. After `ERR down` or no reply it may not be, so send it again,
 which is always safe. The server closes the connection after `down`, `unknown`, `token` and `denied`.
+
+### Planning a passage
+`from` and `to` are each a landing, or a position as one word, `latitude,longitude`. `need` is the water
+that the boat needs, from 0.01 to 200 m. `hours` is a whole number from 1 to 336, and 336 if it's left
+out. A bad value gets `ERR bad`, ahead of `ERR no_landing`.
+
+- **The way.** A cell is *usable* if `DEPTH` gives it at least `need`, and a trusted boat sounded it less
+  than `hours` ago. `hours` never changes a depth, so an older shoal still counts. The way is the
+  cheapest chain of usable cells, at `ROUTE`'s cost, and needn't have the most water.
+- **The legs.** A leg is a straight line, in degrees, between the centers of two cells of the way. It
+  *touches* every cell that it meets, even at just an edge or a corner. It's allowed if each of those is
+  usable, and none is shallower than the shallowest cell of the stretch that it replaces, ends included.
+  Each leg goes to the farthest cell, at most 100 steps on, to which one is allowed.
+- **The reply.** A `leg` has the center where it ends, its heading from `000` to `359` clockwise from
+  true north, its length in whole meters, and the least depth that it touches. A degree of latitude is
+  111 km, and one of longitude is that times the cosine of the leg's middle latitude. `distance` adds up
+  the printed lengths. `depth`, `shallowest` and `stalest` cover the start and all that the legs touch.
+
+**Legs allow nothing for a boat's beam or drift.** One may pass within a meter of a bar, or of water
+that nobody has measured.
+
+If there's no way, the reply is the first of these that applies, and the connection stays open:
+
+| Reply | Why | The cell |
+|-|-|-|
+| `ERR unmeasured latitude longitude` | No chain of charted cells joins the ends. | The start, if it isn't charted. Otherwise the nearest to the end, in degrees, that a chain from the start reaches. Ties go south, then west. |
+| `ERR shallow CELL` | Every chain has too little water, or none. | The shallowest of a chain with the most water, which shows how much to unload. |
+| `ERR stale CELL` | Every chain that's deep enough is too old. | The stalest of the freshest such chain, which shows what `hours` would do. |
 
 ### Keeping a gauge
 - **To correct a report,** send `LEVEL` again with the same time and the right height. Do that before
@@ -97,16 +144,16 @@ NOTES.md has the finer rules.
   river. Tides aren't modeled.
 - One shallow reading can close a cell. A 0 from a sounder that lost the bottom can't be told from a
   new bar, and nobody can withdraw it.
-- Anyone can read routes, which show where and when boats have passed, without their names.
+- Anyone can read routes and plans, which show where and when boats have passed, without their names.
 
 It holds 2,000,000 soundings, and 250,000 for one boat, counting one for each boat, cell and ten
 minutes. Past that, an upload gets `ERR full` until some expire, and a new shoal in it isn't shown. So
 does a gauge's level once it has 50,000 from the last 30 days, so have it report at most once a minute.
 
-`ROUTE`, `DEPTH` and `BOATS` each work from all the soundings, one query at a time, and one that waits
-30 s in all for its turn gets `ERR busy`. A signed-in boat or gauge waits for two strangers' queries at
-most, however many are waiting. On a full server a query took 0.6 to 3 s, and memory peaked at about
-740 MB, so give it 1 GB.
+`ROUTE`, `PLAN`, `DEPTH` and `BOATS` each work from all the soundings, one query at a time, and one that
+waits 30 s in all for its turn gets `ERR busy`. A signed-in boat or gauge waits for two strangers' queries
+at most, however many are waiting. On a full server a query took 0.6 to 3 s, or 6 s for a plan of 800,000
+legs along one winding track. Memory peaked at about 740 MB, so give it 1 GB.
 
 ## What's proved
 These hold for all inputs and all stored data, whenever the code returns an answer. They take the
@@ -158,15 +205,30 @@ word of Stet's libraries for what the store, the token check and a connection do
   doesn't accept.
 - Two positions within half a cell of each other are in cells that are the same or touch.
 
+**The plan** ([plan.stet](src/plan.stet), [legs.stet](src/legs.stet), [grid.stet](src/grid.stet))
+- The legs run from one end to the other, each from where the last one ended. None touches a cell that's
+  unmeasured, too old or too shallow, even at a single point.
+- A leg's depth is exactly that of the shallowest cell that it touches. The plan's shallowest and stalest
+  cells are exactly those among its start and all that its legs touch.
+- The way is a cheapest one through usable cells, and each leg goes as far along it as is allowed.
+- If usable cells join the ends, there's a plan. The search always ends with a plan or a refusal, but
+  for the same kind of overflow as a route's.
+- A refusal is the first of the three that applies. `unmeasured` has the cell that's described above.
+  The cell in `shallow` or `stale` is exactly as shallow or as stale as the best chain's worst, and is
+  joined to both ends by cells that are no worse.
+
 **The reply** ([queries.stet](src/queries.stet), [talk.stet](src/talk.stet))
 - An `OK` to `ROUTE` has that route's depth, its shallowest and stalest cells, and each of its cells
-  in order with its charted depth. An `OK` to `DEPTH` has the chart's depth for the cell. Those lines
-  are what's sent.
+  in order with its charted depth. An `OK` to `DEPTH` has the chart's depth for the cell. An `OK` to
+  `PLAN` has that plan's depth, its shallowest and stalest cells, its start, and each leg in order with
+  its end and its depth. Those lines are what's sent.
 
 ### Where the proofs stop
 That a gauge's reports come from the store in order is checked at each query. The rest is only tested:
 - Reading requests and an upload's lines, finding a landing by its name, and writing positions,
   lengths and ages as text.
+- A leg's heading and length, a plan's distance, and that the cell in `ERR shallow` or `ERR stale` isn't
+  up a dead end.
 - That a query is given the latest saved data and the present time, and a report the present time.
 - That confirmed reports survive a crash, a power loss or a failing disk, and that uploads made at
   the same time all count.
@@ -181,10 +243,12 @@ That a gauge's reports come from the store in order is checked at each query. Th
 - That drawing the chart and writing a reply end with an answer, and the time and memory they take.
 
 The tests also compare the replies with a plain version's, for drawn fleets with faulty sounders
-([fleet.tests](src/fleet.tests)). All of their data is made up.
+([fleet.tests](src/fleet.tests)), and the plans for drawn patches of river
+([plan.tests](src/plan.tests)). All of their data is made up.
 
 ## The code
 In src/, `talk` handles a connection, with `protocol` and `access`. `state` stores reports as they
 came, and `sweep` removes old ones. `queries` answers from them: `levels` and `crosscheck` feed
-`chart`, and `route` searches it. `turns` decides whose query runs next. `voting` has the rules that
-`crosscheck` is proved to follow, and src/proofs/ has the lemmas.
+`chart`, and `route` searches it. `plan` searches its usable part, and `legs` straightens that way.
+`turns` decides whose query runs next. `voting` has the rules that `crosscheck` is proved to follow,
+and src/proofs/ has the lemmas.
