@@ -152,8 +152,8 @@ does a gauge's level once it has 50,000 from the last 30 days, so have it report
 
 `ROUTE`, `PLAN`, `DEPTH` and `BOATS` each work from all the soundings, one query at a time, and one that
 waits 30 s in all for its turn gets `ERR busy`. A signed-in boat or gauge waits for two strangers' queries
-at most, however many are waiting. On a full server a query took 0.6 to 3 s, or 6 s for a plan of 800,000
-legs along one winding track. Memory peaked at about 740 MB, so give it 1 GB.
+at most, however many are waiting. On a full server a query took 0.6 to 3 s, or up to 8 s for a plan of a
+million legs along one winding track. Memory peaked at about 740 MB, so give it 1 GB.
 
 ## What's proved
 These hold for all inputs and all stored data, whenever the code returns an answer. They take the
