@@ -1,7 +1,10 @@
 # Notes
 
 ## Open questions about the spec
-None.
+- **What should become of a short leg that can't be joined safely?** Joining as it was asked for can
+  take a leg over water that's unmeasured, too old or too shallow, which rule 11 forbids. The rule wins,
+  so that leg stays, shorter than `shortest`, and nothing in the reply marks it but its length. It isn't
+  tried with the leg before it, unless it's the last. Refusing the plan would break rule 13.
 
 ## Rules that must always hold
 1. My route never crosses water that nobody has measured, or whose soundings have expired.
@@ -21,6 +24,9 @@ None.
 11. No leg of my plan touches water that's unmeasured, older than I allowed, or shallower than I need.
 12. A leg's stated depth is exactly that of the shallowest cell that it touches.
 13. If usable cells join my two ends, I get a plan.
+14. Without `shortest`, or with 0, none of my plan's legs is joined.
+15. Joining only leaves waypoints out. It never adds or moves one, and my plan still starts and ends
+    where I asked.
 
 ## Other rules
 - The line between two reports is rounded down and up to a centimeter. Before a gauge's first report
@@ -47,6 +53,10 @@ None.
   few centimeters.
 - An end of a plan is a position if it has a comma, and otherwise a landing's name. A plan runs between
   the centers of its ends' cells. `hours` is digits alone.
+- Short legs are first joined with no regard to the water, and that's the plan if its legs touch only
+  usable cells, whatever a leg touched before it was joined again. Otherwise joining starts over, and
+  skips each join whose leg would touch a cell that isn't usable.
+- The last leg is joined to the one before it just once, even if it's then still short.
 - A heading that rounds to 360 is `000`.
 - The cell in `ERR shallow` or `ERR stale` is never up a dead end, even if one there is just as shallow
   or as stale.
