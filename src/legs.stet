@@ -131,7 +131,7 @@ spec fn is_least_depth(usable: Chart, way: [Cell], start: Int, end: Int, depth: 
 }
 
 // Returns none if the line touches a cell that isn't usable, or is shallower than `least_depth`.
-fn survey(usable: Chart, line: Line, least_depth: Meters) -> Leg? {
+pub fn survey(usable: Chart, line: Line, least_depth: Meters) -> Leg? {
   claim if result is some(leg) {
     leg.line == line and leg.is_true_to(usable) and usable[leg.shallowest].depth >= least_depth
   }
