@@ -708,7 +708,7 @@ test "a plan's values are checked before its landings" {
     for words in ["nowhere east 3", "west -3.14 3"] { expect plan(words) == "ERR no_landing" }
     expect legs_of("west east 0.01 336")[0] == "depth 5.00"
     expect plan("west west 200 1") == "ERR shallow -3.14025 -60.02000 5.00 2h00m 2h00m"
-    expect plan(each("west east", "west east 3 30 1")) == "ERR unknown"
+    expect plan(each("west east", "west east 3 336 100 1")) == "ERR unknown"
   })
 }
 

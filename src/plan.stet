@@ -1,6 +1,7 @@
 // Plans a passage in legs, for a boat that needs so much water and evidence that's so fresh.
 import ./chart { Chart }
 import ./grid { Cell }
+import ./joins
 import ./legs { Leg }
 import ./river { squared_gap }
 import ./route { is_way }
@@ -8,8 +9,11 @@ import ./units { Meters }
 
 pub type Need = Meters where 0.01 <= it <= 200
 
-// What a captain asks of every cell.
-pub data Limits { need: Need, max_age: Duration }
+// In whole meters. A leg that's shorter is joined to another, if it can be.
+pub type Shortest = Int where 0 <= it <= 1_000
+
+// What a captain asks of every cell, and of the legs.
+pub data Limits { need: Need, max_age: Duration, shortest: Shortest }
 
 // `shallowest` and `stalest` cover the start and every cell that a leg touches.
 pub data Plan { start: Cell, legs: List<Leg>, shallowest: Cell, stalest: Cell }
@@ -102,7 +106,7 @@ pub fn find(chart: Chart, from: Cell, to: Cell, limits: Limits, now: Moment) -> 
 
   way = route.easiest_way(usable, from, to, limits.need)
     else fail obstacle(chart, from, to, limits.need)
-  sum_up(chart, from, legs.along(usable, way))
+  sum_up(chart, from, joins.join_short(usable, legs.along(usable, way), limits.shortest))
 }
 
 fn sum_up(chart: Chart, start: Cell, take steered: List<Leg>) -> Plan {

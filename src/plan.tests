@@ -1,5 +1,6 @@
 import random
 import ./chart { Water }
+import ./grid { Line }
 import ./shapes
 
 const today = Moment.from_seconds(1_800_000_000)
@@ -18,7 +19,7 @@ test "of cells that are as near to the end, the nearest is the southern, and the
 // ## A plain version, from README.md's words
 
 // A patch of river, and what a captain asks of it. Depths are whole meters, and ages whole hours.
-data Puzzle { chart: Chart, from: Cell, to: Cell, need: Int, hours: Int }
+data Puzzle { chart: Chart, from: Cell, to: Cell, need: Int, hours: Int, shortest: Shortest = 0 }
 
 const side = 7
 
@@ -41,7 +42,9 @@ fn draw_puzzle(seed: u64) -> Puzzle {
   Puzzle { chart, from, to, need: 1 + rng.below(4), hours: 3 + rng.below(6) }
 }
 
-fn Puzzle.limits(self) -> Limits { Limits { need: Meters(@need), max_age: 1h * @hours } }
+fn Puzzle.limits(self) -> Limits {
+  Limits { need: Meters(@need), max_age: 1h * @hours, shortest: @shortest }
+}
 
 fn Puzzle.depth(self, cell: Cell) -> Int { @chart[cell].depth.units / 100 }
 
@@ -112,13 +115,47 @@ fn Puzzle.turns(self) -> List<Cell> {
   turns
 }
 
+fn Puzzle.is_short(self, from: Cell, to: Cell) -> Bool { Line { from, to }.length() < @shortest }
+
+// The turns that are left by README.md's two steps, when only some legs may be made.
+fn Puzzle.joined(self, may_go: fn(Cell, Cell) -> Bool) -> List<Cell> {
+  var turns = @turns(), at = 0
+  while at + 2 < turns.size {
+    if @is_short(turns[at], turns[at + 1]) and may_go(turns[at], turns[at + 2]) {
+      _ = turns.remove(at + 1)
+    } else {
+      at += 1
+    }
+  }
+
+  if turns.last_items(3) is [a, b, c] and @is_short(b, c) and may_go(a, c) {
+    _ = turns.remove(turns.size - 2)
+  }
+
+  turns
+}
+
+fn Puzzle.is_clear(self, from: Cell, to: Cell) -> Bool {
+  usable = @usable()
+  shapes.touched(from, to).all(cell => usable.has(cell))
+}
+
+fn Puzzle.waypoints(self) -> List<Cell> {
+  asked = @joined((_, _) => true)
+  for i in 1..asked.size {
+    if not @is_clear(asked[i - 1], asked[i]) { return @joined((from, to) => @is_clear(from, to)) }
+  }
+
+  asked
+}
+
 fn Puzzle.check_extremes(self, cells: [Cell], shallowest: Cell, stalest: Cell) {
   expect cells.has(shallowest) and cells.all(cell => @depth(cell) >= @depth(shallowest))
   expect cells.has(stalest) and cells.all(cell => @age(cell) <= @age(stalest))
 }
 
 fn Puzzle.check_plan(self, found: Plan) {
-  turns = @turns()
+  turns = @waypoints()
   expect found.start == @from and found.legs.size == turns.size - 1
   var touched: List<Cell> = [@from]
   for i, leg in found.legs {
@@ -129,6 +166,8 @@ fn Puzzle.check_plan(self, found: Plan) {
   }
 
   @check_extremes(touched, found.shallowest, found.stalest)
+  usable = @usable()
+  expect touched.all(cell => usable.has(cell))
 }
 
 // Whether a chain of these cells can pass through one of them on its way, without doubling back. It
@@ -185,4 +224,32 @@ test "the same holds for puzzles with every kind of answer" {
   var counts = Map<Text, Int>()
   for seed in 0..1_000 { counts.increment(draw_puzzle(u64(seed)).check()) }
   expect counts.size == 7 and counts.all((_, count) => count >= 5)
+}
+
+test "a plan with joined legs is that of a plain version" (seed: u64, shortest: Shortest) {
+  _ = Puzzle { ..draw_puzzle(seed), shortest }.check()
+}
+
+fn Puzzle.kind_of_joining(self) -> Text {
+  (unjoined, asked, given) = (@turns(), @joined((_, _) => true), @waypoints())
+  if asked == unjoined { return "nothing is short" }
+  if given == unjoined { return "every join is skipped" }
+  if given != asked { return "some joins are skipped" }
+  if given == @joined((from, to) => @is_clear(from, to)) { "as asked" } else { "clear in the end" }
+}
+
+// These plans go from corner to corner through most of the patch, so they have more legs to join.
+test "the same holds for puzzles with every kind of joining" {
+  var counts = Map<Text, Int>()
+  for seed in 0..2_000 {
+    var puzzle = Puzzle { ..draw_puzzle(u64(seed)), need: 1, hours: 8 }
+    usable = puzzle.usable()
+    [from, .., to] = usable else continue
+    puzzle = Puzzle { ..puzzle, from, to, shortest: [62, 63, 170, 300, 1_000][seed % 5] }
+    if not puzzle.joins(usable) { continue }
+    _ = puzzle.check()
+    counts.increment(puzzle.kind_of_joining())
+  }
+
+  expect counts.size == 5  // About one puzzle in a thousand is only clear in the end.
 }

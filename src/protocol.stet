@@ -3,7 +3,7 @@ import time
 import ./access { Role }
 import ./grid { Cell, Degrees, Latitude, Longitude, Position }
 import ./levels { Report }
-import ./plan { Limits, Need }
+import ./plan { Limits, Need, Shortest }
 import ./refusal { Refusal }
 import ./river { End }
 import ./soundings { lifetime, Sounding }
@@ -38,14 +38,15 @@ pub fn parse_request(line: [u8]) -> Request {
     ["DEPTH", latitude, longitude] => :depth(parse_cell(latitude, longitude))
     ["ROUTE", from, to] => :route(from, to)
     ["PLAN", from, to, need] => parse_plan(from, to, need, lifetime)
-    ["PLAN", from, to, need, hours] =>
-      parse_plan(from, to, need, 1h * (parse_hours(hours) else fail Refusal.bad))
+    ["PLAN", from, to, need, hours] => parse_plan(from, to, need, parse_max_age(hours))
+    ["PLAN", from, to, need, hours, shortest] =>
+      parse_plan(from, to, need, parse_max_age(hours), parse_shortest(shortest))
     else => fail Refusal.unknown
   }
 }
 
-fn parse_plan(from: Str, to: Str, need: Str, max_age: Duration) -> Request {
-  limits = Limits { need: Need.of(parse_meters(need)) else fail Refusal.bad, max_age }
+fn parse_plan(from: Str, to: Str, need: Str, max_age: Duration, shortest: Shortest = 0) -> Request {
+  limits = Limits { need: Need.of(parse_meters(need)) else fail Refusal.bad, max_age, shortest }
   :plan(parse_end(from), parse_end(to), limits)
 }
 
@@ -57,7 +58,11 @@ fn parse_end(word: Str) -> End {
   }
 }
 
-fn parse_hours(word: Str) -> Hours? { Hours.of(try word.parse_digits(10)) }
+fn parse_max_age(word: Str) -> Duration { 1h * (Hours.of(parse_whole(word)) else fail Refusal.bad) }
+
+fn parse_shortest(word: Str) -> Shortest { Shortest.of(parse_whole(word)) else fail Refusal.bad }
+
+fn parse_whole(word: Str) -> Int { word.parse_digits(10) else fail Refusal.bad }
 
 pub fn parse_sounding(line: [u8]) -> Sounding {
   text = line.utf8() else fail Refusal.bad
