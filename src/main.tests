@@ -836,3 +836,117 @@ test "a plan that's made during an upload shows all of it or none" {
     expect legs_of("west east 3")[0] == "depth 3.00"
   })
 }
+
+// ## Joining short legs
+
+// A leg from `west` to the cell two rows north of it runs along the edge of `middle(-1)`.
+fn bend() -> List<Found> {
+  [south(0), middle(0), Found { position: "-3.13925 -60.02000", depth: "5", hours_ago: 2 }]
+}
+
+const around_the_bend: List<Text> = [
+  "depth 5.00",
+  "distance 124",
+  "leg -3.13975 -60.01975 027 62 5.00",
+  "leg -3.13925 -60.02000 333 62 5.00",
+]
+
+test "a plan's depth, shallowest and stalest cells are those of its joined legs" {
+  with_soundings(bend() + [Found { ..middle(-1, "4"), hours_ago: 30 }], () => {
+    for shortest in [63, 1_000] {
+      expect plan("west -3.1392,-60.0201 3 336 {shortest}") == """
+        OK 6
+        depth 4.00
+        distance 111
+        shallowest -3.13975 -60.02025 4.00 30h00m 30h00m
+        stalest -3.13975 -60.02025 4.00 30h00m 30h00m
+        start -3.14025 -60.02000
+        leg -3.13925 -60.02000 000 111 4.00
+        """
+    }
+
+    for shortest in [62, 0] {
+      expect legs_of("west -3.1392,-60.0201 3 336 {shortest}") == around_the_bend
+      expect plan("west -3.1392,-60.0201 3 336 {shortest}") == plan("west -3.1392,-60.0201 3")
+    }
+  })
+}
+
+test "a short leg isn't joined over water that's unmeasured, too shallow or too old" {
+  beside: List<Found> = each([], [middle(-1, "2.99")], [Found { ..middle(-1), hours_ago: 30 }])
+  with_soundings(bend() + beside, () => {
+    expect legs_of("west -3.1392,-60.0201 3 30 63") == around_the_bend
+  })
+}
+
+test "a short leg is joined to the one after it, and again if it's still short" {
+  with_soundings(south_row([south(6, "2"), middle(5), middle(6)]), () => {
+    for shortest in [100, 166] {
+      expect legs_of("west east 1.50 336 {shortest}") == [
+        "depth 2.00",
+        "distance 609",
+        "leg -3.14025 -60.01750 090 277 5.00",
+        "leg -3.14025 -60.01600 090 166 2.00",
+        "leg -3.14025 -60.01450 090 166 5.00",
+      ]
+    }
+
+    expect legs_of("west east 1.50 336 200") == [
+      "depth 2.00",
+      "distance 609",
+      "leg -3.14025 -60.01750 090 277 5.00",
+      "leg -3.14025 -60.01450 090 332 2.00",
+    ]
+  })
+}
+
+test "a boat that needs more than a shoal has is never sent across it by a join" {
+  with_soundings(south_row([south(6, "2"), middle(5), middle(6)]), () => {
+    expect legs_of("west east 2.01 336 100") == around_the_shoal
+  })
+}
+
+test "a short last leg is joined to the one before it" {
+  middle_row = List.filled_by(11, step => middle(step, "4")) + [middle(11)]
+  with_soundings(south_row(middle_row), () => {
+    expect legs_of("west -3.13975,-60.01425 3")[2..]
+      == ["leg -3.14025 -60.01450 090 610 5.00", "leg -3.13975 -60.01425 027 62 5.00"]
+    expect legs_of("west -3.13975,-60.01425 3 336 100")
+      == ["depth 4.00", "distance 640", "leg -3.13975 -60.01425 085 640 4.00"]
+  })
+}
+
+test "a joined leg may span more than 100 steps" {
+  with_soundings(List.filled_by(102, step => south(step)), () => {
+    expect legs_of("west -3.14025,-59.9695 3 336 55")[2..]
+      == ["leg -3.14025 -59.97000 090 5542 5.00", "leg -3.14025 -59.96950 090 55 5.00"]
+    expect legs_of("west -3.14025,-59.9695 3 336 56")[2..]
+      == ["leg -3.14025 -59.96950 090 5597 5.00"]
+  })
+}
+
+test "a plan of one leg, or of none, isn't changed by shortest" {
+  with_soundings(south_row([]), () => {
+    expect legs_of("west east 3 336 1000")[2..] == ["leg -3.14025 -60.01450 090 610 5.00"]
+    expect plan("west west 3 336 1000").starts_with("OK 5\n")
+    expect plan("west west 3 336 1000") == plan("west west 3")
+  })
+}
+
+test "a refusal isn't changed by shortest" {
+  with_soundings(south_row([]).filter(it => it != south(7)), () => {
+    expect plan("west east 3 336 100") == "ERR unmeasured -3.14025 -60.01700"
+  })
+}
+
+test "shortest is digits alone, up to 1000, and is checked before the landings" {
+  with_soundings(south_row([]), () => {
+    for shortest in ["1001", "-1", "1.5", "+1", "-0", "1_0", "x", "99999999999999999999"] {
+      expect plan("west east 3 336 {shortest}") == "ERR bad"
+    }
+
+    expect plan("west east 3 337 100") == "ERR bad"
+    expect plan("nowhere east 3 336 1001") == "ERR bad"
+    expect plan("nowhere east 3 336 100") == "ERR no_landing"
+  })
+}
