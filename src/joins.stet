@@ -1,10 +1,44 @@
 // Joins the legs that are too short to steer, by leaving out the waypoints between them.
 import ./chart { Chart }
-import ./grid { Line }
+import ./grid { Cell, Line }
 import ./legs { Leg }
+
+// Whether the joined legs are the others with some waypoints left out, and none added or moved.
+pub spec fn only_leave_out(joined: [Leg], steered: [Leg]) -> Bool {
+  opaque
+  any cuts: Cuts {
+    are_runs(joined.map(leg => leg.line), steered, cuts, steered.size)
+  }
+}
+
+// The places of the waypoints that are kept, where 0 is the start.
+spec data Cuts { places: [Int] }
+
+// Whether the lines stand for the first `count` legs, each for the run of them between two cuts.
+spec fn are_runs(lines: [Line], steered: [Leg], cuts: Cuts, count: Int) -> Bool {
+  places = cuts.places
+  places.size == lines.size + 1
+    and places[0] == 0
+    and places[lines.size] == count
+    and every i, line in lines {
+      0 <= places[i] < places[i + 1] <= steered.size
+        and line.from == steered[places[i]].line.from
+        and line.to == steered[places[i + 1] - 1].line.to
+    }
+}
 
 // `usable` has just the cells that a leg may touch, and `shortest` is in meters.
 pub fn join_short(usable: Chart, take steered: List<Leg>, shortest: Int) -> List<Leg> {
+  proved require every leg in steered { leg.is_true_to(usable) }
+  proved require every _, water in usable { water.depth >= 0 }
+  claim every leg in result { leg.is_true_to(usable) }
+  claim if shortest == 0 { result == old steered } else { only_leave_out(result, old steered) }
+  claim every from: Cell {
+    every to: Cell {
+      if legs.lead(old steered, from, to) { legs.lead(result, from, to) }
+    }
+  }
+
   if shortest == 0 { return steered }
 
   // A leg that cuts across a bar may clear it once it's joined again, so only the end result is
@@ -17,17 +51,31 @@ pub fn join_short(usable: Chart, take steered: List<Leg>, shortest: Int) -> List
 
 // README.md's two steps, but for the joins whose lines `is_allowed` refuses.
 fn join(steered: [Leg], shortest: Int, is_allowed: pure fn(Line) -> Bool) -> List<Line> {
+  claim any cuts: Cuts { are_runs(result, steered, cuts, steered.size) }
+  claim every line in result {
+    is_allowed(line) or any leg in steered { leg.line == line }
+  }
+
   var lines = List<Line>()
-  for leg in steered {
+  spec var cuts = Cuts { places: [0] }
+  for at, leg in steered {
+    invariant are_runs(lines, steered, cuts, at)
+    invariant every line in lines {
+      is_allowed(line) or any each in steered { each.line == line }
+    }
+
     follows_short = lines.last() is some(last) and last.length() < shortest
     lines.push(leg.line)
     if follows_short { join_last_two(edit lines, is_allowed) }
+    spec cuts = Cuts { places: cuts.places[..lines.size] + [at + 1] }
   }
 
   if lines.size >= 2 and lines[lines.size - 1].length() < shortest {
     join_last_two(edit lines, is_allowed)
+    spec cuts = Cuts { places: cuts.places[..lines.size] + [steered.size] }
   }
 
+  prove are_runs(lines, steered, cuts, steered.size)
   lines
 }
 
@@ -43,6 +91,14 @@ fn join_last_two(edit lines: List<Line>, is_allowed: pure fn(Line) -> Bool) {
 
 // Returns none if any of the lines touches a cell that isn't usable.
 fn survey_all(usable: Chart, lines: [Line]) -> List<Leg>? {
+  claim if result is some(surveyed) {
+    surveyed.map(leg => leg.line) == lines and every leg in surveyed { leg.is_true_to(usable) }
+  }
+
+  claim if result is none {
+    any line in lines { survey(usable, line) is none }
+  }
+
   var surveyed = List<Leg>()
   for line in lines { surveyed.push(try survey(usable, line)) }
   surveyed

@@ -62,13 +62,22 @@ pub fn find(chart: Chart, from: Cell, to: Cell, limits: Limits, now: Moment) -> 
 
   claim if succeeds { result.names_its_worst(chart) }
 
-  // The legs straighten a cheapest way through the usable cells, as far as each is allowed to.
+  // The legs straighten a cheapest way through the usable cells, as far as each is allowed to. A
+  // `shortest` above 0 then only leaves out waypoints.
   claim if succeeds {
     open = usable_part(chart, limits, now)
     any way: [Cell] {
       is_way(open, from, to, way)
         and route.no_way_is_cheaper(open, from, to, limits.need, way)
-        and every leg in result.legs { legs.goes_farthest(open, way, leg.line) }
+        and any steered: [Leg] {
+          legs.lead(steered, from, to)
+            and (every leg in steered { legs.goes_farthest(open, way, leg.line) })
+            and if limits.shortest == 0 {
+              result.legs == steered
+            } else {
+              joins.only_leave_out(result.legs, steered)
+            }
+        }
     }
   }
 
@@ -89,6 +98,9 @@ pub fn find(chart: Chart, from: Cell, to: Cell, limits: Limits, now: Moment) -> 
     Cell.neighbors,
     Cell.squared_distance,
     grid.Line.columns_in,
+    grid.Line.meters,
+    grid.degrees,
+    grid.nearest_whole,
     legs.survey,
     prelude.Int.abs,
     route.cost_of,
