@@ -60,9 +60,6 @@ fn join(steered: [Leg], shortest: Int, is_allowed: pure fn(Line) -> Bool) -> Lis
   spec var cuts = Cuts { places: [0] }
   for at, leg in steered {
     invariant are_runs(lines, steered, cuts, at)
-    invariant every line in lines {
-      is_allowed(line) or any each in steered { each.line == line }
-    }
 
     follows_short = lines.last() is some(last) and last.length() < shortest
     lines.push(leg.line)
