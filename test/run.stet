@@ -46,10 +46,10 @@ fn upload(now: Str, first: Int, count: Int) -> Text {
   request
 }
 
-fn token(name: Str) -> Text { "0123456789abcdef-{name}" }
+pub fn token(name: Str) -> Text { "0123456789abcdef-{name}" }
 
 // Sends the requests on a new connection, and returns the lines of all the replies.
-fn ask(port: net.Port, requests: [Text]) -> List<Text> {
+pub fn ask(port: net.Port, requests: [Text]) -> List<Text> {
   socket = net.connect("127.0.0.1", port)
   var connection = listener.wrap_outgoing(socket.id(), 120s), lines = List<Text>()
   for request in requests {
@@ -63,7 +63,7 @@ fn ask(port: net.Port, requests: [Text]) -> List<Text> {
   lines
 }
 
-fn with_server<E>(port: net.Port, stop_with: unix.SignalKind, work: fn() fails E) {
+pub fn with_server<E>(port: net.Port, stop_with: unix.SignalKind, work: fn() fails E) {
   program = Env.get("PROGRAM") else panic("PROGRAM isn't set")
   boats = List.filled_by(boat_count + 1, i => "boat-{i}:{token("boat-{i}")}").join(",")
   command = exec.any_program(program, ["--listen", "127.0.0.1:{port}", "--river", "river.json"])
