@@ -52,6 +52,9 @@ That's 55 m due east, and then 62 m on a heading of 153:
     leg -3.14275 -60.02325 090 55 2.90
     leg -3.14325 -60.02300 153 62 2.90
 
+For a tow that can't steer a leg of under 100 m, `PLAN market fuel-barge 2.50 336 100` asks to have them
+joined. Here they stay as they are, since one straight leg would touch a cell that nobody has measured.
+
 A boat that needs 3 m gets `ERR shallow -3.14275 -60.02325 2.90 24h00m 24h00m`.
 
 ## The protocol
@@ -65,7 +68,7 @@ up to 9 decimals, and lengths are meters with up to 2.
 | `LEVEL time height` | a gauge | None. The height is on the gauge's own scale, from -100 to 500. |
 | `UPLOAD n`, then n ≤ 5,000 lines of `time latitude longitude depth` | a boat | `line word` for each line that was skipped, counting from 1. The rest are saved together. |
 | `ROUTE landing landing` | anyone | `depth meters`, `shallowest CELL`, `stalest CELL`, and `via CELL` for each cell in order |
-| `PLAN from to need [hours]` | anyone | `depth meters`, `distance meters`, `shallowest CELL`, `stalest CELL`, `start latitude longitude`, and `leg latitude longitude heading length depth` for each leg in order |
+| `PLAN from to need [hours [shortest]]` | anyone | `depth meters`, `distance meters`, `shallowest CELL`, `stalest CELL`, `start latitude longitude`, and `leg latitude longitude heading length depth` for each leg in order |
 | `DEPTH latitude longitude` | anyone | `CELL` |
 | `LANDINGS` | anyone | `name latitude longitude` |
 | `GAUGES` | anyone | `name height age`, or `name silent` |
@@ -84,7 +87,8 @@ which is always safe. The server closes the connection after `down`, `unknown`, 
 ### Planning a passage
 `from` and `to` are each a landing, or a position as one word, `latitude,longitude`. `need` is the water
 that the boat needs, from 0.01 to 200 m. `hours` is a whole number from 1 to 336, and 336 if it's left
-out. A bad value gets `ERR bad`, ahead of `ERR no_landing`.
+out. `shortest` is a whole number of meters from 0 to 1000, in digits alone, and 0 if it's left out. It
+can only follow `hours`. A bad value gets `ERR bad`, ahead of `ERR no_landing`.
 
 - **The way.** A cell is *usable* if `DEPTH` gives it at least `need`, and a trusted boat sounded it less
   than `hours` ago. `hours` never changes a depth, so an older shoal still counts. The way is the
@@ -93,6 +97,12 @@ out. A bad value gets `ERR bad`, ahead of `ERR no_landing`.
   *touches* every cell that it meets, even at just an edge or a corner. It's allowed if each of those is
   usable, and none is shallower than the shallowest cell of the stretch that it replaces, ends included.
   Each leg goes to the farthest cell, at most 100 steps on, to which one is allowed.
+- **Joining.** A leg is *short* if its printed length is less than `shortest`. Going from the start, a
+  short leg is joined to the one after it, by leaving out the waypoint between them, and the new leg is
+  looked at in the same way. Then, if the last leg is short, it's joined to the one before it. A joined
+  leg may span more than 100 steps, and may cut a corner and have less water than either old one. But
+  it touches only usable cells. **Where joining would break that, a short leg stays,** so look at the
+  lengths. The reply describes the plan after joining.
 - **The reply.** A `leg` has the center where it ends, its heading from `000` to `359` clockwise from
   true north, its length in whole meters, and the least depth that it touches. A degree of latitude is
   111 km, and one of longitude is that times the cosine of the leg's middle latitude. `distance` adds up
@@ -152,8 +162,9 @@ does a gauge's level once it has 50,000 from the last 30 days, so have it report
 
 `ROUTE`, `PLAN`, `DEPTH` and `BOATS` each work from all the soundings, one query at a time, and one that
 waits 30 s in all for its turn gets `ERR busy`. A signed-in boat or gauge waits for two strangers' queries
-at most, however many are waiting. On a full server a query took 0.6 to 3 s, or up to 8 s for a plan of a
-million legs along one winding track. Memory peaked at about 740 MB, so give it 1 GB.
+at most, however many are waiting. On a full server a query took 0.6 to 3 s, or up to 17 s for a plan of
+1.3 million legs along one winding track, with or without `shortest`. Memory peaked at about 740 MB, so
+give it 1 GB.
 
 ## What's proved
 These hold for all inputs and all stored data, whenever the code returns an answer. They take the
@@ -205,14 +216,17 @@ word of Stet's libraries for what the store, the token check and a connection do
   doesn't accept.
 - Two positions within half a cell of each other are in cells that are the same or touch.
 
-**The plan** ([plan.stet](src/plan.stet), [legs.stet](src/legs.stet), [grid.stet](src/grid.stet))
-- The legs run from one end to the other, each from where the last one ended. None touches a cell that's
-  unmeasured, too old or too shallow, even at a single point.
+**The plan** ([plan.stet](src/plan.stet), [legs.stet](src/legs.stet), [joins.stet](src/joins.stet),
+[grid.stet](src/grid.stet))
+- The legs, joined or not, run from one end to the other, each from where the last one ended. None
+  touches a cell that's unmeasured, too old or too shallow, even at a single point.
 - A leg's depth is exactly that of the shallowest cell that it touches. The plan's shallowest and stalest
   cells are exactly those among its start and all that its legs touch.
-- The way is a cheapest one through usable cells, and each leg goes as far along it as is allowed.
+- The way is a cheapest one through usable cells, and before joining, each leg goes as far along it as
+  is allowed. With a `shortest` of 0, those legs are the plan. Otherwise joining only leaves waypoints
+  out, and never adds or moves one. Which ones it leaves out is only tested.
 - If usable cells join the ends, there's a plan. The search always ends with a plan or a refusal, but
-  for the same kind of overflow as a route's.
+  for the same kind of overflow as a route's, or in a leg's length.
 - A refusal is the first of the three that applies. `unmeasured` has the cell that's described above.
   The cell in `shallow` or `stale` is exactly as shallow or as stale as the best chain's worst, and is
   joined to both ends by cells that are no worse.
@@ -227,8 +241,8 @@ word of Stet's libraries for what the store, the token check and a connection do
 That a gauge's reports come from the store in order is checked at each query. The rest is only tested:
 - Reading requests and an upload's lines, finding a landing by its name, and writing positions,
   lengths and ages as text.
-- A leg's heading and length, a plan's distance, and that the cell in `ERR shallow` or `ERR stale` isn't
-  up a dead end.
+- A leg's heading and length, which legs are joined, a plan's distance, and that the cell in
+  `ERR shallow` or `ERR stale` isn't up a dead end.
 - That a query is given the latest saved data and the present time, and a report the present time.
 - That confirmed reports survive a crash, a power loss or a failing disk, and that uploads made at
   the same time all count.
@@ -249,6 +263,6 @@ The tests also compare the replies with a plain version's, for drawn fleets with
 ## The code
 In src/, `talk` handles a connection, with `protocol` and `access`. `state` stores reports as they
 came, and `sweep` removes old ones. `queries` answers from them: `levels` and `crosscheck` feed
-`chart`, and `route` searches it. `plan` searches its usable part, and `legs` straightens that way.
-`turns` decides whose query runs next. `voting` has the rules that `crosscheck` is proved to follow,
-and src/proofs/ has the lemmas.
+`chart`, and `route` searches it. `plan` searches its usable part, `legs` straightens that way, and
+`joins` joins the short legs. `turns` decides whose query runs next. `voting` has the rules that
+`crosscheck` is proved to follow, and src/proofs/ has the lemmas.
