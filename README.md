@@ -167,8 +167,9 @@ at most, however many are waiting. On a full server a query took 0.6 to 3 s, or 
 give it 1 GB.
 
 ## What's proved
-These hold for all inputs and all stored data, whenever the code returns an answer. They take the
-word of Stet's libraries for what the store, the token check and a connection do.
+These hold for all inputs and all stored data, whenever the server answers. That it does answer isn't
+proved: a query that runs out of memory gets no reply. The proofs take the word of Stet's libraries for
+what the store, the token check and a connection do.
 
 **Who reports** ([talk.stet](src/talk.stet), [access.stet](src/access.stet))
 - A report is stored only under the name that the connection's latest sign-in gave, which is the owner
@@ -178,43 +179,44 @@ word of Stet's libraries for what the store, the token check and a connection do
 **What's stored** ([state.stet](src/state.stet))
 - An upload gets `OK` only once the store has confirmed it. Each line is then listed as skipped, or
   stored at no more than its depth. A line is skipped only if it's unreadable, in the future, expired
-  or far from every gauge, and an upload is refused as `full` only past the limits above.
+  or far from every gauge.
+- An upload is refused as `full` only past the limits above. Expired soundings count toward those until
+  they're removed, which is done every ten minutes.
 - An upload only adds soundings of its own boat, or makes them shallower. Lines that are stored
   already change nothing.
 - No change, whoever makes it, deepens a stored sounding or removes one before it expires. That's
   checked on every write too.
-- A level that gets `OK` is stored, and isn't swept away until it's 30 days old.
+- A level that gets `OK` is stored, and isn't removed until it's 30 days old.
 
 **The river's level** ([levels.stet](src/levels.stet), [river.stet](src/river.stet))
-- A cell follows its nearest gauge within 2.25 degrees, with all of that gauge's stored reports. The
-  level at any time is interpolated or given a margin just as the rules here and in NOTES.md say. It
-  always takes in the straight line between the stored reports on each side.
-- The present level is the low end of its range now, or 0.50 m above the last report but one if
+- A cell follows its nearest gauge within 2.25 degrees (250 km), and uses all of that gauge's stored
+  reports.
+- The level at any time is a range, worked out just as "Gaps" above and NOTES.md say. Between two stored
+  reports, it always includes the straight line from one to the other.
+- The present level is the low end of that range now, or 0.50 m above the last report but one if
   that's less.
 - A sounding is corrected from the highest level of its ten minutes (at either end, or in a report) to
-  the present level. For a sounding in the past, that never adds more water than the gauge has reported
-  rising. Whether the real river kept within the margins can't be proved.
+  the present level. A past sounding never gains more than the biggest rise between any two of the
+  gauge's stored reports, which may both be older than it.
 
 **Boats** ([voting.stet](src/voting.stet))
 - Every boat's counts and standing are exactly what the rules here and in NOTES.md give, for any
   number of boats.
 - A boat `reads_shallow` only if, in at least 8 cells, two other boats both found over a meter more,
-  wherever the river stood within its margins.
+  wherever the river stood within its range.
 
 **The chart** ([chart.stet](src/chart.stet), [queries.stet](src/queries.stet))
-- A cell is charted only if the store has a trusted boat's sounding of it from less than 14 days ago,
-  and always is if its gauge is reporting too.
-- Its depth is that of one corrected sounding. No unexpired line that an upload stored shows less once
-  it's corrected, except those set aside as above.
+- A cell is *charted*, or counts as measured, exactly when a trusted boat sounded it less than 14 days
+  ago and its gauge has reported in the last 48 hours.
+- Its depth is that of one corrected sounding, and never an average. No unexpired sounding there shows
+  less once it's corrected, unless its boat `reads_shallow` and a `confirmed` boat has been there since.
 
 **The route** ([route.stet](src/route.stet), [grid.stet](src/grid.stet))
 - A route runs from one landing to the other, edge to edge, through charted cells alone. Its stated
   depth is exactly that of its shallowest cell, and is above zero. No other way has more water, and
   none with as much is cheaper.
-- The search always ends with a route or a refusal, and refuses only if no way has any water. That
-  leaves out overflow for cells far off the globe or thousands of kilometers deep, which the protocol
-  doesn't accept.
-- Two positions within half a cell of each other are in cells that are the same or touch.
+- The search always ends, and refuses only if no way has any water.
+- Two positions within half a cell of each other are in the same cell, or in cells that touch.
 
 **The plan** ([plan.stet](src/plan.stet), [legs.stet](src/legs.stet), [joins.stet](src/joins.stet),
 [grid.stet](src/grid.stet))
@@ -222,14 +224,14 @@ word of Stet's libraries for what the store, the token check and a connection do
   touches a cell that's unmeasured, too old or too shallow, even at a single point.
 - A leg's depth is exactly that of the shallowest cell that it touches. The plan's shallowest and stalest
   cells are exactly those among its start and all that its legs touch.
-- The way is a cheapest one through usable cells, and before joining, each leg goes as far along it as
-  is allowed. With a `shortest` of 0, those legs are the plan. Otherwise joining only leaves waypoints
-  out, and never adds or moves one. Which ones it leaves out is only tested.
-- If usable cells join the ends, there's a plan. The search always ends with a plan or a refusal, but
-  for the same kind of overflow as a route's, or in a leg's length.
-- A refusal is the first of the three that applies. `unmeasured` has the cell that's described above.
-  The cell in `shallow` or `stale` is exactly as shallow or as stale as the best chain's worst, and is
-  joined to both ends by cells that are no worse.
+- The way is a cheapest one through usable cells. Before joining, each leg goes as far along it as is
+  allowed, and with a `shortest` of 0 those legs are the plan.
+- Joining only leaves waypoints out, and never adds or moves one. That short legs do get joined, and
+  no others, is only tested.
+- The search always ends, and refuses only if no chain of usable cells joins the ends.
+- A refusal is the first that applies of `unmeasured`, `shallow` and `stale`. `unmeasured` names the cell
+  that the table above gives. The other two name a cell that's exactly as shallow or as stale as the
+  best chain's worst, and that can be reached from both ends through cells that are no worse.
 
 **The reply** ([queries.stet](src/queries.stet), [talk.stet](src/talk.stet))
 - An `OK` to `ROUTE` has that route's depth, its shallowest and stalest cells, and each of its cells
@@ -238,12 +240,14 @@ word of Stet's libraries for what the store, the token check and a connection do
   its end and its depth. Those lines are what's sent.
 
 ### Where the proofs stop
-That a gauge's reports come from the store in order is checked at each query. The rest is only tested:
-- Reading requests and an upload's lines, finding a landing by its name, and writing positions,
-  lengths and ages as text.
-- A leg's heading and length, which legs are joined, a plan's distance, and that the cell in
-  `ERR shallow` or `ERR stale` isn't up a dead end.
-- That a query is given the latest saved data and the present time, and a report the present time.
+No proof can show that the reports are true, or that the real river kept within a level's range. That a
+gauge's reports come from the store in order is checked at each query. The rest is only tested:
+- Reading the river file, requests and an upload's lines, finding a landing by its name, and writing
+  positions, lengths and ages as text.
+- A leg's heading and length, a plan's distance, and that the cell in `ERR shallow` or `ERR stale` isn't
+  up a dead end.
+- That a query is given the latest saved data, and that queries, reports and the removal of old data are
+  given the present time.
 - That confirmed reports survive a crash, a power loss or a failing disk, and that uploads made at
   the same time all count.
 - That a gauge's missed reports neither doubt a true sounder nor excuse a deep one on a steady river,
@@ -254,7 +258,9 @@ That a gauge's reports come from the store in order is checked at each query. Th
 - The order in which queries take turns, and how long they wait.
 - The replies to `LANDINGS`, `GAUGES` and `BOATS`, the `ERR` lines, and when a connection is closed.
 - That a stranger's replies and the log give away no token, and the replies no boat's name.
-- That drawing the chart and writing a reply end with an answer, and the time and memory they take.
+- That a query doesn't crash while it draws the chart, looks at the cells that a leg touches, does
+  arithmetic on positions and costs, or writes its reply. The rest of each search is proved not to.
+- How much time and memory a query takes.
 
 The tests also compare the replies with a plain version's, for drawn fleets with faulty sounders
 ([fleet.tests](src/fleet.tests)), and the plans for drawn patches of river
