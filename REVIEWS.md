@@ -62,3 +62,73 @@ Those that tell of too much water come first.
    need of 1.50, joining cuts the plan's depth from 5.00 to 2.00, as the ticket asks.
 8. **One broken sounder can close the river.** A single 0 gave `ERR dry`. Ten of them, in cells off the route,
    made the true boat `doubted`, and its whole track `unmeasured`.
+
+## 2027-01-09, of 290b500
+
+### What was tried
+This one looked where the review above didn't. The code is the same, so that review's bugs still stand. All of
+it was done on the built server, with made-up data. Only the first item turned up bugs.
+- The checking of boats against each other, where it meets a gauge's gap, a tie, a bar that moves, a sounder
+  that breaks, and a change of boats or gauges across a restart.
+- 5,000 drawn plans, in whose 4,527 `ERR shallow` and `ERR stale` no cell was up a dead end.
+- Odd river files and tokens, noise in an upload that looks like HTTP or a command, long lines split across
+  packets, clients that close their sending side, and a link of 700 bytes a second in each direction.
+- 30 kills and shutdowns while four boats wrote, a write that fails, a data folder that's replaced or removed
+  while in use, and flipped bytes or a missing file in it. Each time the confirmed soundings were kept, or the
+  server refused the write or didn't start.
+- A full server that expires and fills again, reports during long queries, 1,000 boats on one track, 1,000
+  gauges (8 s a query), and a gauge that reports every second.
+
+### Bugs
+Both follow NOTES.md's finer rule for crossings, and break a rule that it says must always hold. In each,
+"the reach" is 12 cells in a row, with the landing `a` in the first and `b` in the last.
+
+**1. A gap in a gauge's reports can erase a shoal, or open water on a faulty sounder's word.**
+- *Input.* The gauge read 21.20 five days ago, and 20.00 two days ago, yesterday and now. In 30 cells off the
+  reach, Ana found 6.03 at 85 hours ago, and Bo and Cy each found 6.00 at 83 hours ago, so all three agree. In
+  the reach, Ana found 2.00 two hours ago, and Bo and Cy each read 6.00 an hour ago. Ask `ROUTE a b` and
+  `PLAN a b 3`.
+- *Right answer.* `depth 2.00` and `ERR shallow`. Rule 9 says that a long gap "never gives me more water than
+  the straight line between them would". Those are the server's own answers if the gauge also reports that
+  line's 20.80 and 20.40, and `BOATS` then has `ana confirmed 30 0 12`.
+- *What it did.* `depth 6.00` for both, with no warning. `BOATS` had `ana reads_shallow 0 0 12`.
+- *Other inputs.* The river falls evenly from 22.00 to 20.00, from 12 days ago until 2 days ago, and the gauge
+  misses the nine daily reports between. Ana and Bo cross in 12 cells off the reach, and Ana alone sounded the
+  reach an hour ago.
+  - Ana's sounder reads 2 m deep: she has 6.00 at 169 hours ago, where Bo has 4.00 at 167. With the daily
+    reports she's `doubted`, and the reach is `unmeasured`. With the gap she's `confirmed`, and it opens at
+    her 4.00.
+  - Both sounders are true: Bo has 4.00 at 169 hours ago, and Ana 4.00 at 167. With the gap she's `doubted`,
+    and her fresh track is `unmeasured`. With the daily reports, both are `confirmed`.
+  - It isn't rare. With the two times drawn from the last 14 days, the gap confirmed a sounder that's 1.5 m deep
+    in 21 of 100 draws, and doubted a true one in 10 of 100. With the daily reports, neither ever happened.
+
+**2. When as many boats find a shoal as miss it, the shoal is erased.**
+- *Input.* The gauge has read 20.00 daily for 14 days. Two boats each found 2.00 all along the reach, two hours
+  ago. Two others each read 5.00 there, an hour ago. Ask `ROUTE a b` and `PLAN a b 3 6`.
+- *Right answer.* No more than 2.00, and no plan. SPEC.md says that a credible shallow reading is never averaged
+  away by deeper ones, and rule 8 that it stands "unless its boat is outvoted". Two against two is a tie.
+  README.md's limit, which is item 2 for the owner above, is only that two can outvote *one*.
+- *What it did.* `depth 5.00` for both. The two that found the shoal were `reads_shallow 0 0 12`, and the other
+  two `confirmed 12 0 0`. Before the last upload, the first two were `confirmed`, and the depth was 2.00. It's
+  the same with three against three, and ten against ten.
+
+### For the owner to decide
+These follow README.md and NOTES.md, or neither speaks of them. Those that tell of too much water come first.
+1. **A sounder that breaks on a boat's regular run isn't caught.** Ana found 4.00 in 100 cells ten days ago. Today
+   she read 10.00 there, where Bo and Cy found 4.00. Only her shallowest sounding votes, so she was
+   `confirmed 100 0 0`, and her new track elsewhere opened at 8.00. Without the old pass, she's `doubted`.
+2. **A renamed boat confirms itself.** Bo read 8.00 where Ana had found 2.00, and was `doubted`. His token was
+   then given a new name, and he sent the same upload again. His two names outvoted Ana, and the route went
+   from 2.00 to 8.00.
+3. **Adding a gauge to the river file drops what the old one knew of those cells.** A 6.00 from before a fall of
+   3 m in three days was told as 3.00, and as 4.56 once a nearer gauge had made its first report. And until a new
+   gauge reports, crossings near it don't count, so a boat that was `doubted` there opened a route elsewhere.
+4. **A bar that really moves gets true boats doubted.** Two boats found 6.00 in 12 cells ten days ago, and two
+   others found 4.00 there today, and agreed on 5.00 in 12 more. All four were `doubted`, and the water that two
+   had agreed on an hour before was `unmeasured`.
+5. **A boat that sends a long backlog before it reads any reply stalls.** With 30 uploads of 5,000 expired lines
+   and then a fresh shoal, the connection was reset after 60 s, and the shoal wasn't stored. It worked with 20,
+   and with 40 if the boat read as it sent. README.md's example sends first and reads later, and doesn't warn.
+6. **Two slips in the tokens.** One with a space in it is accepted at the start, but can never sign in. And given
+   `token:name` for `name:token`, the server refused to start, but printed the token in its error.
