@@ -11,6 +11,7 @@ import ./public_address { OnePublicAddress }
 with scenarios
 
 const boats = ["ana", "bela", "cida"]
+const other_boats = ["bo", "cy", "di", "eva"]
 const gauges = ["manaus", "itacoatiara"]
 
 // The landings are along one row of cells, whose centers are 0.0005 degrees apart.
@@ -41,7 +42,7 @@ fn with_server(program: concurrent fn() -> u8 = main, river: Str = river_file, s
       "127.0.0.1:8090",
       "--river",
       "river.json",
-      "BOAT_TOKENS={token_list(boats)}",
+      "BOAT_TOKENS={token_list(boats)},{token_list(other_boats)}",
       "GAUGE_TOKENS={token_list(gauges)}",
     ],
     files: [("river.json", river)],
@@ -638,17 +639,22 @@ fn south_row(changes: [Found]) -> List<Found> {
   usual.filter(it => not changes.any(change => change.position == it.position)) + changes
 }
 
+const nine_o_clock = Moment.from_seconds(1_803_891_600)
+
+fn upload_as(boat: Str, found: [Found]) {
+  lines = found.map(it => "{nine_o_clock - 1h * it.hours_ago} {it.position} {it.depth}")
+  expect send(boat, "UPLOAD {lines.size}\n{lines.join("\n")}") == "OK 0"
+}
+
 // The river has stood at 20 m for five days, and Ana has made these soundings.
 fn with_soundings(found: [Found], scene: fn()) {
-  nine_o_clock = Moment.from_seconds(1_803_891_600)
   with_server(river: two_rows_file, () => {
     for name in ["manaus", "ana"] { sign_in(name) }
     for days_ago in reverse 0..=5 {
       expect send("manaus", "LEVEL {nine_o_clock - 24h * days_ago} 20.00") == "OK 0"
     }
 
-    lines = found.map(it => "{nine_o_clock - 1h * it.hours_ago} {it.position} {it.depth}")
-    expect send("ana", "UPLOAD {lines.size}\n{lines.join("\n")}") == "OK 0"
+    upload_as("ana", found)
     scene()
   })
 }
@@ -948,5 +954,74 @@ test "shortest is digits alone, up to 1000, and is checked before the landings" 
     expect plan("west east 3 337 100") == "ERR bad"
     expect plan("nowhere east 3 336 1001") == "ERR bad"
     expect plan("nowhere east 3 336 100") == "ERR no_landing"
+  })
+}
+
+// ## Which boats are trusted
+
+// The gauge has reported these heights, so many hours ago, and every boat is signed in.
+fn with_gauge(reports: [(Int, Str)], scene: fn()) {
+  with_server(river: two_rows_file, () => {
+    for name in ["manaus", "ana"] { sign_in(name) }
+    for name in other_boats { sign_in(name) }
+    for (hours_ago, height) in reports {
+      expect send("manaus", "LEVEL {nine_o_clock - 1h * hours_ago} {height}") == "OK 0"
+    }
+
+    scene()
+  })
+}
+
+// The twelve cells from `west` to `east`.
+fn reach(depth: Str, hours_ago: Int) -> List<Found> {
+  List.filled_by(12, step => south(step, depth, hours_ago))
+}
+
+// Cells of a row that doesn't touch the reach.
+fn side(cell_count: Int, depth: Str, hours_ago: Int) -> List<Found> {
+  List.filled_by(cell_count, step => {
+    longitude = grid.Degrees.units(-60_020_000_000 + 500_000 * step)
+    Found { position: "-3.13525 {longitude}", depth, hours_ago }
+  })
+}
+
+fn standings() -> List<Text> { send("ana", "BOATS").lines()[1..].map(line => Text(line)) }
+
+test "a shoal isn't erased because the gauge missed two reports while the river fell" {
+  with_gauge([(120, "21.20"), (48, "20"), (24, "20"), (0, "20")], () => {
+    upload_as("ana", side(30, "6.03", 85) + reach("2", 2))
+    for boat in ["bo", "cy"] { upload_as(boat, side(30, "6", 83) + reach("6", 1)) }
+    expect route_depth() == "depth 2.00"
+    expect plan("west east 3").starts_with("ERR shallow ")
+    expect standings() == ["ana confirmed 30 0 12", "bo confirmed 42 0 0", "cy confirmed 42 0 0"]
+  })
+}
+
+const ten_day_gap: List<(Int, Str)> = [(288, "22"), (48, "20"), (24, "20"), (0, "20")]
+
+test "a long gap doesn't confirm a sounder that reads deep" {
+  with_gauge(ten_day_gap, () => {
+    upload_as("ana", side(12, "6", 169) + reach("4", 1))
+    upload_as("bo", side(12, "4", 167))
+    expect route_depth() == "ERR unmeasured"
+    expect standings() == ["ana doubted 0 12 0", "bo unchecked 0 0 0"]
+  })
+}
+
+test "a long gap doesn't doubt a true sounder" {
+  with_gauge(ten_day_gap, () => {
+    upload_as("ana", side(12, "4", 167) + reach("4", 1))
+    upload_as("bo", side(12, "4", 169))
+    expect route_depth() == "depth 4.00"
+    expect standings() == ["ana confirmed 12 0 0", "bo confirmed 12 0 0"]
+  })
+}
+
+test "a shallow crossing that a gap could explain isn't counted" {
+  with_gauge([(240, "20"), (48, "20"), (24, "20"), (0, "20")], () => {
+    upload_as("ana", reach("3", 144))
+    for boat in ["bo", "cy"] { upload_as(boat, reach("5", 1)) }
+    expect route_depth() == "depth 1.08"
+    expect standings() == ["ana unchecked 0 0 0", "bo confirmed 12 0 0", "cy confirmed 12 0 0"]
   })
 }
