@@ -273,6 +273,51 @@ test "a true sounder isn't counted as shallow because the river rose fast in a l
     == ["ana unchecked 0 0 0", "bela confirmed 10 0 0", "cida confirmed 10 0 0"]
 }
 
+type GapDays = Int where 1 <= it <= 12
+type DailyRise = Int where -240 <= it <= 240  // in centimeters, and never refused as a jump
+type Crew = Int where 0 <= it <= 4
+type FreshMinutes = Int where 0 <= it < 13 * 24 * 60
+type Crossing { boat: Crew, minutes_ago: FreshMinutes, error: SounderError }
+
+// Boats sound one cell, which is too few for any to be left out of the vote. `heights` has the
+// river's for each day back from today, and the gauge reports on these days alone.
+fn tallies_after(crossings: [Crossing], heights: [Int], reported: [Int]) -> Tallies {
+  var state = State.new()
+  for days_ago in reported {
+    report = Report { taken: today - 24h * days_ago, height: Meters.units(heights[days_ago]) }
+    state.record_level("shore", report, today)
+  }
+
+  for it in crossings {
+    (day, minutes) = (it.minutes_ago / 1_440, it.minutes_ago % 1_440)
+    height = heights[day] + (heights[day + 1] - heights[day]) * minutes / 1_440
+    depth = Meters.units(height + it.error)
+    sounding = Sounding { taken: today - 1m * it.minutes_ago, cell: cell_at(0), depth }
+    expect state.record_upload("boat-{it.boat}", [sounding], one_reach, today).is_empty()
+  }
+
+  chart.tallies_of(state.evidence(one_reach, today))
+}
+
+test "a gap never changes how a crossing counts, except to leave a shallow one uncounted" (
+  gaps: List<(GapDays, DailyRise)>,
+  crossings: List<Crossing>,
+) {
+  var heights: List<Int> = [10_000], reported: List<Int> = [0]
+  for (days, rise) in gaps + [(7, 0), (7, 0)] {
+    if heights.size > 14 { break }
+    for _ in 0..days { heights.push(heights[heights.size - 1] - rise) }
+    reported.push(heights.size - 1)
+  }
+
+  on_line = tallies_after(crossings, heights, List.filled_by(heights.size, day => day))
+  with_gaps = tallies_after(crossings, heights, reported)
+  expect with_gaps.size == on_line.size
+  for boat, tally in on_line {
+    expect with_gaps[boat] == tally or with_gaps[boat] == crosscheck.Tally { ..tally, shallow: 0 }
+  }
+}
+
 // ## A river that moves within minutes
 
 type Minute = Int where 0 <= it <= 30
