@@ -18,7 +18,8 @@
 8. A shallow reading stands until it expires, unless its boat is outvoted and a confirmed boat has
    been there since.
 9. A long gap in a gauge's reports never gives me more water than the straight line between them would,
-   unless the gauge is silent for 30 days. Then it's forgotten, and there's no line across that gap.
+   with two exceptions. A gauge that's silent for 30 days is forgotten, and there's no line across that
+   gap. And a gap can leave a shallow sounder trusted, with all that follows from that (rule 16).
 10. A gauge's latest report, alone, never raises the present level more than 0.50 m above the report
     before it.
 11. No leg of my plan touches water that's unmeasured, older than I allowed, or shallower than I need.
@@ -27,6 +28,8 @@
 14. Without `shortest`, or with 0, none of my plan's legs is joined.
 15. Joining only leaves waypoints out. It never adds or moves one, and my plan still starts and ends
     where I asked.
+16. Among the same boats, a gap between two of a gauge's stored reports never changes how a crossing
+    counts from what the straight line gives, except to leave a shallow one uncounted.
 
 ## Other rules
 - The line between two reports is rounded down and up to a centimeter. Before a gauge's first report
@@ -40,10 +43,12 @@
 - A sender's clock may be 5 minutes ahead. A later time is refused.
 - A line of an upload that's over 512 bytes is skipped as `bad`.
 - A failed sign-in also ends the one before it on that connection.
-- In a crossing, each boat counts once, with its shallowest sounding, corrected by the middle of the
-  level's range. It's deep if it's over 1 m deeper than most of the others, and shallow if it's over
-  1 m shallower than most. A shallow crossing is counted only if those boats are at least two, and it
-  would be shallow wherever the river stood in its range.
+- Boats are compared by the middle of what the straight line covers in a sounding's ten minutes. Before
+  a gauge's first report and after its last, the line stays at that report.
+- In a crossing, each boat counts once, with its shallowest sounding. It's deep if it's over 1 m deeper
+  than most of the others, and shallow if it's over 1 m shallower than most. A shallow crossing is
+  counted only if those boats are at least two, and it would be shallow wherever the river stood in its
+  range.
 - Boats that read shallow are left out when the others are judged, but `doubted` ones vote. A standing
   comes only from unexpired soundings, so a boat whose sounder is repaired recovers within 14 days.
 - A gauge's report is kept for 30 days, and after that for as long as the next one is under 14 days

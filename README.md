@@ -141,6 +141,10 @@ If there's no way, the reply is the first of these that applies, and the connect
 - **Boats.** A boat is trusted until it has crossed others in 10 cells. From then on it's `confirmed`
   and trusted while it agrees in most of them, `reads_shallow` if it's outvoted as too shallow in
   three quarters, and otherwise `doubted`. Only a trusted boat's soundings open a cell to routes.
+- **Crossings in a gap.** Boats are compared as if the river had followed the straight line between two
+  reports, however far apart they are. But a shallow crossing is counted only if it would be shallow
+  wherever the river stood in its range. The limit: a gap can leave a shallow sounder trusted, so that
+  its track opens water, and it still votes when the others are judged.
 - **Depth.** A cell is as deep as its shallowest unexpired sounding, from any boat. A sounding is set
   aside only if its boat `reads_shallow` and a `confirmed` boat has sounded the cell since, in a later
   ten minutes. The limit: two sounders that are wrong alike confirm each other, and can still outvote
@@ -195,6 +199,7 @@ what the store, the token check and a connection do.
   reports, it always includes the straight line from one to the other.
 - The present level is the low end of that range now, or 0.50 m above the last report but one if
   that's less.
+- Boats are compared by the straight line alone, however far apart its two reports are.
 - A sounding is corrected from the highest level of its ten minutes (at either end, or in a report) to
   the present level. A past sounding never gains more than the biggest rise between any two of the
   gauge's stored reports, which may both be older than it.
@@ -250,7 +255,7 @@ gauge's reports come from the store in order is checked at each query. The rest 
   given the present time.
 - That confirmed reports survive a crash, a power loss or a failing disk, and that uploads made at
   the same time all count.
-- That a gauge's missed reports neither doubt a true sounder nor excuse a deep one on a steady river,
+- That a gap counts each crossing as the line's own reports would, or leaves a shallow one uncounted,
   and that a rise within a sounding's ten minutes isn't counted twice.
 - That a right token is accepted, that a level which jumps is refused, and that expired data is removed.
 - That the report which begins a long gap is kept past 30 days while a sounding may need it.

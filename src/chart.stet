@@ -247,12 +247,12 @@ fn Evidence.reading_of(self, boat: Name, sounding: Sounding) -> Reading? {
   claim if result is some(reading) {
     @river.gauge_for(sounding.cell) is some(gauge)
       and @histories[gauge] is some(history)
-      and reading.depth == history.level_in_period(sounding.taken).depth_at_zero(sounding.depth)
+      and reading.depth == history.depth_at_zero(sounding.depth, sounding.taken)
   }
 
   if soundings.is_expired(sounding.taken, @now) { return none }
   history = try @histories[try @river.gauge_for(sounding.cell)]
-  depth = history.level_in_period(sounding.taken).depth_at_zero(sounding.depth)
+  depth = history.depth_at_zero(sounding.depth, sounding.taken)
   Reading { boat, taken: sounding.taken, cell: sounding.cell, depth }
 }
 

@@ -26,17 +26,6 @@ fn Level.joined(self, other: Level) -> Level {
   Level { low: min(@low, other.low), high: max(@high, other.high) }
 }
 
-// What a sounding that was taken at this level would show if the gauge stood at zero.
-pub fn Level.depth_at_zero(self, depth: Depth) -> Estimate {
-  claim result.least == depth - @high and result.most == depth - @low
-
-  // The likely depth is halfway between them, rounded down.
-  claim 0 <= result.least.units + result.most.units - 2 * result.likely.units <= 1
-
-  (least, most) = (depth - @high, depth - @low)
-  Estimate { least, likely: Meters.units((least + most).units.floor_div(2)), most }
-}
-
 // One gauge's reports, of which there's at least one.
 pub type History { pub readonly reports: List<Report> }
   where reports.size > 0, every i in 1..reports.size { reports[i - 1].taken < reports[i].taken }
@@ -98,22 +87,39 @@ pub proof fn rise_is_never_overstated(history: History, from: Moment, to: Moment
   rise_was_reported(history, from, to, history.level_at(from), history.level_at(to))
 }
 
+// What a sounding that's dated `start` would show if the gauge stood at zero.
+pub fn History.depth_at_zero(self, depth: Depth, start: Moment) -> Estimate {
+  claim result.least == depth - @level_in_period(start).high
+  claim result.most == depth - @level_in_period(start).low
+
+  // The likely depth is by the middle of the line, rounded down, so no gap changes it.
+  spec on_line = @line_in_period(start)
+  claim 0 <= 2 * (depth.units - result.likely.units) - on_line.low.units - on_line.high.units <= 1
+
+  (level, line) = (@level_in_period(start), @line_in_period(start))
+  likely = depth - Meters.units((line.low + line.high).units.ceil_div(2))
+  Estimate { least: depth - level.high, likely, most: depth - level.low }
+}
+
 // A sounding may be from any time in its ten minutes, so this is all that the river did in them.
 pub fn History.level_in_period(self, start: Moment) -> Level {
-  spec ends = [@level_at(start), @level_at(start + (10m - 1us))]
+  claim @covers_period(result, start, @level_at(start), @level_at(start + (10m - 1us)))
 
-  // It takes in the levels at both ends, and each report between them.
-  claim every end in ends { result.low <= end.low and end.high <= result.high }
-  claim every report in @reports {
-    if start <= report.taken and report.taken - start < 10m { result.allows(report.height) }
-  }
+  @across_period(start, @level_at(start), @level_at(soundings.period_end(start)))
+}
 
-  // It's no wider than that.
-  claim (any end in ends { end.high == result.high }) or @was_reported(result.high, start)
-  claim (any end in ends { end.low == result.low }) or @was_reported(result.low, start)
+// The same, if the river kept to the straight line between its reports.
+fn History.line_in_period(self, start: Moment) -> Level {
+  claim @covers_period(result, start, @line_at(start), @line_at(start + (10m - 1us)))
+
+  @across_period(start, @line_at(start), @line_at(soundings.period_end(start)))
+}
+
+fn History.across_period(self, start: Moment, at_start: Level, at_end: Level) -> Level {
+  claim @covers_period(result, start, at_start, at_end)
 
   end = soundings.period_end(start)
-  var level = @level_at(start).joined(@level_at(end))
+  var level = at_start.joined(at_end)
   from = @reports.partition_point(report => report.taken < start)
   to = @reports.partition_point(report => report.taken <= end)
 
@@ -126,6 +132,23 @@ pub fn History.level_in_period(self, start: Moment) -> Level {
   }
 
   level
+}
+
+// Whether a level takes in both ends of the ten minutes and each report in them, and is no wider.
+spec fn History.covers_period(
+  self,
+  level: Level,
+  start: Moment,
+  at_start: Level,
+  at_end: Level,
+) -> Bool {
+  ends = [at_start, at_end]
+  (every end in ends { level.low <= end.low and end.high <= level.high })
+    and (every report in @reports {
+      if start <= report.taken and report.taken - start < 10m { level.allows(report.height) }
+    })
+    and ((any end in ends { end.high == level.high }) or @was_reported(level.high, start))
+    and ((any end in ends { end.low == level.low }) or @was_reported(level.low, start))
 }
 
 spec fn History.was_reported(self, height: Meters, start: Moment) -> Bool {
@@ -231,6 +254,35 @@ pub fn History.level_at(self, time: Moment) -> Level {
   line = interpolated(before, after, time)
   if after.taken - before.taken <= max_gap { return line }
   drifted(if time - before.taken <= after.taken - time { before } else { after }, time).joined(line)
+}
+
+// Where the river stood if it kept to the straight line between its reports.
+fn History.line_at(self, time: Moment) -> Level {
+  // However far apart two reports are, it's interpolated.
+  claim every i in 1..@reports.size {
+    if @reports[i - 1].taken <= time < @reports[i].taken {
+      is_on_line(result, @reports[i - 1], @reports[i], time)
+    }
+  }
+
+  // Before the first report and after the last, it's that one.
+  spec first = @reports[0]
+  spec last = @reports[@reports.size - 1]
+  claim if time < first.taken { result.low == first.height and result.high == first.height }
+  claim if time >= last.taken { result.low == last.height and result.high == last.height }
+
+  next = @reports.partition_point(report => report.taken <= time)
+
+  // The reports are in order, so `time` is in no gap but the one that ends at `next`.
+  prove every i in 0..next { @reports[i].taken <= @reports[next - 1].taken }
+  prove every i in next..@reports.size { @reports[next].taken <= @reports[i].taken }
+
+  if 0 < next < @reports.size {
+    return interpolated(@reports[next - 1], @reports[next], time)
+  }
+
+  nearest = @reports[max(next - 1, 0)]
+  Level { low: nearest.height, high: nearest.height }
 }
 
 fn interpolated(before: Report, after: Report, time: Moment) -> Level {

@@ -30,6 +30,14 @@ test "in a long gap, the level is widened just enough to take in the line" {
   expect falling.level_at(at(50h)) == Level { low: 19.98, high: 20.02 }
 }
 
+test "a likely depth follows the line through a long gap, and the nearest report outside them" {
+  history = History { reports: [report(0h, 22), report(240h, 20)] }
+  expect history.depth_at_zero(30, at(119h)) == Estimate { least: 5.62, likely: 8.99, most: 10.38 }
+  expect history.depth_at_zero(30, at(121h)) == Estimate { least: 7.62, likely: 9, most: 12.38 }
+  expect history.depth_at_zero(30, at(-10h)) == Estimate { least: 7.8, likely: 8, most: 8.2 }
+  expect history.depth_at_zero(30, at(250h)) == Estimate { least: 9.8, likely: 10, most: 10.2 }
+}
+
 test "no gap is too long for the line" {
   years = 3_650 * 24h
   history = History { reports: [report(0h, -100), report(years, 500)] }

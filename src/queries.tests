@@ -270,7 +270,7 @@ test "a true sounder isn't counted as shallow because the river rose fast in a l
   }
 
   expect boats(state, one_reach, today)
-    == ["ana unchecked 0 0 0", "bela confirmed 10 0 0", "cida confirmed 10 0 0"]
+    == ["ana confirmed 10 0 0", "bela confirmed 10 0 0", "cida confirmed 10 0 0"]
 }
 
 type GapDays = Int where 1 <= it <= 12

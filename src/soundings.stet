@@ -12,7 +12,8 @@ pub data Sounding { taken: Moment, cell: Cell, depth: Depth }
 // report.
 pub data Reading { boat: Name, taken: Moment, cell: Cell, depth: Estimate }
 
-// A corrected depth is only as sure as the river's level was when it was sounded.
+// A corrected depth is only as sure as the river's level was when it was sounded. `likely` takes
+// the river to have kept to the straight line between its gauge's reports.
 pub data Estimate { least: Meters, likely: Meters, most: Meters }
 
 pub fn is_expired(taken: Moment, now: Moment) -> Bool { now - taken >= lifetime }
