@@ -1025,3 +1025,29 @@ test "a shallow crossing that a gap could explain isn't counted" {
     expect standings() == ["ana unchecked 0 0 0", "bo confirmed 12 0 0", "cy confirmed 12 0 0"]
   })
 }
+
+// The gauge has read 20.00 every day for two weeks.
+fn with_daily_gauge(scene: fn()) {
+  with_gauge(List.filled_by(15, day => (24 * (14 - day), Str("20"))), scene)
+}
+
+test "a tie outvotes nobody, and one more boat does" {
+  with_daily_gauge(() => {
+    for boat in ["ana", "bo"] { upload_as(boat, reach("2", 2)) }
+    for boat in ["cy", "di"] { upload_as(boat, reach("5", 1)) }
+    expect route_depth() == "depth 2.00"
+    expect plan("west east 3 6").starts_with("ERR shallow ")
+    expect standings()
+      == ["ana unchecked 0 0 0", "bo unchecked 0 0 0", "cy doubted 0 12 0", "di doubted 0 12 0"]
+
+    upload_as("eva", reach("5", 1))
+    expect route_depth() == "depth 5.00"
+    expect standings() == [
+      "ana reads_shallow 0 0 12",
+      "bo reads_shallow 0 0 12",
+      "cy confirmed 12 0 0",
+      "di confirmed 12 0 0",
+      "eva confirmed 12 0 0",
+    ]
+  })
+}
