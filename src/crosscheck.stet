@@ -84,6 +84,12 @@ pub fn tally_boats(by_cell: Map<Cell, List<Reading>>) -> Tallies {
 fn tally_without(by_cell: Map<Cell, List<Reading>>, ignored: Set<Name>) -> Tallies {
   claim every boat: Name { is_tallied(result, boat, by_cell.entry_list(), ignored) }
 
+  // Whatever the rules for voting, a tie outvotes nobody.
+  claim every boat: Name {
+    (result.get(boat) else Tally {}).shallow
+      <= by_cell.entry_list().count(cell => is_outnumbered(votes_in(cell.value, ignored), boat))
+  }
+
   var tallies = Tallies()
   spec var done = 0
   for _, readings in by_cell {

@@ -113,6 +113,13 @@ pub spec fn are_fair(tallies: Tallies, by_cell: Map<Cell, List<Reading>>) -> Boo
   any outvoted: Set<Name> { are_fair_without(tallies, by_cell, outvoted) }
 }
 
+// Whether the boats that surely found over a meter more than this one outnumber all the rest.
+spec fn is_outnumbered(votes: SpecMap<Name, Estimate>, boat: Name) -> Bool {
+  own = votes.get(boat) else return false
+  deeper = votes.entry_list().count(vote => vote.value.least > own.most + 1)
+  deeper > votes.size() - deeper
+}
+
 // Whether all that two other boats measured here is over a meter deeper than a reading of this
 // boat, wherever the river stood within its margins.
 spec fn two_boats_found_more(readings: [Reading], boat: Name) -> Bool {
