@@ -30,6 +30,8 @@
     where I asked.
 16. Among the same boats, a gap between two of a gauge's stored reports never changes how a crossing
     counts from what the straight line gives, except to leave a shallow one uncounted.
+17. A crossing never counts as shallow unless the boats that found more water outnumber all the rest
+    that vote there.
 
 ## Other rules
 - The line between two reports is rounded down and up to a centimeter. Before a gauge's first report
@@ -47,8 +49,8 @@
   a gauge's first report and after its last, the line stays at that report.
 - In a crossing, each boat counts once, with its shallowest sounding. It's deep if it's over 1 m deeper
   than most of the others, and shallow if it's over 1 m shallower than most. A shallow crossing is
-  counted only if those boats are at least two, and it would be shallow wherever the river stood in its
-  range.
+  counted only if more than half of all the boats that vote there, itself included, found over 1 m more
+  wherever the river stood in its range. So in a tie it's left uncounted, and the deeper boats are deep.
 - Boats that read shallow are left out when the others are judged, but `doubted` ones vote. A standing
   comes only from unexpired soundings, so a boat whose sounder is repaired recovers within 14 days.
 - A gauge's report is kept for 30 days, and after that for as long as the next one is under 14 days

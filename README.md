@@ -140,7 +140,8 @@ If there's no way, the reply is the first of these that applies, and the connect
   limit: a typo among the earlier reports is still believed.
 - **Boats.** A boat is trusted until it has crossed others in 10 cells. From then on it's `confirmed`
   and trusted while it agrees in most of them, `reads_shallow` if it's outvoted as too shallow in
-  three quarters, and otherwise `doubted`. Only a trusted boat's soundings open a cell to routes.
+  three quarters, and otherwise `doubted`. A tie outvotes nobody, and its deeper boats count as deep.
+  Only a trusted boat's soundings open a cell to routes.
 - **Crossings in a gap.** Boats are compared as if the river had followed the straight line between two
   reports, however far apart they are. But a shallow crossing is counted only if it would be shallow
   wherever the river stood in its range. The limit: a gap can leave a shallow sounder trusted, so that
@@ -209,6 +210,8 @@ what the store, the token check and a connection do.
   number of boats.
 - A boat `reads_shallow` only if, in at least 8 cells, two other boats both found over a meter more,
   wherever the river stood within its range.
+- A crossing counts as shallow only if the boats that found that much more outnumber all the rest that
+  vote there.
 
 **The chart** ([chart.stet](src/chart.stet), [queries.stet](src/queries.stet))
 - A cell is *charted*, or counts as measured, exactly when a trusted boat sounded it less than 14 days

@@ -88,6 +88,8 @@ fn tally_without(by_cell: Map<Cell, List<Reading>>, ignored: Set<Name>) -> Talli
   claim every boat: Name {
     (result.get(boat) else Tally {}).shallow
       <= by_cell.entry_list().count(cell => is_outnumbered(votes_in(cell.value, ignored), boat))
+  } by {
+    shallow_cells_are_outnumbered(by_cell.entry_list(), ignored, boat)
   }
 
   var tallies = Tallies()
@@ -185,8 +187,8 @@ fn Tally.add_crossing(edit self, own: Estimate, likely: [Meters], least: [Meters
     @deep += 1
   } else if 2 * found_more <= others {
     @agreeing += 1
-  } else if others >= 2 and 2 * count_deeper(least, own.most + tolerance) > others {
-    // One boat's word is enough to doubt deep water. It takes two to doubt a shoal, and a
+  } else if 2 * count_deeper(least, own.most + tolerance) > likely.size {
+    // A tie is enough to doubt deep water. To doubt a shoal takes most of all the boats, and a
     // difference that the river's level can't explain.
     @shallow += 1
   }

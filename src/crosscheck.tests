@@ -66,16 +66,18 @@ fn tally_among(less: Int, same: Int, more: Int) -> Tally? {
   tallies_of([(1, passes)]).get("a")
 }
 
-test "in a crowded cell, it takes most of the other boats to outvote one" {
+test "in a crowded cell, it takes most of the others to count one deep, and most of all for shallow" {
   (agreeing, deep, shallow) = (Tally { agreeing: 1 }, Tally { deep: 1 }, Tally { shallow: 1 })
   expect tally_among(less: 0, same: 2, more: 2) == agreeing
   expect tally_among(less: 0, same: 9, more: 2) == agreeing
   expect tally_among(less: 0, same: 4, more: 4) == agreeing
-  expect tally_among(less: 0, same: 4, more: 5) == shallow
+  expect tally_among(less: 0, same: 4, more: 5) == Tally {}
+  expect tally_among(less: 0, same: 4, more: 6) == shallow
   expect tally_among(less: 4, same: 4, more: 0) == agreeing
   expect tally_among(less: 5, same: 4, more: 0) == deep
   expect tally_among(less: 3, same: 0, more: 3) == agreeing
-  expect tally_among(less: 1, same: 1, more: 3) == shallow
+  expect tally_among(less: 1, same: 1, more: 3) == Tally {}
+  expect tally_among(less: 1, same: 1, more: 4) == shallow
 }
 
 // Tallies a boat that found 5 m, in one cell where two others found `found`.

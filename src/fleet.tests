@@ -78,7 +78,7 @@ fn judge(samples: [Sample]) -> List<Record> {
         record.deep += 1
       } else if others.count(depth => depth - own > 100) < most {
         record.agreeing += 1
-      } else if others.size >= 2 and others.count(depth => depth - own_at_most > 100) >= most {
+      } else if others.count(depth => depth - own_at_most > 100) >= (others.size + 1) / 2 + 1 {
         record.shallow += 1
       }
     }

@@ -49,7 +49,7 @@ spec fn verdict_among(others: Int, found_less: Int, found_more: Int, surely_more
   if others == 0 { return :not_counted }
   if found_less > others - found_less { return :deep }
   if found_more > others - found_more {
-    return if others > 1 and surely_more > others - surely_more { :shallow } else { :not_counted }
+    return if surely_more > others - surely_more + 1 { :shallow } else { :not_counted }
   }
 
   :agreeing

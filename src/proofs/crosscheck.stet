@@ -40,3 +40,12 @@ proof fn shallow_cells_are_contradicted(cells: [MapEntry<Cell, List<Reading>>], 
     }
   }
 }
+
+proof fn shallow_cells_are_outnumbered(
+  cells: [MapEntry<Cell, List<Reading>>],
+  ignored: Set<Name>,
+  boat: Name,
+) {
+  claim cells_where(cells, ignored, boat, :shallow)
+    <= cells.count(cell => is_outnumbered(votes_in(cell.value, ignored), boat))
+}
