@@ -1051,3 +1051,29 @@ test "a tie outvotes nobody, and one more boat does" {
     ]
   })
 }
+
+test "a sounder that breaks on a boat's regular run is doubted, if it's over a meter out" {
+  (read, route, ana) = each(
+    ("10", "ERR unmeasured", "ana doubted 0 100 0"),
+    ("5", "depth 8.00", "ana confirmed 100 0 0"),
+  )
+  with_daily_gauge(() => {
+    upload_as("ana", side(100, "4", 240) + side(100, read, 2) + reach("8", 1))
+    for boat in ["bo", "cy"] { upload_as(boat, side(100, "4", 2)) }
+    expect route_depth() == route
+    expect standings() == [ana, "bo confirmed 100 0 0", "cy confirmed 100 0 0"]
+  })
+}
+
+test "a bed that really moves under a regular run doubts nobody" {
+  (ana, bo) = each(
+    (reach("6", 240) + reach("4", 2), reach("4", 2)),
+    (reach("4", 240) + reach("6", 2), reach("4", 240) + reach("6", 2)),
+  )
+  with_daily_gauge(() => {
+    upload_as("ana", ana)
+    upload_as("bo", bo)
+    expect route_depth() == "depth 4.00"
+    expect standings() == ["ana confirmed 12 0 0", "bo confirmed 12 0 0"]
+  })
+}
