@@ -318,6 +318,41 @@ test "a gap never changes how a crossing counts, except to leave a shallow one u
   }
 }
 
+// ## A sounder that breaks
+
+type EarlierDays = Int where 1 <= it <= 13
+type Excess = Int where 101 <= it <= 600  // in centimeters
+type Others = Int where 1 <= it <= 4
+
+// Today, boat 0 reads too deep in ten cells, where all the others find 5 m. Then it sails on alone.
+test "whatever anyone found before, a boat that now reads deep is doubted and opens no water" (
+  earlier: List<(Crew, EarlierDays, Centimeters)>,
+  excess: Excess,
+  others: Others,
+) {
+  var state = State.new()
+  for days_ago in 0..=14 {
+    state.record_level("shore", Report { taken: today - 24h * days_ago, height: 20 }, today)
+  }
+
+  var passes = List.filled_by(others + 1, boat => (boat, 0, 500 + excess * Int(boat == 0)))
+  for (boat, days_ago, found) in earlier { passes.push((boat % (others + 1), days_ago, found)) }
+  for (boat, days_ago, found) in passes {
+    upload = List.filled_by(if boat == 0 { 11 } else { 10 }, at => {
+      some(Sounding {
+        taken: today - 24h * days_ago,
+        cell: cell_at(at),
+        depth: Meters.units(found),
+      })
+    })
+
+    expect state.record_upload("boat-{boat}", upload, one_reach, today).is_empty()
+  }
+
+  expect boats(state, one_reach, today)[0] == "boat-0 doubted 0 10 0"
+  expect depth(state, one_reach, cell_at(10), today) fails :unmeasured
+}
+
 // ## A river that moves within minutes
 
 type Minute = Int where 0 <= it <= 30
