@@ -51,6 +51,8 @@
   than most of the others, and shallow if it's over 1 m shallower than most. A shallow crossing is
   counted only if more than half of all the boats that vote there, itself included, found over 1 m more
   wherever the river stood in its range. So in a tie it's left uncounted, and the deeper boats are deep.
+- Whatever that gives, a crossing counts once, as deep, if the boat's latest sounding there is over 1 m
+  deeper than the latest of most of the others. That's the shallowest of its latest ten minutes.
 - Boats that read shallow are left out when the others are judged, but `doubted` ones vote. A standing
   comes only from unexpired soundings, so a boat whose sounder is repaired recovers within 14 days.
 - A gauge's report is kept for 30 days, and after that for as long as the next one is under 14 days

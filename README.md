@@ -142,6 +142,9 @@ If there's no way, the reply is the first of these that applies, and the connect
   and trusted while it agrees in most of them, `reads_shallow` if it's outvoted as too shallow in
   three quarters, and otherwise `doubted`. A tie outvotes nobody, and its deeper boats count as deep.
   Only a trusted boat's soundings open a cell to routes.
+- **A sounder that breaks.** A crossing is judged by each boat's shallowest sounding in the cell. It's
+  also deep if the boat's latest there is over 1 m deeper than the latest of most of the others. The
+  limit: her earlier, true passes still count for her in cells where she hasn't been since.
 - **Crossings in a gap.** Boats are compared as if the river had followed the straight line between two
   reports, however far apart they are. But a shallow crossing is counted only if it would be shallow
   wherever the river stood in its range. The limit: a gap can leave a shallow sounder trusted, so that

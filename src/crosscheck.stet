@@ -101,97 +101,122 @@ fn tally_without(by_cell: Map<Cell, List<Reading>>, ignored: Set<Name>) -> Talli
 
     spec done += 1
     if readings.size < 2 { continue }
-    add_cell(edit tallies, shallowest_by_boat(readings, ignored))
+    add_cell(edit tallies, votes_by_boat(readings, ignored))
   }
 
   tallies
 }
 
-fn shallowest_by_boat(readings: [Reading], ignored: Set<Name>) -> Map<Name, Estimate> {
+// What one boat found in a cell. `latest` is the likely depth of its reading from `visited`.
+data Vote { shallowest: Estimate, latest: Meters, visited: Moment }
+
+fn votes_by_boat(readings: [Reading], ignored: Set<Name>) -> Map<Name, Vote> {
   claim identical(SpecMap.of(result), votes_in(readings, ignored))
 
-  var shallowest = Map<Name, Estimate>()
+  var votes = Map<Name, Vote>()
   for at, reading in readings {
-    invariant identical(SpecMap.of(shallowest), votes_in(readings[..at], ignored))
+    invariant identical(SpecMap.of(votes), votes_in(readings[..at], ignored))
 
     prove readings[..at + 1][..at] == readings[..at]
-    spec before = SpecMap.of(shallowest)
+    spec before = SpecMap.of(votes)
     if ignored.has(reading.boat) { continue }
-    edit depth = shallowest.get_or_insert(reading.boat, reading.depth)
-    depth.least = min(depth.least, reading.depth.least)
-    depth.likely = min(depth.likely, reading.depth.likely)
-    depth.most = min(depth.most, reading.depth.most)
+    first = Vote { shallowest: reading.depth, latest: reading.depth.likely, visited: reading.taken }
+    votes.get_or_insert(reading.boat, first).add(reading)
     prove identical(
-      SpecMap.of(shallowest),
-      before.with_entry(
-        reading.boat,
-        shallower_of(reading.depth, before.get(reading.boat) else reading.depth),
-      ),
+      SpecMap.of(votes),
+      before.with_entry(reading.boat, vote_after(before.get(reading.boat), reading)),
     )
   }
 
-  shallowest
+  votes
 }
 
-fn add_cell(edit tallies: Tallies, shallowest: Map<Name, Estimate>) {
+fn Vote.add(edit self, reading: Reading) {
+  claim self == vote_after(old self, reading)
+
+  @shallowest.least = min(@shallowest.least, reading.depth.least)
+  @shallowest.likely = min(@shallowest.likely, reading.depth.likely)
+  @shallowest.most = min(@shallowest.most, reading.depth.most)
+  if reading.taken > @visited or (reading.taken == @visited and reading.depth.likely < @latest) {
+    @latest = reading.depth.likely
+    @visited = reading.taken
+  }
+}
+
+fn add_cell(edit tallies: Tallies, by_boat: Map<Name, Vote>) {
   claim every boat: Name {
     is_one_more(
       tallies.get(boat) else Tally {},
       (old tallies).get(boat) else Tally {},
-      verdict(SpecMap.of(shallowest), boat),
+      verdict(SpecMap.of(by_boat), boat),
     )
   }
 
-  if shallowest.size < 2 { return }
-  votes = shallowest.entry_list()
-  likely = votes.map(vote => vote.value.likely).sorted()
-  least = votes.map(vote => vote.value.least).sorted()
-  for boat, own in shallowest {
+  if by_boat.size < 2 { return }
+  votes = by_boat.entry_list()
+  likely = votes.map(vote => vote.value.shallowest.likely).sorted()
+  least = votes.map(vote => vote.value.shallowest.least).sorted()
+  latest = votes.map(vote => vote.value.latest).sorted()
+  for boat, own in by_boat {
     invariant every other: Name {
       is_one_more(
         tallies.get(other) else Tally {},
         (old tallies).get(other) else Tally {},
-        if _rest.has(other) { :not_counted } else { verdict(SpecMap.of(shallowest), other) },
+        if _rest.has(other) { :not_counted } else { verdict(SpecMap.of(by_boat), other) },
       )
     }
 
-    prove likely.count(depth => depth < own.likely - 1)
-      == votes.count(vote => vote.value.likely < own.likely - 1)
-    prove likely.count(depth => depth > own.likely + 1)
-      == votes.count(vote => vote.value.likely > own.likely + 1)
-    prove least.count(depth => depth > own.most + 1)
-      == votes.count(vote => vote.value.least > own.most + 1)
-    tallies.get_or_insert(boat, Tally {}).add_crossing(own, likely, least)
+    proof counts_in_order(votes, likely, it => it.shallowest.likely, own.shallowest.likely)
+    proof counts_in_order(votes, least, it => it.shallowest.least, own.shallowest.most)
+    proof counts_in_order(votes, latest, it => it.latest, own.latest)
+    prove likely.count(depth => depth < own.shallowest.likely - 1)
+      == votes.count(vote => vote.value.shallowest.likely < own.shallowest.likely - 1)
+    prove latest.count(depth => depth < own.latest - 1)
+      == votes.count(vote => vote.value.latest < own.latest - 1)
+    prove likely.count(depth => depth > own.shallowest.likely + 1)
+      == votes.count(vote => vote.value.shallowest.likely > own.shallowest.likely + 1)
+    prove least.count(depth => depth > own.shallowest.most + 1)
+      == votes.count(vote => vote.value.shallowest.least > own.shallowest.most + 1)
+    tallies.get_or_insert(boat, Tally {}).add_crossing(own, likely, least, latest)
   }
 }
 
 // Each list is in order, and has a depth for each boat that sounded the cell, including this one.
-fn Tally.add_crossing(edit self, own: Estimate, likely: [Meters], least: [Meters]) {
+fn Tally.add_crossing(edit self, own: Vote, likely: [Meters], least: [Meters], latest: [Meters]) {
   proved require likely.size >= 2 and likely.is_sorted() and least.is_sorted()
+  proved require latest.is_sorted()
   claim is_one_more(
     self,
     old self,
     verdict_among(
       likely.size - 1,
-      likely.count(depth => depth < own.likely - 1),
-      likely.count(depth => depth > own.likely + 1),
-      least.count(depth => depth > own.most + 1),
+      likely.count(depth => depth < own.shallowest.likely - 1),
+      latest.count(depth => depth < own.latest - 1),
+      likely.count(depth => depth > own.shallowest.likely + 1),
+      least.count(depth => depth > own.shallowest.most + 1),
     ),
   )
 
   others = likely.size - 1
-  found_less = likely.partition_point(depth => depth < own.likely - tolerance)
-  found_more = count_deeper(likely, own.likely + tolerance)
-  prove found_less == likely.count(depth => depth < own.likely - 1)
-  if 2 * found_less > others {
+  found_less = count_shallower(likely, own.shallowest.likely - tolerance)
+  last_found_less = count_shallower(latest, own.latest - tolerance)
+  found_more = count_deeper(likely, own.shallowest.likely + tolerance)
+  if 2 * found_less > others or 2 * last_found_less > others {
     @deep += 1
   } else if 2 * found_more <= others {
     @agreeing += 1
-  } else if 2 * count_deeper(least, own.most + tolerance) > likely.size {
+  } else if 2 * count_deeper(least, own.shallowest.most + tolerance) > likely.size {
     // A tie is enough to doubt deep water. To doubt a shoal takes most of all the boats, and a
     // difference that the river's level can't explain.
     @shallow += 1
   }
+}
+
+fn count_shallower(depths: [Meters], limit: Meters) -> Size {
+  proved require depths.is_sorted()
+  claim result == depths.count(depth => depth < limit)
+
+  depths.partition_point(depth => depth < limit)
 }
 
 fn count_deeper(depths: [Meters], limit: Meters) -> Size {

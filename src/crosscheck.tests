@@ -42,6 +42,30 @@ test "a boat gets one vote in a cell, with its shallowest reading" {
   expect standings([(10, [("a", 9), ("a", 5), ("b", 5)])]) == [:confirmed, :confirmed, :unchecked]
 }
 
+// Tallies "a" in one cell. Each pass has its boat, its day and what it found.
+fn tally_of_passes(passes: [(Name, Int, Meters)]) -> Tally? {
+  cell = Cell { row: 0, column: 1 }
+  readings = passes.map(((boat, day, depth)) => {
+    Reading { ..reading(boat, cell, depth), taken: Moment.epoch() + 24h * day }
+  })
+
+  tally_boats(Map.of_pairs([(cell, readings)])).get("a")
+}
+
+test "a crossing is deep, just once, if a boat's latest pass is deeper than most others' latest" {
+  (agreeing, deep) = (Tally { agreeing: 1 }, Tally { deep: 1 })
+  expect tally_of_passes([("a", 2, 6.01), ("a", 1, 5), ("b", 1, 5)]) == deep
+  expect tally_of_passes([("a", 2, 6), ("a", 1, 5), ("b", 1, 5)]) == agreeing
+  expect tally_of_passes([("a", 1, 9), ("a", 2, 5), ("b", 1, 5)]) == agreeing
+  expect tally_of_passes([("a", 1, 5), ("a", 2, 9), ("b", 1, 5), ("c", 1, 5), ("c", 2, 9)])
+    == agreeing
+
+  // Its shallowest pass is deep too, and then shallow.
+  for first in [Meters(8), Meters(2)] {
+    expect tally_of_passes([("a", 1, first), ("a", 2, 9), ("b", 1, 5), ("c", 1, 5)]) == deep
+  }
+}
+
 test "a boat that finds a new bar isn't outvoted if it agrees elsewhere" {
   (bar_cells, expected) =
     each((9, Standing.confirmed), (10, :doubted), (29, :doubted), (30, :reads_shallow))

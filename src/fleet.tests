@@ -13,7 +13,8 @@ pub fn daily_rise(cell: Int) -> Int {
   if cell < cell_count / 2 { 10 } else { -20 }
 }
 
-// Each sounder has its own error. The errors are often just a meter apart, or a centimeter more.
+// Each sounder has its own error, and some have another on one pass. The errors are often just a
+// meter apart, or a centimeter more.
 pub fn sail(seed: u64) -> List<Sample> {
   var rng = random.new(seed), samples = List<Sample>()
   channel = List.filled_by(cell_count, _ => 250 + rng.below(600))
@@ -21,9 +22,10 @@ pub fn sail(seed: u64) -> List<Sample> {
     error = [0, 0, 0, -100, -250, -250, 100, 250][rng.below(8)]
     for _ in 0..1 + rng.below(2) {
       days_ago = rng.below(16)
+      fault = [0, 0, 0, 0, 0, 0, 100, 250][rng.below(8)]
       for cell in rng.below(8) / 2..cell_count - rng.below(8) / 2 {
         noise = [0, 0, 0, 0, 1, -1, 150, -150][rng.below(8)]
-        depth = channel[cell] + error + noise - daily_rise(cell) * days_ago
+        depth = channel[cell] + error + fault + noise - daily_rise(cell) * days_ago
         samples.push(Sample { boat, cell, days_ago, depth: max(depth, 0) })
       }
     }
@@ -62,6 +64,11 @@ fn judge(samples: [Sample]) -> List<Record> {
       here.filter(sample => sample.boat == boat).map(sample => sample.depth_today()).min()
     })
 
+    latest = List.filled_by(boat_count, boat => {
+      passes = here.filter(sample => sample.boat == boat)
+      passes.min_by(sample => (sample.days_ago, sample.depth))?.depth_today()
+    })
+
     for boat, edit record in records {
       own = votes[boat] else continue
       var others = List<Int>()
@@ -74,7 +81,9 @@ fn judge(samples: [Sample]) -> List<Record> {
       most = others.size / 2 + 1
       own_at_most = here.filter(it => it.boat == boat).map(it => it.most_today()).min()
         else panic("it has a vote")
-      if others.count(depth => own - depth > 100) >= most {
+      own_latest = latest[boat] else panic("it has a vote")
+      is_deep_now = latest.count(it => it is some(depth) and own_latest - depth > 100) >= most
+      if is_deep_now or others.count(depth => own - depth > 100) >= most {
         record.deep += 1
       } else if others.count(depth => depth - own > 100) < most {
         record.agreeing += 1

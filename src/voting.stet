@@ -2,25 +2,44 @@
 // share no code or constant with what they check.
 part of crosscheck
 
-// Each boat has one vote in a cell, which is its shallowest reading there.
-spec fn votes_in(readings: [Reading], ignored: Set<Name>) -> SpecMap<Name, Estimate> {
+// Each boat has one vote in a cell, which has its shallowest reading there and its latest.
+spec fn votes_in(readings: [Reading], ignored: Set<Name>) -> SpecMap<Name, Vote> {
   claim result.size() <= readings.size
   claim every reading in readings {
     ignored.has(reading.boat)
-      or (result.get(reading.boat) is some(vote) and vote.least <= reading.depth.least)
+      or (result.get(reading.boat) is some(vote)
+        and vote.shallowest.least <= reading.depth.least
+        and vote.visited >= reading.taken)
   }
 
   claim every boat: Name {
     if result.get(boat) is some(vote) {
       not ignored.has(boat)
-        and any reading in readings { reading.boat == boat and reading.depth.most == vote.most }
+        and (any reading in readings {
+          reading.boat == boat and reading.depth.most == vote.shallowest.most
+        })
+        and any reading in readings {
+          reading.boat == boat
+            and reading.taken == vote.visited
+            and reading.depth.likely == vote.latest
+        }
     }
   }
 
-  last = readings.last() else return SpecMap<Name, Estimate>()
+  last = readings.last() else return SpecMap<Name, Vote>()
   votes = votes_in(readings[..readings.size - 1], ignored)
   if ignored.has(last.boat) { return votes }
-  votes.with_entry(last.boat, shallower_of(last.depth, votes.get(last.boat) else last.depth))
+  votes.with_entry(last.boat, vote_after(votes.get(last.boat), last))
+}
+
+// Of two readings from the same ten minutes, the shallower counts as the latest.
+spec fn vote_after(so_far: Vote?, reading: Reading) -> Vote {
+  (depth, taken) = (reading.depth, reading.taken)
+  vote = so_far else return Vote { shallowest: depth, latest: depth.likely, visited: taken }
+  shallowest = shallower_of(depth, vote.shallowest)
+  if taken < vote.visited { return Vote { ..vote, shallowest } }
+  latest = if taken == vote.visited { min(vote.latest, depth.likely) } else { depth.likely }
+  Vote { shallowest, latest, visited: taken }
 }
 
 spec fn shallower_of(a: Estimate, b: Estimate) -> Estimate {
@@ -33,21 +52,30 @@ spec fn shallower_of(a: Estimate, b: Estimate) -> Estimate {
 
 type Verdict = agreeing | deep | shallow | not_counted
 
-spec fn verdict(votes: SpecMap<Name, Estimate>, boat: Name) -> Verdict {
+spec fn verdict(votes: SpecMap<Name, Vote>, boat: Name) -> Verdict {
   own = votes.get(boat) else return :not_counted
   verdict_among(
     votes.size() - 1,
-    votes.entry_list().count(vote => vote.value.likely < own.likely - 1),
-    votes.entry_list().count(vote => vote.value.likely > own.likely + 1),
-    votes.entry_list().count(vote => vote.value.least > own.most + 1),
+    votes.entry_list().count(vote => vote.value.shallowest.likely < own.shallowest.likely - 1),
+    votes.entry_list().count(vote => vote.value.latest < own.latest - 1),
+    votes.entry_list().count(vote => vote.value.shallowest.likely > own.shallowest.likely + 1),
+    votes.entry_list().count(vote => vote.value.shallowest.least > own.shallowest.most + 1),
   )
 }
 
-// Of the other boats in a cell, this many found over a meter less, this many over a meter more, and
-// this many over a meter more wherever the river stood within its margins.
-spec fn verdict_among(others: Int, found_less: Int, found_more: Int, surely_more: Int) -> Verdict {
+// Of the other boats in a cell, this many found over a meter less, this many did so on their latest
+// pass than this boat on its own, this many found over a meter more, and this many over a meter
+// more wherever the river stood within its margins.
+spec fn verdict_among(
+  others: Int,
+  found_less: Int,
+  last_found_less: Int,
+  found_more: Int,
+  surely_more: Int,
+) -> Verdict {
   if others == 0 { return :not_counted }
   if found_less > others - found_less { return :deep }
+  if last_found_less > others - last_found_less { return :deep }
   if found_more > others - found_more {
     return if surely_more > others - surely_more + 1 { :shallow } else { :not_counted }
   }
@@ -114,9 +142,9 @@ pub spec fn are_fair(tallies: Tallies, by_cell: Map<Cell, List<Reading>>) -> Boo
 }
 
 // Whether the boats that surely found over a meter more than this one outnumber all the rest.
-spec fn is_outnumbered(votes: SpecMap<Name, Estimate>, boat: Name) -> Bool {
+spec fn is_outnumbered(votes: SpecMap<Name, Vote>, boat: Name) -> Bool {
   own = votes.get(boat) else return false
-  deeper = votes.entry_list().count(vote => vote.value.least > own.most + 1)
+  deeper = votes.entry_list().count(vote => vote.value.shallowest.least > own.shallowest.most + 1)
   deeper > votes.size() - deeper
 }
 

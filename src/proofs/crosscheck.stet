@@ -7,11 +7,25 @@ spec fn is_one_more(tally: Tally, was: Tally, given: Verdict) -> Bool {
     and tally.shallow == was.shallow + Int(given is :shallow)
 }
 
-proof fn two_are_deeper(votes: [MapEntry<Name, Estimate>], own: Meters) {
-  claim if votes.count(vote => vote.value.least > own + 1) >= 2 {
+// Sorting the votes' depths doesn't change how many are over a meter from a boat's own.
+proof fn counts_in_order(
+  votes: [MapEntry<Name, Vote>],
+  sorted: [Meters],
+  depth_of: fn(Vote) -> Meters,
+  own: Meters,
+) {
+  require is_permutation(sorted, votes.map(vote => depth_of(vote.value)))
+  claim sorted.count(depth => depth < own - 1)
+    == votes.count(vote => depth_of(vote.value) < own - 1)
+  claim sorted.count(depth => depth > own + 1)
+    == votes.count(vote => depth_of(vote.value) > own + 1)
+}
+
+proof fn two_are_deeper(votes: [MapEntry<Name, Vote>], own: Meters) {
+  claim if votes.count(vote => vote.value.shallowest.least > own + 1) >= 2 {
     any j in 0..votes.size {
       any i in 0..j {
-        votes[i].value.least > own + 1 and votes[j].value.least > own + 1
+        votes[i].value.shallowest.least > own + 1 and votes[j].value.shallowest.least > own + 1
       }
     }
   }
@@ -23,7 +37,7 @@ proof fn shallow_cell_is_contradicted(readings: [Reading], ignored: Set<Name>, b
   }
 
   votes = votes_in(readings, ignored)
-  if votes.get(boat) is some(own) { two_are_deeper(votes.entry_list(), own.most) }
+  if votes.get(boat) is some(own) { two_are_deeper(votes.entry_list(), own.shallowest.most) }
 }
 
 proof fn shallow_cells_are_contradicted(cells: [MapEntry<Cell, List<Reading>>], boat: Name) {
