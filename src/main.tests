@@ -1077,3 +1077,27 @@ test "a bed that really moves under a regular run doubts nobody" {
     expect standings() == ["ana confirmed 12 0 0", "bo confirmed 12 0 0"]
   })
 }
+
+// ## A full quota
+
+test "a boat whose soundings have just expired can report a shoal" {
+  set_time_limit(120s)
+  with_daily_gauge(() => {
+    // These are in 50 rows, and expire at 09:10.
+    for row in 0..50 {
+      latitude = grid.Degrees.units(-3_200_250_000 - 500_000 * row)
+      lines = List.filled_by(5_000, step => {
+        "2027-02-15T09:10:00Z {latitude} {grid.Degrees.units(-61_000_000_000 + 500_000 * step)} 6"
+      })
+
+      expect send("ana", "UPLOAD 5000\n{lines.join("\n")}") == "OK 0"
+    }
+
+    shoal = "UPLOAD 1\n2027-03-01T09:10:00Z -3.14025 -60.02 1"
+    move_clock(9m)
+    expect send("ana", shoal) == "ERR full"
+    move_clock(1m + 1s)
+    expect send("ana", shoal) == "OK 0"
+    expect send("captain", "DEPTH -3.14025 -60.02") == "OK 1\n-3.14025 -60.02000 1.00 0h00m 0h00m"
+  })
+}

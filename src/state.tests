@@ -11,6 +11,16 @@ test "a gauge with a full quota can still correct a report, and other gauges hav
   expect state.latest_report("manaus")?.height == 20.5
 }
 
+test "a gauge's quota counts only its reports from the last 30 days" {
+  var state = State {}
+  for i in 0..max_levels_per_gauge { state.levels.put(("manaus", now + 1s * i), 20) }
+  later = now + 30 * 24h
+  report = Report { taken: later, height: 20 }
+  expect state.record_level("manaus", report, later - 1us) fails :full
+  state.record_level("manaus", report, later)
+  expect state.record_level("manaus", Report { ..report, taken: later + 1s }, later) fails :full
+}
+
 // With few times and heights, reports often replace each other, and differ by just the limit.
 type Slot = Int where 0 <= it <= 7   // in steps of 150 minutes
 type Step = Int where 0 <= it <= 30  // of 10 cm
