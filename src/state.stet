@@ -199,9 +199,12 @@ pub fn State.record_upload(
     }
   }
 
-  is_over_quota = @soundings.count_under(boat) > max_soundings_per_boat
-  if is_over_quota or @soundings.size() > max_soundings { fail Refusal.full }
+  @keep_to_limits(boat, max_soundings_per_boat, max_soundings, now)
   skipped
+}
+
+fn State.keep_to_limits(edit self, boat: Name, per_boat: Size, in_all: Size, _now: Moment) {
+  if @soundings.count_under(boat) > per_boat or @soundings.size() > in_all { fail Refusal.full }
 }
 
 spec fn is_listed(skipped: [Skipped], line: Int) -> Bool {

@@ -88,6 +88,34 @@ test "a boat with a full quota can still repeat an upload, and other boats have 
   expect state.record_upload("ana", [sounding(now - 1h, 4)], amazon, now) fails :full
 }
 
+type Boat = ana | ana_2 | bela
+type Period = Int where -2 <= it <= 2  // of ten minutes, from the one that expires just now
+type Column = Int where 0 <= it <= 3
+type Limit = Int where 0 <= it <= 12
+
+test "only unexpired soundings count toward the limits, and no more than those allow are kept" (
+  rows: List<(Boat, Period, Column)>,
+  sender: Boat,
+  per_boat: Limit,
+  in_all: Limit,
+) {
+  var state = State {}, fresh = Set<SoundingKey>()
+  for (boat, period, column) in rows {
+    key: SoundingKey = (boat.name, now - 14 * 24h + 10m * period, Cell { row: 0, column })
+    state.soundings.put(key, 5)
+    if period > 0 { fresh.add(key) }
+  }
+
+  if fresh.count(key => key.0 == sender.name) > per_boat or fresh.size > in_all {
+    expect state.keep_to_limits(sender.name, per_boat, in_all, now) fails :full
+    return
+  }
+
+  state.keep_to_limits(sender.name, per_boat, in_all, now)
+  expect fresh.all(key => state.soundings.has(key))
+  expect state.soundings.count_under(sender.name) <= per_boat and state.soundings.size() <= in_all
+}
+
 test "expired evidence is removed a batch at a time, and nothing else is" {
   var state = State {}
   for name in ["ana", "ana-2"] {
