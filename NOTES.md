@@ -32,6 +32,7 @@
     counts from what the straight line gives, except to leave a shallow one uncounted.
 17. A crossing never counts as shallow unless the boats that found more water outnumber all the rest
     that vote there.
+18. Expired soundings never cause an upload to be refused.
 
 ## Other rules
 - The line between two reports is rounded down and up to a centimeter. Before a gauge's first report

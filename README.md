@@ -164,7 +164,7 @@ NOTES.md has the finer rules.
   new bar, and nobody can withdraw it.
 - Anyone can read routes and plans, which show where and when boats have passed, without their names.
 
-It holds 2,000,000 soundings, and 250,000 for one boat, counting one for each boat, cell and ten
+It holds 2,000,000 unexpired soundings, and 250,000 for one boat, counting one for each boat, cell and ten
 minutes. Past that, an upload gets `ERR full` until some expire, and a new shoal in it isn't shown. So
 does a gauge's level once it has 50,000 from the last 30 days, so have it report at most once a minute.
 
@@ -188,10 +188,10 @@ what the store, the token check and a connection do.
 - An upload gets `OK` only once the store has confirmed it. Each line is then listed as skipped, or
   stored at no more than its depth. A line is skipped only if it's unreadable, in the future, expired
   or far from every gauge.
-- An upload is refused as `full` only past the limits above. Expired soundings count toward those until
-  they're removed, which is done every ten minutes.
-- An upload only adds soundings of its own boat, or makes them shallower. Lines that are stored
-  already change nothing.
+- An upload is refused as `full` just when the store would hold more than the limits above. That expired
+  soundings are first removed to make room is only tested.
+- An upload only adds soundings of its own boat, makes them shallower, or removes expired ones. Lines
+  that are stored already change no unexpired sounding.
 - No change, whoever makes it, deepens a stored sounding or removes one before it expires. That's
   checked on every write too.
 - A level that gets `OK` is stored, and isn't removed until it's 30 days old.

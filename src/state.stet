@@ -84,15 +84,7 @@ pub fn State.remove_expired(edit self, now: Moment, limit: Size) -> Size {
   claim @keeps_fresh_soundings(old self, now)
   claim @keeps_fresh_levels(old self, now)
 
-  var removed: Size = 0
-  for boat in senders(previous => @soundings.all().after(previous).limit(1).keys().first()?.0) {
-    invariant @keeps_fresh_soundings(old self, now)
-
-    expired = @expired_soundings(boat, now, limit - removed)
-    for key in expired { @soundings.remove(key) }
-    removed += expired.size
-  }
-
+  var removed = @remove_expired_soundings(now, limit)
   for gauge in senders(previous => @levels.all().after(previous).limit(1).keys().first()?.0) {
     invariant @keeps_fresh_levels(old self, now)
 
@@ -104,11 +96,33 @@ pub fn State.remove_expired(edit self, now: Moment, limit: Size) -> Size {
   removed
 }
 
+fn State.remove_expired_soundings(edit self, now: Moment, limit: Size) -> Size {
+  claim @keeps_fresh_soundings(old self, now) and identical(@levels, old @levels)
+
+  var removed: Size = 0
+  for boat in senders(previous => @soundings.all().after(previous).limit(1).keys().first()?.0) {
+    invariant @keeps_fresh_soundings(old self, now)
+
+    removed += @remove_expired_of(boat, now, limit - removed)
+  }
+
+  removed
+}
+
+fn State.remove_expired_of(edit self, boat: Name, now: Moment, limit: Int) -> Size {
+  claim @keeps_fresh_soundings(old self, now) and identical(@levels, old @levels)
+
+  expired = @expired_soundings(boat, now, limit)
+  for key in expired { @soundings.remove(key) }
+  expired.size
+}
+
 // These two test each key, since a proof doesn't know how the store orders times.
 fn State.expired_soundings(self, boat: Name, now: Moment, limit: Int) -> List<SoundingKey> {
   claim every key in result { now - key.1 >= 14 * 24h }
 
-  oldest = @soundings.all().under(boat).before((boat, now - soundings.lifetime)).limit(limit).keys()
+  oldest =
+    @soundings.all().under(boat).through((boat, now - soundings.lifetime)).limit(limit).keys()
   oldest.filter(key => soundings.is_expired(key.1, now))
 }
 
@@ -176,15 +190,22 @@ pub fn State.record_upload(
 
   claim fails == (@soundings.count_under(boat) > 250_000 or @soundings.size() > 2_000_000)
 
-  // Nothing changes but this boat's rows, each to a line that's shallower than what it held. So an
-  // upload that's stored already changes nothing.
-  claim every key: SoundingKey { @comes_from(old self, key, boat, upload, river, now) }
+  // Expired rows may go. Nothing else changes but this boat's rows, each to a line that's shallower
+  // than what it held. So an upload that's stored already changes no evidence.
+  claim every key: SoundingKey {
+    @comes_from(old self, key, boat, upload, river, now)
+      or (@soundings.row(key) is none and now - key.1 >= 14 * 24h)
+  }
+
   claim identical(@levels, old @levels)
 
   var skipped = List<Skipped>()
   for index, line in upload {
     invariant every i in 0..index {
-      is_listed(skipped, i + 1) or (upload[i] is some(sounding) and @holds(boat, sounding))
+      is_listed(skipped, i + 1)
+        or (upload[i] is some(sounding)
+          and is_usable(sounding, river, now)
+          and @holds(boat, sounding))
     }
 
     {
@@ -203,7 +224,18 @@ pub fn State.record_upload(
   skipped
 }
 
-fn State.keep_to_limits(edit self, boat: Name, per_boat: Size, in_all: Size, _now: Moment) {
+// Expired soundings make way for new ones at once. They're removed, and not just left out of the
+// count, so that the limits bound the memory that the store takes.
+fn State.keep_to_limits(edit self, boat: Name, per_boat: Size, in_all: Size, now: Moment) {
+  claim fails == (@soundings.count_under(boat) > per_boat or @soundings.size() > in_all)
+  claim @keeps_fresh_soundings(old self, now) and identical(@levels, old @levels)
+
+  own = @soundings.count_under(boat)
+  if own > per_boat { _ = @remove_expired_of(boat, now, own - per_boat) }
+  if @soundings.size() > in_all {
+    _ = @remove_expired_soundings(now, @soundings.size() - in_all)
+  }
+
   if @soundings.count_under(boat) > per_boat or @soundings.size() > in_all { fail Refusal.full }
 }
 
@@ -300,7 +332,8 @@ pub fn State.record_level(edit self, gauge: Name, report: Report, now: Moment) {
   }
 
   is_new = not @levels.has(key)
-  if is_new and @levels.count_under(gauge) >= max_levels_per_gauge { fail Refusal.full }
+  expired = @levels.all().under(gauge).through((gauge, now - level_lifetime)).count()
+  if is_new and @levels.count_under(gauge) - expired >= max_levels_per_gauge { fail Refusal.full }
   @levels.put(key, report.height)
 }
 
