@@ -17,10 +17,10 @@ const uploads_per_boat = 50
 const upload_size = 5_000
 const row_size = 2_000
 
-type Degrees = Decimal(5)
+pub type Degrees = Decimal(5)
 
 // The center of the cell with this number, in a sheet that's filled row by row.
-fn position(number: Int) -> (Degrees, Degrees) {
+pub fn position(number: Int) -> (Degrees, Degrees) {
   row = number / row_size
   (Degrees.units(50 * row + 25), Degrees.units(50 * (number % row_size) + 25 * (1 + row % 2)))
 }
@@ -31,7 +31,7 @@ fn depth(number: Int) -> Int {
   if number % row_size == 1_700 { 4 } else { 1 }
 }
 
-fn position_json(number: Int) -> Text {
+pub fn position_json(number: Int) -> Text {
   (latitude, longitude) = position(number)
   "\{\"latitude\": {latitude}, \"longitude\": {longitude}}"
 }
@@ -63,13 +63,47 @@ pub fn ask(port: net.Port, requests: [Text]) -> List<Text> {
   lines
 }
 
-pub fn with_server<E>(port: net.Port, stop_with: unix.SignalKind, work: fn() fails E) {
+// Asks as a stranger, and reads no more than the reply's first line, which has to be an `OK`.
+pub fn ask_and_stall(port: net.Port, request: Str) -> net.Conn {
+  socket = net.connect("127.0.0.1", port)
+  var connection = listener.wrap_outgoing(socket.id(), 120s)
+  connection.send("{request}\n")
+  status = connection.read_line(512).utf8_lossy()
+  if not status.starts_with("OK ") { panic("a stranger's {request} got {status}") }
+  _ = tasks.sleep(2s)
+  socket
+}
+
+// `name_size` is that of each boat's name. The first gauge is `shore`, and the rest are numbered.
+pub data Setup { data: Text = "data", name_size: Size = 6, gauge_count: Size = 1 }
+
+pub fn gauge_name(number: Int) -> Text {
+  if number == 0 { "shore" } else { "gauge-{number}-".pad_end(40, 'x') }
+}
+
+pub fn with_server<E>(
+  port: net.Port,
+  stop_with: unix.SignalKind,
+  setup: Setup = Setup {},
+  work: fn() fails E,
+) {
   program = Env.get("PROGRAM") else panic("PROGRAM isn't set")
-  boats = List.filled_by(boat_count + 1, i => "boat-{i}:{token("boat-{i}")}").join(",")
-  command = exec.any_program(program, ["--listen", "127.0.0.1:{port}", "--river", "river.json"])
+  boats = List.filled_by(boat_count + 1, i => {
+    "{"b{i}".pad_end(setup.name_size, 'x')}:{token("boat-{i}")}"
+  })
+
+  gauges = List.filled_by(setup.gauge_count, i => "{gauge_name(i)}:{token(gauge_name(i))}")
+  command = exec.any_program(program, [
+    "--listen",
+    "127.0.0.1:{port}",
+    "--river",
+    "river.json",
+    "--data",
+    setup.data,
+  ])
   variables: List<exec.Variable> = [
-    exec.Variable { name: "BOAT_TOKENS", value: boats },
-    exec.Variable { name: "GAUGE_TOKENS", value: "shore:{token("shore")}" },
+    exec.Variable { name: "BOAT_TOKENS", value: boats.join(",") },
+    exec.Variable { name: "GAUGE_TOKENS", value: gauges.join(",") },
     exec.Variable { name: "STET_MEMORY", value: "1G" },
   ]
   :started(server) = exec.start(command, exec.Start {

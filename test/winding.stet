@@ -1,5 +1,6 @@
 // Fills the built server with one winding track, and asks for a plan of about a million legs along
 // it, with and without joining them. Only every other stretch has water to cut its corners through.
+// Then a boat asks for the route along it, after strangers who don't read theirs.
 //
 // It starts in an empty folder, with the program's path in PROGRAM and a free port in PORT.
 import io
@@ -7,7 +8,7 @@ import net
 import settings
 import time
 import /src/grid { Cell }
-import ./run { ask, token, with_server }
+import ./run { ask, ask_and_stall, token, with_server }
 
 const max_soundings = 2_000_000
 const soundings_per_boat = 250_000
@@ -78,10 +79,31 @@ fn ask_for_plan(port: net.Port, end: Cell, shortest: Int, depth: Str) -> List<Te
   reply[6..].map(leg => leg.words().list()[1..3].join(" "))
 }
 
+fn check_route_after_strangers(port: net.Port) {
+  _strangers = List.filled_by(4, _ => ask_and_stall(port, "ROUTE a b"))
+  reply = ask(port, ["BOAT {token("boat-0")}", "ROUTE a b"])
+  if reply.size < 1_000_000 or reply[2] != "depth 20.00" {
+    panic("the route began {reply.first_items(4)}")
+  }
+}
+
+pub fn center_json(cell: Cell) -> Text {
+  "\{\"latitude\": {cell.center_text().replace(" ", ", \"longitude\": ")}}"
+}
+
 fn main() {
   port = settings.port("PORT") else panic("PORT isn't set")
-  io.save("river.json", `{"gauges": {"shore": {"latitude": 0.35, "longitude": 1}}, "landings": {}}`)
   track = longest_track()
+  io.save(
+    "river.json",
+    """
+      \{
+        "gauges": \{"shore": \{"latitude": 0.35, "longitude": 1}},
+        "landings": \{"a": {center_json(start)}, "b": {center_json(track.end)}}
+      }
+      """,
+  )
+
   with_server(port, :term, () => {
     fill(port, track)
     unjoined = ask_for_plan(port, track.end, 0, "20.00")
@@ -95,5 +117,7 @@ fn main() {
 
     if matched < joined.size { panic("a waypoint was added or moved") }
     if joined.size > unjoined.size * 2 / 3 { panic("too few legs were joined") }
+
+    check_route_after_strangers(port)
   })
 }
