@@ -11,7 +11,7 @@ pub data Evidence {
   now: Moment,
   river: River,
   histories: List<History?>,  // for each of the river's gauges, or none if it has no reports
-  soundings: List<(Name, Sounding)>,  // each with its boat
+  soundings: List<(Frozen<Name>, Sounding)>,  // each with its boat
 } where histories.size == river.gauges.size
 
 // The reports of the gauge that speaks for a cell, or none if it has no gauge that's reporting.
@@ -220,20 +220,17 @@ fn readings_by_cell(evidence: Evidence) -> Map<Cell, List<Reading>> {
     }
   }
 
-  readings =
-    evidence.soundings.filter_map(((boat, sounding)) => evidence.reading_of(boat, sounding))
-  by_cell = readings.group_by(reading => reading.cell)
-
-  // Grouping loses none of them.
-  prove every reading in readings {
-    by_cell.has(reading.cell) and by_cell[reading.cell].has(reading)
+  var by_cell = Map<Cell, List<Reading>>()
+  for (boat, sounding) in evidence.soundings {
+    reading = evidence.reading_of(boat, sounding) else continue
+    by_cell.get_or_insert(sounding.cell, []).push(reading)
   }
 
   by_cell
 }
 
 // Returns none if the sounding has expired, or its cell has no gauge with any reports.
-fn Evidence.reading_of(self, boat: Name, sounding: Sounding) -> Reading? {
+fn Evidence.reading_of(self, boat: Frozen<Name>, sounding: Sounding) -> Reading? {
   // Whether a sounding counts never depends on its depth or its boat.
   claim (result is not none)
     == (@now - sounding.taken < 14 * 24h

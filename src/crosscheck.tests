@@ -1,6 +1,6 @@
 fn reading(boat: Name, cell: Cell, likely: Meters, margin: Meters = 0) -> Reading {
   depth = Estimate { least: likely - margin, likely, most: likely + margin }
-  Reading { boat, taken: Moment.epoch(), cell, depth }
+  Reading { boat: Frozen.of(boat), taken: Moment.epoch(), cell, depth }
 }
 
 // Each stretch is a number of cells, and the depth that each boat found in all of them.

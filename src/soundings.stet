@@ -9,8 +9,8 @@ pub data Sounding { taken: Moment, cell: Cell, depth: Depth }
 
 // A sounding that hasn't expired, with the depth that it would show if its gauge stood at zero.
 // That's negative if the bed is higher. Boats are compared at this level, which needs no recent
-// report.
-pub data Reading { boat: Name, taken: Moment, cell: Cell, depth: Estimate }
+// report. A full server has millions of them, so they share their boat's name.
+pub data Reading { boat: Frozen<Name>, taken: Moment, cell: Cell, depth: Estimate }
 
 // A corrected depth is only as sure as the river's level was when it was sounded. `likely` takes
 // the river to have kept to the straight line between its gauge's reports.

@@ -55,27 +55,59 @@ pub State is saved_state.Stored {
 pub fn State.evidence(self, river: River, now: Moment) -> Evidence {
   claim result.now == now and result.river == river
 
-  // It has every stored sounding, and no others.
-  claim every (boat, sounding) in result.soundings {
-    @soundings.row((boat, sounding.taken, sounding.cell)) == sounding.depth
-  }
-
-  claim every key: SoundingKey {
-    if @soundings.row(key) is some(depth) {
-      result.soundings.has((key.0, Sounding { taken: key.1, cell: key.2, depth }))
-    }
-  }
-
+  claim @are_all_listed(result.soundings)
   claim every i, gauge in river.gauges { @is_history_of(gauge.name, result.histories[i]) }
 
   Evidence {
     now,
     river,
     histories: river.gauges.map(gauge => @history(gauge.name)),
-    soundings: @soundings.all().map(row => {
-      (boat, taken, cell) = row.key()
-      (boat, Sounding { taken, cell, depth: row.value() })
-    }),
+    soundings: @list_soundings(),
+  }
+}
+
+// A boat's rows come together, and share one copy of its name.
+fn State.list_soundings(self) -> List<(Frozen<Name>, Sounding)> {
+  claim @are_all_listed(result)
+
+  var listed = List<(Frozen<Name>, Sounding)>()
+  listed.reserve(@soundings.size())
+  for row in @soundings.all() {
+    invariant every (boat, sounding) in listed {
+      @soundings.row((boat.value, sounding.taken, sounding.cell)) == sounding.depth
+    }
+
+    invariant every key: SoundingKey {
+      if @soundings.row(key) is some(depth) and _rest.rows_left().get(key) is none {
+        has_row(listed, key, depth)
+      }
+    }
+
+    (name, taken, cell) = row.key()
+    boat = match listed.last() {
+      some((previous, _)) if previous.value == name => previous
+      else => Frozen.of(name)
+    }
+
+    listed.push((boat, Sounding { taken, cell, depth: row.value() }))
+  }
+
+  listed
+}
+
+// Whether the list has every stored sounding, and no others.
+spec fn State.are_all_listed(self, listed: [(Frozen<Name>, Sounding)]) -> Bool {
+  (every (boat, sounding) in listed {
+    @soundings.row((boat.value, sounding.taken, sounding.cell)) == sounding.depth
+  })
+    and every key: SoundingKey {
+      if @soundings.row(key) is some(depth) { has_row(listed, key, depth) }
+    }
+}
+
+spec fn has_row(listed: [(Frozen<Name>, Sounding)], key: SoundingKey, depth: Depth) -> Bool {
+  any (boat, sounding) in listed {
+    boat.value == key.0 and sounding == Sounding { taken: key.1, cell: key.2, depth }
   }
 }
 
