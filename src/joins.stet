@@ -43,9 +43,13 @@ pub fn join_short(usable: Chart, take steered: List<Leg>, shortest: Int) -> List
 
   // A leg that cuts across a bar may clear it once it's joined again, so only the end result is
   // judged at first.
-  if survey_all(usable, join(steered, shortest, _ => true)) is some(joined) { return joined }
+  var lines = join(steered, shortest, _ => true)
+  if lines.any(line => survey(usable, line) is none) {
+    _ = take lines
+    lines = join(steered, shortest, line => survey(usable, line) is not none)
+  }
 
-  lines = join(steered, shortest, line => survey(usable, line) is not none)
+  _ = take steered  // The longest plan has no room for both sets of legs.
   survey_all(usable, lines) else panic("each line is a leg's, or has been surveyed")
 }
 
