@@ -33,6 +33,8 @@
 17. A crossing never counts as shallow unless the boats that found more water outnumber all the rest
     that vote there.
 18. Expired soundings never cause an upload to be refused.
+19. With the memory that README.md asks for, every query is answered at any fill that the limits allow,
+    even while strangers leave their replies unread.
 
 ## Other rules
 - The line between two reports is rounded down and up to a centimeter. Before a gauge's first report

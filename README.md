@@ -170,7 +170,14 @@ does a gauge's level once it has 50,000 from the last 30 days, so have it report
 
 `ROUTE`, `PLAN`, `DEPTH` and `BOATS` each work from all the soundings, one query at a time, and one that
 waits 30 s in all for its turn gets `ERR busy`. A signed-in boat or gauge waits for two strangers' queries
-at most, however many are waiting. On a full server a query took 0.6 to 3 s, or up to 17 s for a plan of
+at most, however many are waiting.
+
+Replies of over 4 KB share 100 MB while they wait to be read, which is enough for the longest. When a new
+one doesn't fit, room is made by resetting clients that have taken nothing for 2 s, the longest stalled
+first. A stranger's reply gives way to a boat's or a gauge's even if it's being read, and never the other
+way around. If that wouldn't make room, nobody is reset, and the new query gets `ERR busy`.
+
+On a full server a query took 0.6 to 3 s, or up to 17 s for a plan of
 1.3 million legs along one winding track, with or without `shortest`. Memory peaked at about 740 MB, so
 give it 1 GB.
 

@@ -7,6 +7,7 @@ import server/scenarios {
 }
 import ./grid
 import ./public_address { OnePublicAddress }
+import ./unread { Replies, Unread }
 
 with scenarios
 
@@ -1099,5 +1100,72 @@ test "a boat whose soundings have just expired can report a shoal" {
     move_clock(1m + 1s)
     expect send("ana", shoal) == "OK 0"
     expect send("captain", "DEPTH -3.14025 -60.02") == "OK 1\n-3.14025 -60.02000 1.00 0h00m 0h00m"
+  })
+}
+
+// ## Replies that aren't read
+
+// This has room for two of the long routes below, and not for three.
+fn main_with_little_room() -> u8 {
+  with Unread = Replies.new(max_bytes: 1_000_000) { main() }
+}
+
+const long_route_lines = 10_004
+
+fn with_long_route(scene: fn()) {
+  river = two_rows_file
+    .replace("-60.0144", "-55.0205")
+    .replace("-60.03", "-58.9")
+    .replace("-58.44", "-56.1")
+  with_server(program: main_with_little_room, river, () => {
+    for name in ["manaus", "itacoatiara", "ana"] { sign_in(name) }
+    for gauge in gauges { report_level(gauge, "03-01T09:00", "20") }
+    for half in List.filled_by(10_000, step => south(step)).chunks(5_000) { upload_as("ana", half) }
+    scene()
+  })
+}
+
+// Asks for the long route, and doesn't read the reply.
+fn ask_and_stall(connection: Str) {
+  expect write_bytes(connection, "ROUTE west east\n", 0s).bytes().is_empty()
+  wait(100ms)
+}
+
+// Whether the whole route comes, on a connection that stays open.
+fn reads_route(connection: Str, request: Str = "") -> Bool {
+  reply = write_bytes(connection, request, 10s)
+  reply.bytes().utf8_lossy().lines().size == long_route_lines and not reply.is_closed()
+}
+
+test "a reply waits for its client while there's room, and frees its room when it's read or left" {
+  with_long_route(() => {
+    for name in ["first", "second"] { ask_and_stall(name) }
+    wait(50s)
+    expect reads_route("first") and reads_route("second")
+
+    for name in ["third", "fourth"] { ask_and_stall(name) }
+    close("third")
+    expect reads_route("fifth", "ROUTE west east\n") and reads_route("fourth")
+  })
+}
+
+test "with no room, a long reply is refused until a client has stalled, and then takes its place" {
+  with_long_route(() => {
+    for name in ["first", "second"] { ask_and_stall(name) }
+    expect send("third", "ROUTE west east") == "ERR busy"
+    expect send("third", "DEPTH -3.14025 -60.02").starts_with("OK 1\n")
+    wait(2s)
+    expect reads_route("third", "ROUTE west east\n")
+    expect not reads_route("first") and reads_route("second")
+  })
+}
+
+test "a stranger's reply gives way to a boat's at once, and a boat's never does to a stranger's" {
+  with_long_route(() => {
+    sign_in("bela")
+    for name in ["first", "second", "ana", "bela"] { ask_and_stall(name) }
+    wait(10s)
+    expect send("third", "ROUTE west east") == "ERR busy"
+    expect reads_route("ana") and reads_route("bela")
   })
 }

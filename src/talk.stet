@@ -15,6 +15,7 @@ import ./soundings { Sounding }
 import ./state { database, Skipped, State }
 import ./turns
 import ./units { Name }
+import ./unread
 
 const max_line_size = 512
 
@@ -40,7 +41,7 @@ pub fn handle_connection(
   }
 
   // An `OK` is only sent for a request that has been carried out, and has that request's lines.
-  claim before send_reply(_, sent) { last answer_request returned answer and answer == sent }
+  claim before send_reply(_, _, sent) { last answer_request returned answer and answer == sent }
 
   claim never uses State.record_upload except [save_upload]
   claim never uses State.record_level except [save_level]
@@ -50,18 +51,18 @@ pub fn handle_connection(
     invariant caller is :anonymous
       or (last Credentials.sign_in returned signed_in and signed_in == caller)
 
+    connection.flush()      // Replies mustn't pile up here, or wait for a query's turn.
     connection.mark_idle()  // A shutdown doesn't wait for a connection that is between requests.
-    lines = answer_request(edit connection, edit caller, river, credentials) catch e {
+    {
+      lines = answer_request(edit connection, edit caller, river, credentials)
+      send_reply(edit connection, caller, lines)
+    } catch e {
       match e {
         Refusal(reason) => {
           connection.send("ERR {reason.name}\n")
           if ends_connection(reason) { return }
-          continue
         }
-        RefusalAt(refusal) => {
-          connection.send("ERR {refusal.reason.name} {refusal.place}\n")
-          continue
-        }
+        RefusalAt(refusal) => connection.send("ERR {refusal.reason.name} {refusal.place}\n")
         error.Error(failure) => {
           Log.line("can't save a report: {failure}")
           return connection.send("ERR down\n")
@@ -69,8 +70,6 @@ pub fn handle_connection(
         listener.EndReason(reason) => fail reason
       }
     }
-
-    send_reply(edit connection, lines)
   }
 }
 
@@ -137,26 +136,17 @@ fn answer_request(
     :gauges => queries.gauges(database.state(), river, Clock.now())
     :boats => {
       if caller is :anonymous { fail Refusal.denied }
-      consult(edit connection, caller, (state, now) => queries.boats(state, river, now))
+      consult(caller, (state, now) => queries.boats(state, river, now))
     }
     :route(from, to) => {
       (start, end) = (river.landing(from), river.landing(to))
-      consult(
-        edit connection,
-        caller,
-        (state, now) => queries.deepest_route(state, river, start, end, now),
-      )
+      consult(caller, (state, now) => queries.deepest_route(state, river, start, end, now))
     }
     :plan(from, to, limits) => {
       (start, end) = (river.cell_of(from), river.cell_of(to))
-      consult(
-        edit connection,
-        caller,
-        (state, now) => queries.passage(state, river, start, end, limits, now),
-      )
+      consult(caller, (state, now) => queries.passage(state, river, start, end, limits, now))
     }
-    :depth(cell) =>
-      consult(edit connection, caller, (state, now) => queries.depth(state, river, cell, now))
+    :depth(cell) => consult(caller, (state, now) => queries.depth(state, river, cell, now))
   }
 }
 
@@ -191,11 +181,9 @@ fn save_upload(boat: Name, upload: [Sounding?], river: River) -> List<Skipped> {
 // Runs a query that draws the chart afresh from every sounding, so that no answer is ever stale.
 // Such queries take turns, and uploads go on meanwhile.
 fn consult<E: Copy>(
-  edit connection: listener.Connection,
   caller: Caller,
   query: pure fn(State, Moment) -> List<Text> fails E,
 ) -> List<Text> {
-  connection.flush()  // Earlier replies mustn't wait for this query's turn.
   turns.run(caller, () => {
     state = database.state()
     now = Clock.now()
@@ -221,17 +209,19 @@ fn read_sounding(edit connection: listener.Connection) -> Sounding? {
   some(protocol.parse_sounding(line)) catch _ { none }
 }
 
-fn send_reply(edit connection: listener.Connection, lines: [Text]) {
-  claim before listener.Connection.send(_, bytes) {
-    bytes == "OK {lines.size}\n".bytes + lines.flat_map(line => "{line}\n".bytes)
+// It takes the lines, so that they're freed before it waits for the client.
+fn send_reply(edit connection: listener.Connection, caller: Caller, take lines: List<Text>) {
+  claim before unread.send(_, _, bytes) {
+    bytes == "OK {(old lines).size}\n".bytes + (old lines).flat_map(line => "{line}\n".bytes)
   }
 
-  claim if succeeds { listener.Connection.send.calls.size == 1 }
+  claim if succeeds { unread.send.calls.size == 1 }
 
-  connection.reserve_memory(lines.sum(line => line.size + 1))
   var reply = "OK {lines.size}\n"
+  reply.reserve(lines.sum(line => line.size + 1))
   for line in lines { reply.add("{line}\n") }
-  connection.send(reply)
+  _ = take lines
+  unread.send(edit connection, caller, reply)
 }
 
 pub fn send_goodbye(socket: net.Conn, reason: listener.EndReason) {
