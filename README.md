@@ -172,14 +172,20 @@ does a gauge's level once it has 50,000 from the last 30 days, so have it report
 waits 30 s in all for its turn gets `ERR busy`. A signed-in boat or gauge waits for two strangers' queries
 at most, however many are waiting.
 
-Replies of over 4 KB share 100 MB while they wait to be read, which is enough for the longest. When a new
+Replies of over 8 KB share 100 MB while they wait to be read, which is enough for the longest. When a new
 one doesn't fit, room is made by resetting clients that have taken nothing for 2 s, the longest stalled
 first. A stranger's reply gives way to a boat's or a gauge's even if it's being read, and never the other
 way around. If that wouldn't make room, nobody is reset, and the new query gets `ERR busy`.
 
-On a full server a query took 0.6 to 3 s, or up to 17 s for a plan of
-1.3 million legs along one winding track, with or without `shortest`. Memory peaked at about 740 MB, so
-give it 1 GB.
+On a full server a query took 0.6 to 4 s, or up to 13 s for a plan of 2 million legs along one winding
+track, with or without `shortest`.
+
+**Give it 1.5 GB,** as `STET_MEMORY=1536M`, and 6 MB more for each gauge after the twentieth. It allows
+4,096 connections for each GB. The worst load ([worst.stet](slow/worst.stet)) has a full server, the longest
+names, plan and route, 20 gauges with full quotas, an unread route, nearly every connection waiting with
+queries, and every sounding being uploaded again. That passed with 1.2 GB, and failed with 1 GB. Without
+that crowd and those uploads, 1 GB was enough for each fill that was tried, unread replies included. The
+system's own buffers for sockets come on top, so leave room for them in a container.
 
 ## What's proved
 These hold for all inputs and all stored data, whenever the server answers. That it does answer isn't

@@ -1,6 +1,6 @@
 // Checks that the built server answers every query in the memory that README.md asks for, on the
 // worst loads that its limits allow. Each fill has 2,000,000 soundings under the longest names, and
-// ten gauges with full quotas. While a boat asks, a stranger leaves the longest route unread, 4,000
+// 20 gauges with full quotas. While a boat asks, a stranger leaves the longest route unread, 6,000
 // more have queries waiting, and the other boats upload.
 //
 // It takes several minutes. Run it in an empty folder, with the program's path in PROGRAM and a
@@ -17,7 +17,7 @@ import /test/winding { center_json }
 const max_soundings = 2_000_000
 const soundings_per_boat = 250_000
 const upload_size = 5_000
-const gauge_count = 10
+const gauge_count = 20
 
 // Positions here take the most bytes to print.
 const start = Cell { row: -40_000, column: -500_001 }
@@ -96,18 +96,21 @@ fn check_fill(port: net.Port, fill: Fill) {
   gauges = List.filled_by(gauge_count, i => "\"{gauge_name(i)}\": {middle}").join(", ")
   ends = "\"a\": {center_json(start)}, \"b\": {center_json(fill.cells[fill.cells.size - 1])}"
   io.save("river.json", "\{\"gauges\": \{{gauges}}, \"landings\": \{{ends}}}")
-  setup = Setup { data: "data-{fill.cells.size}", name_size: 40, gauge_count }
+  setup = Setup { data: "data-{fill.cells.size}", memory: "1536M", name_size: 40, gauge_count }
   with_server(port, :kill, setup, () => {
     fill.send_levels(port)
     fill.send_soundings(port, soundings_per_boat, depth: 200)
 
     _stalled = ask_and_stall(port, "ROUTE a b")
-    crowd = List.filled_by(4_000, _ => net.connect("127.0.0.1", port))
+    crowd = List.filled_by(6_000, _ => net.connect("127.0.0.1", port))
     for socket in crowd { _ = Net.write(socket.id(), "DEPTH 0 0\n".repeat(2_000)) }
     _ = tasks.all(
       () => check_queries(port),
       () => fill.send_soundings(port, soundings_per_boat, depth: 199),
     )
+    if crowd.any(socket => Net.write(socket.id(), "DEPTH 0 0\n") is not :sent) {
+      panic("a stranger's connection was reset")
+    }
   })
 }
 

@@ -23,6 +23,10 @@ pub const options: listener.Options = listener.Options {
   idle_timeout: 5m,
   shutdown_timeout: 4s,
   queues_new_callers: false,  // A boat would wait behind every stranger, before it could sign in.
+
+  // The listener gives connections half of the memory, which a query needs. So this is several
+  // times what one takes, and allows 4,096 of them for each GB.
+  memory_per_connection: 128 << 10,
 }
 
 pub fn handle_connection(

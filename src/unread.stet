@@ -4,10 +4,8 @@ import server/listener
 import ./access { Caller }
 import ./refusal { Refusal }
 
-// A reply of this size always has room, as a part of what its connection takes.
-const small_size = 4 << 10
-
-const piece_size = 64 << 10
+// A connection may keep a copy of one piece. So a reply that's no longer always has room.
+const piece_size = 8 << 10
 
 // A client that takes no piece for this long has stalled.
 const max_pause = 2s
@@ -30,15 +28,15 @@ unique type Room { socket: net.ConnId } cleanup Unread.release(socket)
 // Fails with `:busy`, having sent nothing, if no room can be made for the reply.
 pub fn send(edit connection: listener.Connection, caller: Caller, bytes: [u8]) {
   // The bytes go out in order, and all of them do unless it fails.
-  spec piece_count = max(bytes.size.ceil_div(65_536), 1)
+  spec piece_count = max(bytes.size.ceil_div(8_192), 1)
   claim before listener.Connection.send(_, sent) {
-    from = 65_536 * listener.Connection.send.calls.size
-    from <= bytes.size and sent == bytes[from..min(from + 65_536, bytes.size)]
+    from = 8_192 * listener.Connection.send.calls.size
+    from <= bytes.size and sent == bytes[from..min(from + 8_192, bytes.size)]
   }
 
   claim if succeeds { listener.Connection.send.calls.size == piece_count }
 
-  if bytes.size <= small_size { return connection.send(bytes) }
+  if bytes.size <= piece_size { return connection.send(bytes) }
   socket = connection.socket
   is_signed_in = caller is not :anonymous
   reply = Reply { socket, size: bytes.size, is_signed_in, moved: Clock.monotonic() }

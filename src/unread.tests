@@ -17,7 +17,7 @@ fn serve(number: Int, client: Client) -> Outcome {
   _ = tasks.sleep(100ms * client.arrives)
   :ok(listening) = Net.listen("127.0.0.1", port) else panic("the port is free")
   peer = net.connect("127.0.0.1", port)
-  bytes = List.filled(max(10_000 * client.size, small_size), u8('x'))
+  bytes = List.filled(max(10_000 * client.size, piece_size), u8('x'))
   (outcome, received) = tasks.all(
     () => {
       :ok(socket) = Net.accept(listening) else panic("a client has connected")

@@ -1,5 +1,5 @@
 // Fills the built server with repeated passes over a block of cells, under short and long names,
-// and asks each kind of query with the memory that README.md asks for.
+// and asks each kind of query with 1 GB of memory.
 //
 // It starts in an empty folder, with the program's path in PROGRAM and a free port in PORT.
 import io

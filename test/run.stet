@@ -75,7 +75,13 @@ pub fn ask_and_stall(port: net.Port, request: Str) -> net.Conn {
 }
 
 // `name_size` is that of each boat's name. The first gauge is `shore`, and the rest are numbered.
-pub data Setup { data: Text = "data", name_size: Size = 6, gauge_count: Size = 1 }
+// Only the worst load needs more than 1 GB.
+pub data Setup {
+  data: Text = "data",
+  memory: Text = "1G",
+  name_size: Size = 6,
+  gauge_count: Size = 1,
+}
 
 pub fn gauge_name(number: Int) -> Text {
   if number == 0 { "shore" } else { "gauge-{number}-".pad_end(40, 'x') }
@@ -104,7 +110,7 @@ pub fn with_server<E>(
   variables: List<exec.Variable> = [
     exec.Variable { name: "BOAT_TOKENS", value: boats.join(",") },
     exec.Variable { name: "GAUGE_TOKENS", value: gauges.join(",") },
-    exec.Variable { name: "STET_MEMORY", value: "1G" },
+    exec.Variable { name: "STET_MEMORY", value: setup.memory },
   ]
   :started(server) = exec.start(command, exec.Start {
     output: :pipe,
