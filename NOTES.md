@@ -1,10 +1,9 @@
 # Notes
 
 ## Open questions about the spec
-- **What should become of a short leg that can't be joined safely?** Joining as it was asked for can
-  take a leg over water that's unmeasured, too old or too shallow, which rule 11 forbids. The rule wins,
-  so that leg stays, shorter than `shortest`, and nothing in the reply marks it but its length. It isn't
-  tried with the leg before it, unless it's the last. Refusing the plan would break rule 13.
+- **Does a boat that's been left out of the vote count among "all the rest" in rule 17?** It doesn't now.
+  If two boats find a shoal and two miss it, but one of the first two `reads_shallow` from other cells,
+  the other is outvoted there, two against one.
 
 ## Rules that must always hold
 1. My route never crosses water that nobody has measured, or whose soundings have expired.
@@ -34,7 +33,8 @@
     that vote there.
 18. Expired soundings never cause an upload to be refused.
 19. With the memory that README.md asks for, every query is answered at any fill that the limits allow,
-    even while strangers leave their replies unread.
+    even while strangers leave their replies unread. The answer may be `ERR busy`, and a long reply may be
+    cut off, only as README.md's "Limits" says.
 
 ## Other rules
 - The line between two reports is rounded down and up to a centimeter. Before a gauge's first report
@@ -68,6 +68,8 @@
 - Short legs are first joined with no regard to the water, and that's the plan if its legs touch only
   usable cells, whatever a leg touched before it was joined again. Otherwise joining starts over, and
   skips each join whose leg would touch a cell that isn't usable.
+- A short leg that can't be joined safely stays, and nothing marks it but its length. It isn't tried
+  with the leg before it, unless it's the last.
 - The last leg is joined to the one before it just once, even if it's then still short.
 - A heading that rounds to 360 is `000`.
 - The cell in `ERR shallow` or `ERR stale` is never up a dead end, even if one there is just as shallow

@@ -261,7 +261,8 @@ what the store, the token check and a connection do.
 - An `OK` to `ROUTE` has that route's depth, its shallowest and stalest cells, and each of its cells
   in order with its charted depth. An `OK` to `DEPTH` has the chart's depth for the cell. An `OK` to
   `PLAN` has that plan's depth, its shallowest and stalest cells, its start, and each leg in order with
-  its end and its depth. Those lines are what's sent.
+  its end and its depth. Those lines are what's sent, in order.
+- Unread replies of over 8 KB are never given more room than their limit ([unread.stet](src/unread.stet)).
 
 ### Where the proofs stop
 No proof can show that the reports are true, or that the real river kept within a level's range. That a
@@ -276,10 +277,11 @@ gauge's reports come from the store in order is checked at each query. The rest 
   the same time all count.
 - That a gap counts each crossing as the line's own reports would, or leaves a shallow one uncounted,
   and that a rise within a sounding's ten minutes isn't counted twice.
-- That a right token is accepted, that a level which jumps is refused, and that expired data is removed.
+- That a right token is accepted, that a level which jumps is refused, and that expired data is removed
+  and fills no quota.
 - That the report which begins a long gap is kept past 30 days while a sounding may need it.
 - That a sounding is set aside whenever the rule allows. That no other is set aside is proved.
-- The order in which queries take turns, and how long they wait.
+- The order in which queries take turns, how long they wait, and which unread reply gives way.
 - The replies to `LANDINGS`, `GAUGES` and `BOATS`, the `ERR` lines, and when a connection is closed.
 - That a stranger's replies and the log give away no token, and the replies no boat's name.
 - That a query doesn't crash while it draws the chart, looks at the cells that a leg touches, does
@@ -288,11 +290,14 @@ gauge's reports come from the store in order is checked at each query. The rest 
 
 The tests also compare the replies with a plain version's, for drawn fleets with faulty sounders
 ([fleet.tests](src/fleet.tests)), and the plans for drawn patches of river
-([plan.tests](src/plan.tests)). All of their data is made up.
+([plan.tests](src/plan.tests)). All of their data is made up. slow/worst.stet takes several minutes, so
+the gate doesn't run it. After a change that could take memory, build it with `stet build`, and run it in
+an empty folder, with the server's path in `PROGRAM` and a free port in `PORT`.
 
 ## The code
 In src/, `talk` handles a connection, with `protocol` and `access`. `state` stores reports as they
 came, and `sweep` removes old ones. `queries` answers from them: `levels` and `crosscheck` feed
 `chart`, and `route` searches it. `plan` searches its usable part, `legs` straightens that way, and
-`joins` joins the short legs. `turns` decides whose query runs next. `voting` has the rules that
+`joins` joins the short legs. `turns` decides whose query runs next, and `unread` sends the replies.
+`voting` has the rules that
 `crosscheck` is proved to follow, and src/proofs/ has the lemmas.
