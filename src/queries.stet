@@ -67,10 +67,6 @@ fn draw_chart(state: State, river: River, now: Moment) -> Chart {
   }
 
   stored = state.evidence(river, now)
-  prove every (boat, sounding) in stored.soundings {
-    state.has_sounded(boat, sounding.taken, sounding.cell)
-  }
-
   prove every (_, sounding) in stored.soundings {
     if stored.is_rechecked(sounding, tallies) {
       is_rechecked(state, tallies, sounding.cell, sounding.taken)

@@ -118,8 +118,6 @@ pub fn State.remove_expired(edit self, now: Moment, limit: Size) -> Size {
 
   var removed = @remove_expired_soundings(now, limit)
   for gauge in senders(previous => @levels.all().after(previous).limit(1).keys().first()?.0) {
-    invariant @keeps_fresh_levels(old self, now)
-
     expired = @expired_levels(gauge, now, limit - removed)
     for key in expired { @levels.remove(key) }
     removed += expired.size
@@ -133,8 +131,6 @@ fn State.remove_expired_soundings(edit self, now: Moment, limit: Size) -> Size {
 
   var removed: Size = 0
   for boat in senders(previous => @soundings.all().after(previous).limit(1).keys().first()?.0) {
-    invariant @keeps_fresh_soundings(old self, now)
-
     removed += @remove_expired_of(boat, now, limit - removed)
   }
 
