@@ -164,8 +164,8 @@ NOTES.md has the finer rules.
   new bar, and nobody can withdraw it.
 - Anyone can read routes and plans, which show where and when boats have passed, without their names.
 
-It holds 2,000,000 unexpired soundings, and 250,000 for one boat, counting one for each boat, cell and ten
-minutes. Past that, an upload gets `ERR full` until some expire, and a new shoal in it isn't shown. So
+It holds 2,000,000 unexpired soundings, and 250,000 for one boat, counting one for each boat, cell and
+ten minutes. Past that, an upload gets `ERR full` until some expire, and a new shoal in it isn't shown. So
 does a gauge's level once it has 50,000 from the last 30 days, so have it report at most once a minute.
 
 `ROUTE`, `PLAN`, `DEPTH` and `BOATS` each work from all the soundings, one query at a time, and one that
@@ -216,7 +216,8 @@ what the store, the token check and a connection do.
   reports, it always includes the straight line from one to the other.
 - The present level is the low end of that range now, or 0.50 m above the last report but one if
   that's less.
-- Boats are compared by the straight line alone, however far apart its two reports are.
+- The depths by which boats are compared come from the straight line, however far apart its two reports
+  are. The range is only for the safeguard on shallow crossings.
 - A sounding is corrected from the highest level of its ten minutes (at either end, or in a report) to
   the present level. A past sounding never gains more than the biggest rise between any two of the
   gauge's stored reports, which may both be older than it.
@@ -262,7 +263,8 @@ what the store, the token check and a connection do.
   in order with its charted depth. An `OK` to `DEPTH` has the chart's depth for the cell. An `OK` to
   `PLAN` has that plan's depth, its shallowest and stalest cells, its start, and each leg in order with
   its end and its depth. Those lines are what's sent, in order.
-- Unread replies of over 8 KB are never given more room than their limit ([unread.stet](src/unread.stet)).
+- The room that's granted to unread replies never adds up to more than its limit
+  ([unread.stet](src/unread.stet)). That each long reply asks for its room is only tested.
 
 ### Where the proofs stop
 No proof can show that the reports are true, or that the real river kept within a level's range. That a

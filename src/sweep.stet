@@ -1,5 +1,5 @@
 // Frees the room that expired evidence takes. No answer depends on when this runs, since each query
-// leaves out what has expired.
+// leaves out what has expired, and an upload makes its own room.
 import tasks
 import server/rules
 import ./state { database }
