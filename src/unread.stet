@@ -4,7 +4,7 @@ import server/listener
 import ./access { Caller }
 import ./refusal { Refusal }
 
-// A connection may keep a copy of one piece. So a reply that's no longer always has room.
+// A connection may keep a copy of one piece, so a reply of just one needs no other room.
 const piece_size = 8 << 10
 
 // A client that takes no piece for this long has stalled.
