@@ -141,7 +141,8 @@ If there's no way, the reply is the first of these that applies, and the connect
 - **Boats.** A boat is trusted until it has crossed others in 10 cells. From then on it's `confirmed`
   and trusted while it agrees in most of them, `reads_shallow` if it's outvoted as too shallow in
   three quarters, and otherwise `doubted`. A tie outvotes nobody, and its deeper boats count as deep.
-  Only a trusted boat's soundings open a cell to routes.
+  Only a trusted boat's soundings open a cell to routes. A standing comes only from unexpired
+  soundings, so a boat whose sounder is repaired recovers within 14 days.
 - **A sounder that breaks.** A crossing is judged by each boat's shallowest sounding in the cell. It's
   also deep if the boat's latest there is over 1 m deeper than the latest of most of the others. The
   limit: her earlier, true passes still count for her in cells where she hasn't been since.
