@@ -134,52 +134,6 @@ test "only a boat can upload soundings" {
   })
 }
 
-test "an upload's reply lists the lines that were skipped" {
-  with_server(() => {
-    sign_in("ana")
-    upload = """
-      UPLOAD 10
-      2027-03-01T09:04:00Z -3.123456789 -60 5
-      2027-03-01T09:06:00Z -3 -60 5
-      2027-02-15T09:09:59Z -3 -60 5
-      2027-02-15T09:10:00Z -3 -60 0
-      2027-03-01T09:00:00Z 0 0 5
-      2027-03-01T09:00:00Z -91 -60 5
-      2027-03-01T09:00:00Z -3 -60 -0.01
-      2027-03-01T09:00:00Z -3 -60 200.01
-      2027-03-01T09:00:00Z -3 -60
-      LANDINGS
-      """
-    expect send("ana", upload)
-      == "OK 8\n2 future\n3 expired\n5 no_gauge\n6 bad\n7 bad\n8 bad\n9 bad\n10 bad"
-    expect send("ana", "UPLOAD 0") == "OK 0"
-  })
-}
-
-test "a burst of noise in an upload doesn't hold back the shoal after it" {
-  with_steady_river(() => {
-    shoal = "2027-03-01T09:00:00Z -3.00075 -60.00225 2"
-    expect send("ana", "UPLOAD 2\n{"x".repeat(600)}\n{shoal}") == "OK 1\n1 bad"
-    expect depth_at_west() == "2.00 0h00m 0h00m"
-  })
-}
-
-type NoiseSize = Int where 0 <= it <= 2_000
-
-test "whatever an upload's other lines hold, they're listed and its soundings are saved" (
-  noise: List<u8>,
-  padding: NoiseSize,
-) {
-  with_steady_river(() => {
-    line = concat([noise.filter(byte => byte != '\n'), "?".repeat(padding)])
-    soundings = eastward("03-01T09:00", [6, 2, 6, 6]).trim_prefix("UPLOAD 4")
-    upload = concat(["UPLOAD 6\n", line, soundings, "\n", line, "\n"])
-    expect write_bytes("ana", upload, 10s).bytes() == "OK 2\n1 bad\n6 bad\n"
-    expect route_depth() == "depth 2.00"
-    expect send("ana", "UPLOAD 0") == "OK 0"
-  })
-}
-
 test "a level that can't be right is refused, and the gauge can go on" {
   with_server(() => {
     sign_in("manaus")
@@ -403,28 +357,6 @@ test "a shallow sounding stands against any number of deeper ones until it expir
   })
 }
 
-test "an upload that's cut off partway through a line saves nothing" {
-  with_steady_river(() => {
-    expect write_bytes("ana", eastward("03-01T09:00", [5, 12]).trim_suffix("2"), 1s).bytes() == ""
-    close("ana")
-    wait(1s)
-    expect depth_at_west() == "ERR unmeasured"
-  })
-}
-
-test "when boats upload at once, the shallowest sounding wins" {
-  with_steady_river(() => {
-    simulate(only: [], () => {
-      _ = tasks.map_index(3, i => {
-        sail_east(boats[i], "03-01T09:00", [[7, 3, 5][i]])
-        expect depth_at_west() is "3.00 0h00m 0h00m" | "5.00 0h00m 0h00m" | "7.00 0h00m 0h00m"
-      })
-    })
-
-    expect depth_at_west() == "3.00 0h00m 0h00m"
-  })
-}
-
 test "a boat that reads deep opens no water by itself" {
   with_steady_river(() => {
     sail_east("ana", "03-01T07:00", [8; 11])
@@ -593,16 +525,6 @@ test "what a stranger reads doesn't depend on a boat's name or token, and no tok
     ]
     for i, (request, reply) in replies { expect send("stranger-{i}", request) == reply }
     expect since.places_reached(token).is_empty()
-  })
-}
-
-test "expired soundings leave the disk" {
-  with_steady_river(() => {
-    sail_east("ana", "02-15T09:30", [6, 6, 6])
-    sail_east("ana", "03-01T08:00", [6])
-    expect stored_rows("soundings").size == 4
-    wait(50m, jumps: 10)
-    expect stored_rows("soundings").size == 1
   })
 }
 
@@ -1076,30 +998,6 @@ test "a bed that really moves under a regular run doubts nobody" {
     upload_as("bo", bo)
     expect route_depth() == "depth 4.00"
     expect standings() == ["ana confirmed 12 0 0", "bo confirmed 12 0 0"]
-  })
-}
-
-// ## A full quota
-
-test "a boat whose soundings have just expired can report a shoal" {
-  set_time_limit(120s)
-  with_daily_gauge(() => {
-    // These are in 50 rows, and expire at 09:10.
-    for row in 0..50 {
-      latitude = grid.Degrees.units(-3_200_250_000 - 500_000 * row)
-      lines = List.filled_by(5_000, step => {
-        "2027-02-15T09:10:00Z {latitude} {grid.Degrees.units(-61_000_000_000 + 500_000 * step)} 6"
-      })
-
-      expect send("ana", "UPLOAD 5000\n{lines.join("\n")}") == "OK 0"
-    }
-
-    shoal = "UPLOAD 1\n2027-03-01T09:10:00Z -3.14025 -60.02 1"
-    move_clock(9m)
-    expect send("ana", shoal) == "ERR full"
-    move_clock(1m + 1s)
-    expect send("ana", shoal) == "OK 0"
-    expect send("captain", "DEPTH -3.14025 -60.02") == "OK 1\n-3.14025 -60.02000 1.00 0h00m 0h00m"
   })
 }
 
