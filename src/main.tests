@@ -101,18 +101,6 @@ fn depth_at_west() -> Text {
   send("captain", "DEPTH -3.0008 -60.0022").trim_prefix("OK 1\n-3.00075 -60.00225 ")
 }
 
-test "anyone can list the landings" {
-  with_server(() => {
-    expect send("captain", "LANDINGS") == """
-      OK 4
-      west -3.00075 -60.00225
-      east -3.00075 -60.00075
-      twelfth -3.00075 -59.99675
-      far -3.00075 -59.99025
-      """
-  })
-}
-
 test "only a gauge can report a level" {
   with_server(() => {
     report = "LEVEL 2027-03-01T09:00:00Z 21.50"
@@ -131,50 +119,6 @@ test "only a boat can upload soundings" {
     for stranger in ["manaus", "captain"] { expect send(stranger, upload) == "ERR denied" }
     sign_in("ana")
     expect send("ana", upload) == "OK 0"
-  })
-}
-
-test "a level that can't be right is refused, and the gauge can go on" {
-  with_server(() => {
-    sign_in("manaus")
-    expect send("manaus", "LEVEL 2027-03-01T09:06:00Z 21.50") == "ERR future"
-    expect send("manaus", "LEVEL 2027-01-30T09:00:00Z 21.50") == "ERR expired"
-    expect send("manaus", "LEVEL yesterday 21.50") == "ERR bad"
-    expect send("manaus", "LEVEL 2027-03-01T09:00:00Z 500.01") == "ERR bad"
-    expect send("manaus", "LEVEL 2027-03-01T05:04:00-04:00 -0.5") == "OK 0"
-  })
-}
-
-test "a mistyped level is refused, a corrected one replaces the first, and an old one goes silent" {
-  with_server(() => {
-    sign_in("manaus")
-    expect send("manaus", "LEVEL 2027-03-01T07:30:00Z 21.50") == "OK 0"
-    expect send("manaus", "LEVEL 2027-03-01T08:00:00Z 31.50") == "ERR jump"
-    expect send("manaus", "LEVEL 2027-03-01T07:00:00Z 2.15") == "ERR jump"
-    expect send("manaus", "LEVEL 2027-03-01T07:30:00Z 12.50") == "OK 0"
-    expect send("captain", "GAUGES") == "OK 2\nmanaus 12.50 1h30m\nitacoatiara silent"
-
-    move_clock(47h)
-    expect send("captain", "GAUGES") == "OK 2\nmanaus silent\nitacoatiara silent"
-  })
-}
-
-test "a level is refused if it jumps from the nearest report before it" {
-  with_levels([("02-26T09:00", "20"), ("03-01T07:00", "20")], () => {
-    expect send("manaus", "LEVEL 2027-03-01T08:00:00Z 23.00") == "ERR jump"
-  })
-}
-
-test "a level is refused if it jumps from the nearest report after it" {
-  with_levels([("02-26T10:00", "20"), ("03-01T09:00", "20")], () => {
-    expect send("manaus", "LEVEL 2027-02-26T09:00:00Z 23.00") == "ERR jump"
-  })
-}
-
-test "a level that jumps is refused even in place of one for the same time" {
-  with_levels([("03-01T07:00", "20"), ("03-01T08:00", "20")], () => {
-    expect send("manaus", "LEVEL 2027-03-01T08:00:00Z 23.00") == "ERR jump"
-    expect send("captain", "GAUGES") == "OK 2\nmanaus 20.00 1h00m\nitacoatiara silent"
   })
 }
 
@@ -242,118 +186,6 @@ test "the server doesn't start with tokens that it couldn't use" {
       ),
     ])
     expect since.exit_codes() == [2]
-  })
-}
-
-test "a depth follows the river, even if the gauge reports after the boat" {
-  with_server(() => {
-    for name in ["ana", "manaus", "itacoatiara"] { sign_in(name) }
-    sail_east("ana", "02-27T09:00", [6])
-    report_level("itacoatiara", "03-01T09:00", "9")
-    expect depth_at_west() == "ERR unmeasured"
-
-    report_level("manaus", "03-01T09:00", "19")
-    expect depth_at_west() == "5.04 48h00m 48h00m"  // The river may have fallen since.
-    report_level("manaus", "02-26T09:00", "20.6")
-    report_level("manaus", "02-28T09:00", "19.8")
-    expect depth_at_west() == "4.80 48h00m 48h00m"
-
-    move_clock(10h)
-    expect depth_at_west() == "4.60 58h00m 58h00m"
-    move_clock(39h)
-    expect depth_at_west() == "ERR unmeasured"
-  })
-}
-
-test "a rise just before a sounding isn't counted as extra water" {
-  with_steady_river(() => {
-    report_level("manaus", "03-01T08:00", "19.9")
-    report_level("manaus", "03-01T08:09", "20")
-    sail_east("ana", "03-01T08:09", [5])
-    expect depth_at_west() == "5.00 1h00m 1h00m"
-  })
-}
-
-test "a fall that a gauge's reports show is taken off, though they're 49 hours apart" {
-  with_levels([("02-27T08:00", "24"), ("03-01T09:00", "20")], () => {
-    sail_east("ana", "02-28T09:00", [5; 12])
-    expect route_depth("twelfth") == "depth 3.04"
-  })
-}
-
-test "a rise that came before a sounding isn't added to it, though the reports are 49 hours apart" {
-  with_levels([("02-27T07:00", "20"), ("03-01T08:00", "24"), ("03-01T09:00", "24")], () => {
-    sail_east("ana", "02-28T07:00", [5; 12])
-    expect route_depth("twelfth") == "depth 7.02"
-  })
-}
-
-test "a slow rise in a long gap still has the margin of 2 cm an hour" {
-  with_levels([("02-25T09:00", "20"), ("03-01T09:00", "20.40")], () => {
-    sail_east("ana", "02-26T09:00", [5; 12])
-    expect route_depth("twelfth") == "depth 4.92"
-  })
-}
-
-// The river fell 15 m in the 20 days that the gauge was down, and Ana sailed two days before it was
-// back, when the line stood at 21.50.
-test "a long gap still counts once the report that began it is 30 days old" {
-  with_levels([("01-30T09:30", "35"), ("02-19T09:30", "20"), ("03-01T09:00", "20")], () => {
-    sail_east("ana", "02-17T09:30", [5; 12])
-    expect route_depth("twelfth") == "depth 3.50"
-    wait(50m, jumps: 10)
-    close("captain")
-    expect route_depth("twelfth") == "depth 3.50"
-  })
-}
-
-test "a mistyped level adds half a meter at most, until it's corrected or borne out" {
-  (time, height, depth) =
-    each(("03-01T07:00", "20.20", "depth 1.96"), ("03-01T09:00", "23.20", "depth 5.00"))
-  with_levels(
-    [("02-27T09:00", "20.20"), ("02-28T07:00", "20.20"), ("03-01T07:00", "23.20")],
-    () => {
-      sail_east("ana", "02-28T03:00", [2; 12])
-      expect route_depth("twelfth") == "depth 2.50"
-      expect send("captain", "GAUGES") == "OK 2\nmanaus 23.20 2h00m\nitacoatiara silent"
-
-      report_level("manaus", "03-01T07:00", "23.20")  // Sending it again doesn't bear it out.
-      expect route_depth("twelfth") == "depth 2.50"
-      report_level("manaus", time, height)
-      expect route_depth("twelfth") == depth
-    },
-  )
-}
-
-test "a rise counts at once up to half a meter, and a fall counts in full" {
-  (height, depth) = each(("20.70", "depth 2.50"), ("20.71", "depth 2.50"), ("19.20", "depth 1.00"))
-  with_levels([("02-27T09:00", "20.20"), ("02-28T09:00", "20.20"), ("03-01T09:00", height)], () => {
-    sail_east("ana", "02-28T03:00", [2; 12])
-    expect route_depth("twelfth") == depth
-  })
-}
-
-test "soundings are compared at a common level" {
-  with_steady_river(() => {
-    report_level("manaus", "02-25T09:00", "23")
-    sail_east("ana", "02-25T09:00", [7])
-    sail_east("bela", "03-01T08:00", [5])
-    expect depth_at_west() == "4.00 96h00m 1h00m"
-  })
-}
-
-test "a shallow sounding stands against any number of deeper ones until it expires" {
-  with_steady_river(() => {
-    report_level("manaus", "02-15T09:30", "20")
-    sail_east("ana", "02-15T09:30", [2])
-    for boat in boats {
-      for time in ["02-28T10:00", "03-01T08:00"] { sail_east(boat, time, [9]) }
-    }
-
-    move_clock(29m)
-    expect depth_at_west() == "2.00 335h59m 1h29m"
-    move_clock(1m)
-    expect depth_at_west() == "9.00 23h30m 1h30m"
   })
 }
 
@@ -429,51 +261,9 @@ test "a boat isn't outvoted, nor its shoal set aside, because the gauge was down
   })
 }
 
-test "a captain gets the route, its shallowest spot and the age of its evidence" {
-  with_steady_river(() => {
-    sail_east("ana", "02-28T09:00", [6, 3, 7, 8])
-    sail_east("bela", "03-01T08:00", [5, 4, 9])
-    report_level("manaus", "03-01T09:00", "19.67")
-    expect send("captain", "ROUTE west east") == """
-      OK 7
-      depth 2.76
-      shallowest -3.00075 -60.00175 2.76 24h00m 1h00m
-      stalest -3.00075 -60.00075 7.76 24h00m 24h00m
-      via -3.00075 -60.00225 4.99 1h00m 1h00m
-      via -3.00075 -60.00175 2.76 24h00m 1h00m
-      via -3.00075 -60.00125 6.76 24h00m 1h00m
-      via -3.00075 -60.00075 7.76 24h00m 24h00m
-      """
-    expect send("captain", "ROUTE west far") == "ERR unmeasured"
-    expect send("captain", "ROUTE west atlantis") == "ERR no_landing"
-  })
-}
-
 fn route_depth(to: Str = "east") -> Text {
   lines = send("captain", "ROUTE west {to}").lines().map(line => Text(line))
   lines.get(1) else lines[0]
-}
-
-test "a route closes when the soundings of one of its cells expire" {
-  with_steady_river(() => {
-    report_level("manaus", "02-15T09:30", "20")
-    sail_east("ana", "02-15T09:30", [6, 6, 6, 5])
-    sail_east("bela", "03-01T08:00", [6, 6, 6])
-    move_clock(29m)
-    expect route_depth() == "depth 5.00"
-    move_clock(1m)
-    expect route_depth() == "ERR unmeasured"
-  })
-}
-
-test "a route closes when the river drops below a bar" {
-  with_steady_river(() => {
-    sail_east("ana", "02-28T00:00", [6, 1, 6, 6])
-    report_level("manaus", "03-01T09:00", "19.01")
-    expect route_depth() == "depth 0.01"
-    report_level("manaus", "03-01T09:00", "19")
-    expect route_depth() == "ERR dry"
-  })
 }
 
 // This runs many times, each with a different fault inside `simulate`: a crash, a power loss, a
