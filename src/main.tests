@@ -189,78 +189,6 @@ test "the server doesn't start with tokens that it couldn't use" {
   })
 }
 
-test "a boat that reads deep opens no water by itself" {
-  with_steady_river(() => {
-    sail_east("ana", "03-01T07:00", [8; 11])
-    expect send("captain", "DEPTH -3.00075 -59.99725")
-      == "OK 1\n-3.00075 -59.99725 8.00 2h00m 2h00m"
-
-    sail_east("bela", "03-01T06:00", [5; 10])
-    expect send("captain", "DEPTH -3.00075 -59.99725") == "ERR unmeasured"
-    expect depth_at_west() == "5.00 3h00m 3h00m"
-    expect send("cida", "BOATS") == "OK 2\nana doubted 0 10 0\nbela unchecked 0 0 0"
-    expect send("captain", "BOATS") == "ERR denied"
-  })
-}
-
-test "a boat that reads deep is still doubted when the gauge where it was caught goes silent" {
-  with_steady_river(() => {
-    sail_east("ana", "03-01T07:00", [8; 10])
-    sail_east("bela", "03-01T07:00", [5; 10])
-    move_clock(49h)
-
-    sign_in("itacoatiara")
-    report_level("itacoatiara", "03-03T10:00", "9")
-    expect send("ana", "UPLOAD 1\n2027-03-03T10:00:00Z -3.15 -58.44 8") == "OK 0"
-    expect send("captain", "DEPTH -3.15 -58.44") == "ERR unmeasured"
-    expect send("cida", "BOATS") == "OK 2\nana doubted 0 10 0\nbela unchecked 0 0 0"
-    expect depth_at_west() == "ERR unmeasured"
-  })
-}
-
-test "a boat that reads shallow is believed until a confirmed boat has been there since" {
-  with_steady_river(() => {
-    for boat in ["ana", "bela"] { sail_east(boat, "03-01T06:00", [8; 10]) }
-    sail_east("cida", "03-01T07:00", [1; 10])
-    expect send("cida", "BOATS")
-      == "OK 3\nana confirmed 10 0 0\nbela confirmed 10 0 0\ncida reads_shallow 0 0 10"
-    expect depth_at_west() == "1.00 2h00m 3h00m"
-
-    sail_east("ana", "03-01T07:00", [9])
-    expect depth_at_west() == "1.00 2h00m 2h00m"
-    sail_east("ana", "03-01T07:10", [9])
-    expect depth_at_west() == "8.00 3h00m 1h50m"
-  })
-}
-
-test "an outvoted boat's bar stands until a confirmed boat has been there since" {
-  (found_by_cida, depth, others) = each(
-    (9, "depth 1.50", "bela unchecked 0 0 0\ncida doubted 0 12 0"),
-    (7, "depth 7.00", "bela confirmed 12 0 0\ncida confirmed 12 0 0"),
-  )
-  with_levels([("02-27T09:00", "20"), ("02-28T09:00", "20"), ("03-01T09:00", "20")], () => {
-    bar = eastward("03-01T05:00", [5, 5, 5, 5, 5, 5, 1, 5, 5, 5, 5, 5]).replace(" 1\n", " 1.50\n")
-    expect send("ana", bar) == "OK 0"
-    sail_east("bela", "03-01T06:00", [7; 12])
-    sail_east("cida", "03-01T07:00", [found_by_cida; 12])
-    expect send("cida", "BOATS") == "OK 3\nana reads_shallow 0 0 12\n{others}"
-    expect route_depth("twelfth") == depth
-  })
-}
-
-// The river never moves, but the gauge was down for five days, and Ana sailed in the middle of
-// them.
-test "a boat isn't outvoted, nor its shoal set aside, because the gauge was down when it sailed" {
-  with_steady_river(() => {
-    report_level("manaus", "02-22T09:00", "20")
-    sail_east("ana", "02-25T09:00", [3] + List.filled(10, 8))
-    for boat in ["bela", "cida"] { sail_east(boat, "03-01T08:00", [8; 11]) }
-    expect depth_at_west() == "1.74 96h00m 1h00m"
-    expect send("cida", "BOATS")
-      == "OK 3\nana confirmed 10 0 1\nbela confirmed 11 0 0\ncida confirmed 11 0 0"
-  })
-}
-
 fn route_depth(to: Str = "east") -> Text {
   lines = send("captain", "ROUTE west {to}").lines().map(line => Text(line))
   lines.get(1) else lines[0]
@@ -667,127 +595,6 @@ test "shortest is digits alone, up to 1000, and is checked before the landings" 
     expect plan("west east 3 337 100") == "ERR bad"
     expect plan("nowhere east 3 336 1001") == "ERR bad"
     expect plan("nowhere east 3 336 100") == "ERR no_landing"
-  })
-}
-
-// ## Which boats are trusted
-
-// The gauge has reported these heights, so many hours ago, and every boat is signed in.
-fn with_gauge(reports: [(Int, Str)], scene: fn()) {
-  with_server(river: two_rows_file, () => {
-    for name in ["manaus", "ana"] { sign_in(name) }
-    for name in other_boats { sign_in(name) }
-    for (hours_ago, height) in reports {
-      expect send("manaus", "LEVEL {nine_o_clock - 1h * hours_ago} {height}") == "OK 0"
-    }
-
-    scene()
-  })
-}
-
-// The twelve cells from `west` to `east`.
-fn reach(depth: Str, hours_ago: Int) -> List<Found> {
-  List.filled_by(12, step => south(step, depth, hours_ago))
-}
-
-// Cells of a row that doesn't touch the reach.
-fn side(cell_count: Int, depth: Str, hours_ago: Int) -> List<Found> {
-  List.filled_by(cell_count, step => {
-    longitude = grid.Degrees.units(-60_020_000_000 + 500_000 * step)
-    Found { position: "-3.13525 {longitude}", depth, hours_ago }
-  })
-}
-
-fn standings() -> List<Text> { send("ana", "BOATS").lines()[1..].map(line => Text(line)) }
-
-test "a shoal isn't erased because the gauge missed two reports while the river fell" {
-  with_gauge([(120, "21.20"), (48, "20"), (24, "20"), (0, "20")], () => {
-    upload_as("ana", side(30, "6.03", 85) + reach("2", 2))
-    for boat in ["bo", "cy"] { upload_as(boat, side(30, "6", 83) + reach("6", 1)) }
-    expect route_depth() == "depth 2.00"
-    expect plan("west east 3").starts_with("ERR shallow ")
-    expect standings() == ["ana confirmed 30 0 12", "bo confirmed 42 0 0", "cy confirmed 42 0 0"]
-  })
-}
-
-const ten_day_gap: List<(Int, Str)> = [(288, "22"), (48, "20"), (24, "20"), (0, "20")]
-
-test "a long gap doesn't confirm a sounder that reads deep" {
-  with_gauge(ten_day_gap, () => {
-    upload_as("ana", side(12, "6", 169) + reach("4", 1))
-    upload_as("bo", side(12, "4", 167))
-    expect route_depth() == "ERR unmeasured"
-    expect standings() == ["ana doubted 0 12 0", "bo unchecked 0 0 0"]
-  })
-}
-
-test "a long gap doesn't doubt a true sounder" {
-  with_gauge(ten_day_gap, () => {
-    upload_as("ana", side(12, "4", 167) + reach("4", 1))
-    upload_as("bo", side(12, "4", 169))
-    expect route_depth() == "depth 4.00"
-    expect standings() == ["ana confirmed 12 0 0", "bo confirmed 12 0 0"]
-  })
-}
-
-test "a shallow crossing that a gap could explain isn't counted" {
-  with_gauge([(240, "20"), (48, "20"), (24, "20"), (0, "20")], () => {
-    upload_as("ana", reach("3", 144))
-    for boat in ["bo", "cy"] { upload_as(boat, reach("5", 1)) }
-    expect route_depth() == "depth 1.08"
-    expect standings() == ["ana unchecked 0 0 0", "bo confirmed 12 0 0", "cy confirmed 12 0 0"]
-  })
-}
-
-// The gauge has read 20.00 every day for two weeks.
-fn with_daily_gauge(scene: fn()) {
-  with_gauge(List.filled_by(15, day => (24 * (14 - day), Str("20"))), scene)
-}
-
-test "a tie outvotes nobody, and one more boat does" {
-  with_daily_gauge(() => {
-    for boat in ["ana", "bo"] { upload_as(boat, reach("2", 2)) }
-    for boat in ["cy", "di"] { upload_as(boat, reach("5", 1)) }
-    expect route_depth() == "depth 2.00"
-    expect plan("west east 3 6").starts_with("ERR shallow ")
-    expect standings()
-      == ["ana unchecked 0 0 0", "bo unchecked 0 0 0", "cy doubted 0 12 0", "di doubted 0 12 0"]
-
-    upload_as("eva", reach("5", 1))
-    expect route_depth() == "depth 5.00"
-    expect standings() == [
-      "ana reads_shallow 0 0 12",
-      "bo reads_shallow 0 0 12",
-      "cy confirmed 12 0 0",
-      "di confirmed 12 0 0",
-      "eva confirmed 12 0 0",
-    ]
-  })
-}
-
-test "a sounder that breaks on a boat's regular run is doubted, if it's over a meter out" {
-  (read, route, ana) = each(
-    ("10", "ERR unmeasured", "ana doubted 0 100 0"),
-    ("5", "depth 8.00", "ana confirmed 100 0 0"),
-  )
-  with_daily_gauge(() => {
-    upload_as("ana", side(100, "4", 240) + side(100, read, 2) + reach("8", 1))
-    for boat in ["bo", "cy"] { upload_as(boat, side(100, "4", 2)) }
-    expect route_depth() == route
-    expect standings() == [ana, "bo confirmed 100 0 0", "cy confirmed 100 0 0"]
-  })
-}
-
-test "a bed that really moves under a regular run doubts nobody" {
-  (ana, bo) = each(
-    (reach("6", 240) + reach("4", 2), reach("4", 2)),
-    (reach("4", 240) + reach("6", 2), reach("4", 240) + reach("6", 2)),
-  )
-  with_daily_gauge(() => {
-    upload_as("ana", ana)
-    upload_as("bo", bo)
-    expect route_depth() == "depth 4.00"
-    expect standings() == ["ana confirmed 12 0 0", "bo confirmed 12 0 0"]
   })
 }
 

@@ -91,6 +91,11 @@ pub fn reach(depth: Meters = 5, age: Duration = 2h, changes: [Found] = []) -> Li
   usual.filter(it => not changes.any(change => change.position == it.position)) + changes
 }
 
+// Cells of a row that doesn't touch the reach.
+pub fn side(cell_count: Int, depth: Meters, age: Duration) -> List<Found> {
+  List.filled_by(cell_count, step => found_at(10, step, depth, age))
+}
+
 // ## Reports
 
 const nine_o_clock = Moment.from_seconds(1_803_891_600)
@@ -126,3 +131,5 @@ pub fn route_depth() -> Text {
   lines = send("captain", "ROUTE west east").lines().map(line => Text(line))
   lines.get(1) else lines[0]
 }
+
+pub fn plan(words: Str) -> Text { send("captain", "PLAN {words}") }
