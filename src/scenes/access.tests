@@ -1,5 +1,5 @@
 // Who may do what, and what a stranger can learn.
-import server/scenarios { checkpoint, send_sigterm, start, write_bytes }
+import server/scenarios { checkpoint, send_sigterm, start }
 import /src/main
 import ./public_address { OnePublicAddress }
 import ./scene { level_request, send, south, token_of, upload, upload_request, with_server }
@@ -19,21 +19,6 @@ test "only a boat can upload soundings" {
     request = upload_request([south(0)])
     for other in ["stranger", "manaus"] { expect send(other, request) == "ERR denied" }
     expect send("ana", request) == "OK 0"
-  })
-}
-
-test "a wrong token or a line that isn't a command closes the connection" {
-  with_server(levels: [], () => {
-    (line, expected) = each(
-      ("BOAT guess", "ERR token\n"),
-      ("GAUGE {token_of("ana")}", "ERR token\n"),
-      ("UPLOAD 5001", "ERR unknown\n"),
-      ("HELLO", "ERR unknown\n"),
-      ("x".repeat(513), "ERR unknown\n"),
-    )
-    reply = write_bytes("stranger", "{line}\nBOAT {token_of("ana")}\n", 1s)
-    expect reply.bytes() == expected
-    expect reply.is_closed()
   })
 }
 

@@ -56,6 +56,30 @@ test "a sounder that breaks on a boat's regular run is doubted, if it's over a m
   })
 }
 
+test "a boat's earlier, true passes count for her in cells where she hasn't been since" {
+  (broken_cells, route, ana) =
+    each((49, "depth 8.00", "ana confirmed 51 49 0"), (50, "ERR unmeasured", "ana doubted 50 50 0"))
+  with_server(() => {
+    upload("ana", side(100, 4, 240h) + side(broken_cells, 10, 2h) + reach(8, 1h))
+    for boat in ["bo", "cy"] { upload(boat, side(100, 4, 2h)) }
+    expect route_depth() == route
+    expect standings() == [ana, "bo confirmed 100 0 0", "cy confirmed 100 0 0"]
+  })
+}
+
+test "a doubted boat is trusted again when its crossings expire" {
+  with_server(() => {
+    upload("ana", side(12, 8, 335h + 50m) + reach(8, 50m))
+    upload("bo", side(12, 2, 335h + 50m))
+    expect route_depth() == "ERR unmeasured"
+    expect standings() == ["ana doubted 0 12 0", "bo unchecked 0 0 0"]
+
+    move_clock(10m)
+    expect route_depth() == "depth 8.00"
+    expect standings().is_empty()
+  })
+}
+
 test "a bed that really moves under a regular run doubts nobody" {
   (ana, bo) = each(
     (reach(6, 240h) + reach(4, 2h), reach(4, 2h)),
@@ -116,6 +140,21 @@ test "a tie outvotes nobody, and one more boat does" {
       "cy confirmed 12 0 0",
       "di confirmed 12 0 0",
       "eva confirmed 12 0 0",
+    ]
+  })
+}
+
+test "a boat that's left out of the vote doesn't count toward a tie" {
+  with_server(() => {
+    upload("ana", reach(2, 2h) + side(12, 2, 2h))
+    upload("bo", reach(2, 2h))
+    for boat in ["cy", "di"] { upload(boat, reach(5, 1h) + side(12, 5, 1h)) }
+    expect route_depth() == "depth 5.00"
+    expect standings() == [
+      "ana reads_shallow 0 0 12",
+      "bo reads_shallow 0 0 12",
+      "cy confirmed 24 0 0",
+      "di confirmed 24 0 0",
     ]
   })
 }

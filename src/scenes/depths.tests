@@ -1,8 +1,9 @@
 // How soundings and the river's level make the depth that a captain is told.
-import server/scenarios { close, day, move_clock, wait }
+import server/scenarios { close, day, move_clock, start, wait, write_file }
 import /src/units { Meters }
 import ./scene {
-  depth_at_west, eastward, reach, report_level, route_depth, send, upload, with_server,
+  depth_at_east, depth_at_west, eastward, Place, plan, reach, report_level, river_file, route_depth,
+  send, token_of, upload, with_server,
 }
 
 with scenarios
@@ -52,6 +53,30 @@ test "a shallow sounding stands against any number of deeper ones until it expir
     expect depth_at_west() == "2.00 335h59m 1h29m"
     move_clock(1m)
     expect depth_at_west() == "9.00 23h30m 1h30m"
+  })
+}
+
+test "a bar that's out of the water has a negative depth" {
+  with_server(levels: [(48h, 21), (24h, 21), (0h, 20)], () => {
+    upload("ana", reach(0.6, 30h))
+    expect depth_at_east() == "-0.40 30h00m 30h00m"
+    expect route_depth() == "ERR dry"
+    expect plan("east east 0.01") == "ERR shallow -3.14025 -60.01450 -0.40 30h00m 30h00m"
+  })
+}
+
+test "a new gauge takes over its cells without the old one's history" {
+  with_server(() => {
+    upload("ana", reach(6, 72h))
+    quay = Place { name: "quay", latitude: -3.14025, longitude: -60.0145 }
+    write_file("river.json", river_file(more_gauges: [quay]))
+    start(["GAUGE_TOKENS=quay:{token_of("quay")}"])
+    expect depth_at_east() == "ERR unmeasured"
+
+    expect send("quay", "GAUGE {token_of("quay")}") == "OK 0"
+    report_level("quay", 0h, 10)
+    expect depth_at_east() == "4.56 72h00m 72h00m"
+    expect depth_at_west() == "6.00 72h00m 72h00m"
   })
 }
 

@@ -8,25 +8,37 @@ import /src/units { Meters }
 // ## The server
 
 const boats = ["ana", "bo", "cy", "di", "eva"]
-const gauges = ["manaus", "itacoatiara"]
 
-// Manaus and `west` are in the first cell of the south row, `near` is in its fourth, and `east` in
-// its twelfth. `upriver` and `downriver` are the ends of 10,000 cells of that row.
-const river_file = """
-  \{
-    "gauges": \{
-      "manaus": \{"latitude": -3.1402, "longitude": -60.0201},
-      "itacoatiara": \{"latitude": -3.15, "longitude": -58.44}
-    },
-    "landings": \{
-      "west": \{"latitude": -3.1402, "longitude": -60.0201},
-      "near": \{"latitude": -3.14025, "longitude": -60.0185},
-      "east": \{"latitude": -3.1403, "longitude": -60.0144},
-      "upriver": \{"latitude": -3.14025, "longitude": -62.02},
-      "downriver": \{"latitude": -3.14025, "longitude": -57.0205}
-    }
-  }
-  """
+pub data Place { name: Text, latitude: Degrees, longitude: Degrees }
+
+// Manaus and `west` are in the first cell of the reach, `near` is in its fourth, and `east` in its
+// twelfth. `upriver` and `downriver` are the ends of 10,000 cells of that row.
+const gauges = [
+  Place { name: "manaus", latitude: -3.1402, longitude: -60.0201 },
+  Place { name: "itacoatiara", latitude: -3.15, longitude: -58.44 },
+]
+
+const landings = [
+  Place { name: "west", latitude: -3.1402, longitude: -60.0201 },
+  Place { name: "near", latitude: -3.14025, longitude: -60.0185 },
+  Place { name: "east", latitude: -3.1403, longitude: -60.0144 },
+  Place { name: "upriver", latitude: -3.14025, longitude: -62.02 },
+  Place { name: "downriver", latitude: -3.14025, longitude: -57.0205 },
+]
+
+// A scene starts with this in river.json, and may write it again with more places.
+pub fn river_file(more_gauges: [Place] = [], more_landings: [Place] = []) -> Text {
+  (all_gauges, all_landings) = (gauges + more_gauges, landings + more_landings)
+  "\{\"gauges\": {places_json(all_gauges)}, \"landings\": {places_json(all_landings)}}"
+}
+
+fn places_json(places: [Place]) -> Text {
+  fields = places.map(it => {
+    "\"{it.name}\": \{\"latitude\": {it.latitude}, \"longitude\": {it.longitude}}"
+  })
+
+  "\{{fields.join(", ")}}"
+}
 
 // The gauge has read 20.00 every day for two weeks.
 const steady: List<(Duration, Meters)> = List.filled_by(15, day => (24h * (14 - day), Meters(20)))
@@ -44,11 +56,14 @@ pub fn with_server(
     "--river",
     "river.json",
     "BOAT_TOKENS={token_list(boats)}",
-    "GAUGE_TOKENS={token_list(gauges)}",
+    "GAUGE_TOKENS={token_list(gauges.map(gauge => gauge.name[..]))}",
   ]
-  scenarios.run(program, settings: settings, files: [("river.json", river_file)], () => {
+  scenarios.run(program, settings: settings, files: [("river.json", river_file())], () => {
     for boat in boats { expect send(boat, "BOAT {token_of(boat)}") == "OK 0" }
-    for gauge in gauges { expect send(gauge, "GAUGE {token_of(gauge)}") == "OK 0" }
+    for gauge in gauges {
+      expect send(gauge.name, "GAUGE {token_of(gauge.name)}") == "OK 0"
+    }
+
     for (age, height) in levels { report_level("manaus", age, height) }
     scene()
   })
@@ -121,9 +136,13 @@ pub fn upload(boat: Str, found: [Found]) { expect send(boat, upload_request(foun
 
 // ## Queries
 
-// Returns the depth at `west` and its two ages, or else the refusal.
+// These return the depth at the landing and its two ages, or else the refusal.
 pub fn depth_at_west() -> Text {
   send("captain", "DEPTH -3.1402 -60.0201").trim_prefix("OK 1\n-3.14025 -60.02000 ")
+}
+
+pub fn depth_at_east() -> Text {
+  send("captain", "DEPTH -3.14025 -60.0145").trim_prefix("OK 1\n-3.14025 -60.01450 ")
 }
 
 // Returns the line that has the depth of the route from `west` to `east`, or else the refusal.

@@ -1,6 +1,6 @@
 // How the server starts and stops.
-import server/scenarios { checkpoint, send_sigterm, start }
-import ./scene { token_of, with_server }
+import server/scenarios { checkpoint, remove_file, run_command, send_sigterm, start, write_file }
+import ./scene { Place, reach, river_file, route_depth, token_of, upload, with_server }
 
 with scenarios
 
@@ -26,5 +26,29 @@ test "the server doesn't start with tokens that it couldn't use" {
       ),
     ])
     expect since.exit_codes() == [2]
+  })
+}
+
+test "the server doesn't start without its river file, or with a name that isn't allowed" {
+  with_server(levels: [], () => {
+    send_sigterm()
+    if each(true, false) {
+      remove_file("river.json")
+    } else {
+      quay = Place { name: "West Quay", latitude: -3.14025, longitude: -60.02 }
+      write_file("river.json", river_file(more_landings: [quay]))
+    }
+
+    since = checkpoint()
+    start([])
+    expect since.exit_codes() == [2]
+  })
+}
+
+test "a second server doesn't start on a running one's data, and the first goes on" {
+  with_server(() => {
+    expect run_command("--listen 127.0.0.1:8091 --river river.json").exit_code == 3
+    upload("ana", reach(6))
+    expect route_depth() == "depth 6.00"
   })
 }
