@@ -421,7 +421,7 @@ test "however long a gauge's gaps, a captain is told of no more water than the l
     state.record_level("shore", report, report.taken)
   }
 
-  _ = state.remove_expired(today, stages.size)
+  _ = state.sweep(today, stages.size)
   sounding = Sounding { taken: today - 1s * sounded, cell: cell_at(0), depth: 100 }
   expect state.record_upload("ana", [sounding], one_reach, today).is_empty()
   told = draw_chart(state, one_reach, today)[cell_at(0)].depth.units

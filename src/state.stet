@@ -15,11 +15,12 @@ part state/uploads, state/reports, state/expiry, state/evidence
 // A sender's clock may be this far ahead of the server's.
 const max_clock_skew = 5m
 
-type SoundingKey = (Name, Moment, Cell)
+type LevelKey = (Name, Moment)           // the gauge, and when it was read
+type SoundingKey = (Name, Moment, Cell)  // the boat, the start of the ten minutes, and the cell
 
 pub type State {
-  levels: store.Table<(Name, Moment), Height> = store.Table(),
-  soundings: store.Table<(Name, Moment, Cell), Depth> = store.Table(),
+  levels: store.Table<LevelKey, Height> = store.Table(),
+  soundings: store.Table<SoundingKey, Depth> = store.Table(),
 }
 
 pub State is store.Tables

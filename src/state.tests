@@ -131,7 +131,7 @@ test "expired evidence is removed a batch at a time, and nothing else is" {
   }
 
   later = now + 14 * 24h - 1s
-  expect [state.remove_expired(later, 5), state.remove_expired(later, 5)] == [5, 1]
+  expect [state.sweep(later, 5), state.sweep(later, 5)] == [5, 1]
   expect state.soundings.all().map(row => row.key().1) == [now, now]
   expect state.levels.all().map(row => row.key().1) == [now - 15 * 24h, now - 15 * 24h]
 }
@@ -141,15 +141,15 @@ test "an old report is kept until the gap after it can hold no unexpired soundin
   for age in [40 * 24h, 39 * 24h, 13 * 24h] { state.levels.put(("manaus", now - age), 20) }
   state.levels.put(("itacoatiara", now - 31 * 24h), 9)
 
-  expect state.remove_expired(now + 24h - 1s, 5) == 2
+  expect state.sweep(now + 24h - 1s, 5) == 2
   expect state.levels.all().map(row => row.key().1) == [now - 39 * 24h, now - 13 * 24h]
-  expect state.remove_expired(now + 24h, 5) == 1
+  expect state.sweep(now + 24h, 5) == 1
   expect state.levels.all().map(row => row.key().1) == [now - 13 * 24h]
 }
 
 // This breaks the rule in `State.rules` on purpose, which the commands never do.
 test "the store refuses to deepen a sounding, or to remove one early" {
-  key: (Name, Moment, Cell) = ("ana", now, Cell { row: 0, column: 1 })
+  key: SoundingKey = ("ana", now, Cell { row: 0, column: 1 })
   var before = State {}
   before.soundings.put(key, 5)
 

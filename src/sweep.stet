@@ -14,8 +14,7 @@ pub fn run() {
 
 fn remove_all_expired() {
   loop {
-    removed =
-      database.change(rules.no_caller(), (state, tx) => state.remove_expired(tx.now, batch_size))
+    removed = database.change(rules.no_caller(), (state, tx) => state.sweep(tx.now, batch_size))
     if removed < batch_size { return }
   }
 }

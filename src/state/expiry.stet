@@ -1,17 +1,42 @@
-// Removes the rows that no answer can need any more.
+// Removes the rows that no answer can need any more. The sweep does that for both tables, and an
+// upload that needs room does it for soundings.
 part of state
 
 // The report nearest to a sounding can be as much as two weeks older than it.
 const level_lifetime = 30 * 24h
 
-// Removes at most `limit` expired rows, and returns how many that was.
-pub fn State.remove_expired(edit self, now: Moment, limit: Size) -> Size {
+// Removes at most `limit` expired rows from the two tables, and returns how many that was.
+pub fn State.sweep(edit self, now: Moment, limit: Size) -> Size {
   claim @keeps_fresh_soundings(old self, now)
   claim @keeps_fresh_levels(old self, now)
 
-  var removed = @remove_expired_soundings(now, limit)
-  for gauge in senders(previous => @levels.all().after(previous).limit(1).keys().first()?.0) {
-    expired = @expired_levels(gauge, now, limit - removed)
+  removed = @remove_expired_soundings(@boats(), now, limit)
+  removed + @remove_expired_levels(@gauges(), now, limit - removed)
+}
+
+// These two remove at most `limit` of those senders' rows, and return how many that was. They test
+// each key, since a proof doesn't know how the store orders times.
+fn State.remove_expired_soundings(edit self, boats: [Name], now: Moment, limit: Int) -> Size {
+  claim @keeps_fresh_soundings(old self, now) and identical(@levels, old @levels)
+
+  var removed: Size = 0
+  for boat in boats {
+    oldest = @soundings.all().under(boat).through((boat, now - soundings.lifetime))
+    expired = oldest.limit(limit - removed).keys().filter(key => soundings.is_expired(key.1, now))
+    for key in expired { @soundings.remove(key) }
+    removed += expired.size
+  }
+
+  removed
+}
+
+fn State.remove_expired_levels(edit self, gauges: [Name], now: Moment, limit: Int) -> Size {
+  claim @keeps_fresh_levels(old self, now) and identical(@soundings, old @soundings)
+
+  var removed: Size = 0
+  for gauge in gauges {
+    oldest = @levels.all().under(gauge).before((gauge, now - level_lifetime))
+    expired = oldest.limit(limit - removed).keys().filter(key => @can_forget(key, now))
     for key in expired { @levels.remove(key) }
     removed += expired.size
   }
@@ -19,52 +44,33 @@ pub fn State.remove_expired(edit self, now: Moment, limit: Size) -> Size {
   removed
 }
 
-fn State.remove_expired_soundings(edit self, now: Moment, limit: Size) -> Size {
-  claim @keeps_fresh_soundings(old self, now) and identical(@levels, old @levels)
+// A sounding in a gap is corrected from the reports at both ends, so an expired report stays while
+// the gap after it may hold an unexpired sounding.
+fn State.can_forget(self, key: LevelKey, now: Moment) -> Bool {
+  claim if result { now - key.1 >= 30 * 24h }
 
-  var removed: Size = 0
-  for boat in senders(previous => @soundings.all().after(previous).limit(1).keys().first()?.0) {
-    removed += @remove_expired_of(boat, now, limit - removed)
+  if not is_level_expired(key.1, now) { return false }
+  next = first_report(@levels.all().under(key.0).after(key)) else return true
+  soundings.is_expired(next.taken, now)
+}
+
+fn is_level_expired(taken: Moment, now: Moment) -> Bool { now - taken >= level_lifetime }
+
+// These name every sender that has rows, even one that no longer has a token.
+fn State.boats(self) -> List<Name> { first_keys(@soundings, key => key.0).map(key => key.0) }
+
+fn State.gauges(self) -> List<Name> { first_keys(@levels, key => key.0).map(key => key.0) }
+
+// Returns each sender's first key, without visiting its other rows.
+fn first_keys<K: store.SavedKey, V: Copy + Owned>(
+  table: store.Table<K, V>,
+  sender_of: fn(K) -> store.Prefix<K>,
+) -> List<K> {
+  var keys = List<K>()
+  loop {
+    rest = table.all().after(keys.last().map(key => sender_of(key)))
+    keys.push(rest.limit(1).keys().first() else return keys)
   }
-
-  removed
-}
-
-fn State.remove_expired_of(edit self, boat: Name, now: Moment, limit: Int) -> Size {
-  claim @keeps_fresh_soundings(old self, now) and identical(@levels, old @levels)
-
-  expired = @expired_soundings(boat, now, limit)
-  for key in expired { @soundings.remove(key) }
-  expired.size
-}
-
-// These two test each key, since a proof doesn't know how the store orders times.
-fn State.expired_soundings(self, boat: Name, now: Moment, limit: Int) -> List<SoundingKey> {
-  claim every key in result { now - key.1 >= 14 * 24h }
-
-  oldest =
-    @soundings.all().under(boat).through((boat, now - soundings.lifetime)).limit(limit).keys()
-  oldest.filter(key => soundings.is_expired(key.1, now))
-}
-
-fn State.expired_levels(self, gauge: Name, now: Moment, limit: Int) -> List<(Name, Moment)> {
-  claim every key in result { now - key.1 >= 30 * 24h }
-
-  oldest = @levels.all().under(gauge).before((gauge, now - level_lifetime)).limit(limit).keys()
-  oldest.filter(key => now - key.1 >= level_lifetime and not @begins_gap_in_use(key, now))
-}
-
-// A sounding in a gap is corrected from the reports at both ends, however old the earlier one is.
-fn State.begins_gap_in_use(self, key: (Name, Moment), now: Moment) -> Bool {
-  first_report(@levels.all().under(key.0).after(key)) is some(next)
-    and not soundings.is_expired(next.taken, now)
-}
-
-// Lists the names in a table, including any that no longer have a token, without visiting each row.
-fn senders(first_after: fn(Name?) -> Name?) -> List<Name> {
-  var names = List<Name>()
-  while first_after(names.last()) is some(name) { names.push(name) }
-  names
 }
 
 // ## Terms for the claims
@@ -77,7 +83,7 @@ spec fn State.keeps_fresh_soundings(self, was: State, now: Moment) -> Bool {
 }
 
 spec fn State.keeps_fresh_levels(self, was: State, now: Moment) -> Bool {
-  every key: (Name, Moment) {
+  every key: LevelKey {
     @levels.row(key) == was.levels.row(key)
       or (@levels.row(key) is none and now - key.1 >= 30 * 24h)
   }

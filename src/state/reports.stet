@@ -27,9 +27,9 @@ pub fn State.record_level(edit self, gauge: Name, report: Report, now: Moment) {
   }
 
   if report.taken > now + max_clock_skew { fail Refusal.future }
-  if now - report.taken >= level_lifetime { fail Refusal.expired }
+  if is_level_expired(report.taken, now) { fail Refusal.expired }
 
-  key = (gauge, report.taken)
+  key: LevelKey = (gauge, report.taken)
   earlier = first_report(@levels.all().under(gauge).before(key).reversed())
   later = first_report(@levels.all().under(gauge).after(key))
   for neighbor in [earlier, later] {
@@ -38,16 +38,23 @@ pub fn State.record_level(edit self, gauge: Name, report: Report, now: Moment) {
   }
 
   is_new = not @levels.has(key)
-  expired = @levels.all().under(gauge).through((gauge, now - level_lifetime)).count()
-  if is_new and @levels.count_under(gauge) - expired >= max_levels_per_gauge { fail Refusal.full }
+  if is_new and @unexpired_level_count(gauge, now) >= max_levels_per_gauge { fail Refusal.full }
   @levels.put(key, report.height)
+}
+
+// An upload removes expired soundings to make room, but expired reports are only left out of the
+// count. One of them may still be needed (`can_forget`), and they're few enough to wait for the
+// sweep.
+fn State.unexpired_level_count(self, gauge: Name, now: Moment) -> Int {
+  expired = @levels.all().under(gauge).through((gauge, now - level_lifetime)).count()
+  @levels.count_under(gauge) - expired
 }
 
 pub fn State.latest_report(self, gauge: Name) -> Report? {
   first_report(@levels.all().under(gauge).reversed())
 }
 
-fn first_report(take rows: store.Iter<(Name, Moment), Height>) -> Report? {
+fn first_report(take rows: store.Iter<LevelKey, Height>) -> Report? {
   (key, height) = try rows.limit(1).to_list().first()
   Report { taken: key.1, height }
 }

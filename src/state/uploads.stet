@@ -54,10 +54,8 @@ pub fn State.record_upload(
     {
       sounding = line else fail Refusal.bad
       check_sounding(sounding, river, now)
-      @keep_shallowest(
-        (boat, soundings.period_start(sounding.taken), sounding.cell),
-        sounding.depth,
-      )
+      key: SoundingKey = (boat, soundings.period_start(sounding.taken), sounding.cell)
+      @keep_shallowest(key, sounding.depth)
     } catch reason {
       skipped.push(Skipped { line: index + 1, reason })
     }
@@ -74,9 +72,9 @@ fn State.keep_to_limits(edit self, boat: Name, per_boat: Size, in_all: Size, now
   claim @keeps_fresh_soundings(old self, now) and identical(@levels, old @levels)
 
   own = @soundings.count_under(boat)
-  if own > per_boat { _ = @remove_expired_of(boat, now, own - per_boat) }
+  if own > per_boat { _ = @remove_expired_soundings([boat], now, own - per_boat) }
   if @soundings.size() > in_all {
-    _ = @remove_expired_soundings(now, @soundings.size() - in_all)
+    _ = @remove_expired_soundings(@boats(), now, @soundings.size() - in_all)
   }
 
   if @soundings.count_under(boat) > per_boat or @soundings.size() > in_all { fail Refusal.full }
