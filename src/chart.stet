@@ -88,7 +88,7 @@ pub fn draw(evidence: Evidence) -> Chart {
     if evidence.now - sounding.taken < 14 * 24h
         and evidence.history_for(sounding.cell) is not none {
       evidence.reading_of(boat, sounding) is not none
-        and evidence.level_now(sounding.cell) is not none
+        and evidence.safe_height_for(sounding.cell) is not none
     }
   }
 
@@ -98,19 +98,19 @@ pub fn draw(evidence: Evidence) -> Chart {
 fn at_todays_level(at_zero: Chart, evidence: Evidence) -> Chart {
   claim every cell, water in result {
     at_zero.get(cell) is some(base)
-      and evidence.level_now(cell) is some(level)
+      and evidence.safe_height_for(cell) is some(level)
       and water.depth.units == base.depth.units + level.units
       and water.sounded == base.sounded
       and water.visited == base.visited
   }
 
   claim every cell, _ in at_zero {
-    if evidence.level_now(cell) is not none { result.has(cell) }
+    if evidence.safe_height_for(cell) is not none { result.has(cell) }
   }
 
   var chart = Chart()
   for cell, water in at_zero {
-    level = evidence.level_now(cell) else continue
+    level = evidence.safe_height_for(cell) else continue
     chart[cell] = Water { ..water, depth: water.depth + level }
   }
 
@@ -118,14 +118,14 @@ fn at_todays_level(at_zero: Chart, evidence: Evidence) -> Chart {
 }
 
 // Returns none if the cell has no gauge that's reporting.
-fn Evidence.level_now(self, cell: Cell) -> Meters? {
+fn Evidence.safe_height_for(self, cell: Cell) -> Meters? {
   claim (result is not none) == (@history_for(cell) is not none)
   claim if result is some(level) and @history_for(cell) is some(history) {
-    level == history.present_level(@now)
+    level == history.safe_height(@now)
   }
 
   history = try @histories[try @river.gauge_for(cell)]
-  history.current_level(@now)
+  history.safe_height_if_reporting(@now)
 }
 
 // The chart as it would be if every gauge stood at zero.

@@ -2,7 +2,7 @@
 import ./soundings { Estimate }
 import ./units { Depth, Height, Meters }
 
-part proofs/levels
+part level_rules, proofs/levels
 
 // Between reports that are farther apart than this, the river may have left the straight line. And
 // a gauge that has been silent for longer doesn't say where it stands now.
@@ -13,6 +13,11 @@ const hourly_drift: Meters = 0.02
 
 // One report may be mistyped, so it raises the present level by this much at most.
 const max_lone_rise: Meters = 0.5
+
+// A report that's farther from its neighbor than this, and so much more for each whole hour between
+// them, is taken for a typo.
+const max_jump: Meters = 1
+const max_hourly_change: Meters = 0.1
 
 pub data Report { taken: Moment, height: Height }
 
@@ -35,15 +40,16 @@ pub fn History.if_any(take reports: List<Report>) -> History? {
 }
 
 // Returns none if there's no report from the last two days.
-pub fn History.current_level(self, now: Moment) -> Meters? {
+pub fn History.safe_height_if_reporting(self, now: Moment) -> Meters? {
   claim (result is not none) == @is_reporting(now)
-  claim if result is some(level) { level == @present_level(now) }
+  claim if result is some(level) { level == @safe_height(now) }
 
-  if @reports[@reports.size - 1].is_current(now) { @present_level(now) } else { none }
+  if @reports[@reports.size - 1].is_current(now) { @safe_height(now) } else { none }
 }
 
-// The level that a captain can count on. A big rise counts once a second report bears it out.
-pub fn History.present_level(self, now: Moment) -> Meters {
+// README.md's present level, which is the height that a captain can count on. A big rise counts
+// once a second report bears it out.
+pub fn History.safe_height(self, now: Moment) -> Meters {
   claim result <= @level_at(now).low
 
   // Whatever the latest report says, it adds half a meter at most to the one before it.
@@ -58,33 +64,6 @@ pub fn History.present_level(self, now: Moment) -> Meters {
   lowest = @level_at(now).low
   last_but_one = @reports.get(@reports.size - 2) else return lowest
   min(lowest, last_but_one.height + max_lone_rise)
-}
-
-pub spec fn History.is_reporting(self, now: Moment) -> Bool {
-  any report in @reports { now - report.taken <= 48h }
-}
-
-// The least that the river can have risen since a sounding that's dated `from`, in centimeters,
-// which is negative for a fall. The chart goes by way of the gauge's zero, and is proved to add
-// just as much.
-pub spec fn History.least_rise(self, from: Moment, to: Moment) -> Int {
-  @present_level(to).units - @level_in_period(from).high.units
-}
-
-pub proof fn rise_is_never_overstated(history: History, from: Moment, to: Moment) {
-  // Doubt about either level never adds water.
-  claim every before: Meters {
-    every after: Meters {
-      if history.level_in_period(from).allows(before) and history.level_at(to).allows(after) {
-        history.least_rise(from, to) <= after.units - before.units
-      }
-    }
-  }
-
-  // Whatever the rules for levels, water is only added for a rise that the gauge has reported.
-  claim if from <= to { has_risen_by(history.reports, history.least_rise(from, to)) }
-
-  rise_was_reported(history, from, to, history.level_at(from), history.level_at(to))
 }
 
 // What a sounding that's dated `start` would show if the gauge stood at zero.
@@ -132,82 +111,6 @@ fn History.across_period(self, start: Moment, at_start: Level, at_end: Level) ->
   }
 
   level
-}
-
-// Whether a level takes in both ends of the ten minutes and each report in them, and is no wider.
-spec fn History.covers_period(
-  self,
-  level: Level,
-  start: Moment,
-  at_start: Level,
-  at_end: Level,
-) -> Bool {
-  ends = [at_start, at_end]
-  (every end in ends { level.low <= end.low and end.high <= level.high })
-    and (every report in @reports {
-      if start <= report.taken and report.taken - start < 10m { level.allows(report.height) }
-    })
-    and ((any end in ends { end.high == level.high }) or @was_reported(level.high, start))
-    and ((any end in ends { end.low == level.low }) or @was_reported(level.low, start))
-}
-
-spec fn History.was_reported(self, height: Meters, start: Moment) -> Bool {
-  any report in @reports {
-    report.height == height and start <= report.taken and report.taken - start < 10m
-  }
-}
-
-// Whether some report is this many centimeters above an earlier one. It's always true of a fall.
-spec fn has_risen_by(reports: [Report], rise: Int) -> Bool {
-  rise <= 0 or any j in 0..reports.size {
-    any i in 0..j { rise <= reports[j].height.units - reports[i].height.units }
-  }
-}
-
-pub spec fn Level.allows(self, height: Meters) -> Bool { @low <= height <= @high }
-
-// Whether `time` is between these reports, and they're at most 48 hours apart.
-spec fn spans(before: Report, after: Report, time: Moment) -> Bool {
-  before.taken <= time < after.taken and after.taken - before.taken <= 48h
-}
-
-spec fn takes_in_line(level: Level, before: Report, after: Report, time: Moment) -> Bool {
-  gap = (after.taken - before.taken).micros()
-  rise = (after.height.units - before.height.units) * (time - before.taken).micros()
-  (level.low.units - before.height.units) * gap
-    <= rise
-    <= (level.high.units - before.height.units) * gap
-}
-
-// Whether a level is the line from one report to the other, rounded down and up to a centimeter.
-spec fn is_on_line(level: Level, before: Report, after: Report, time: Moment) -> Bool {
-  gap = (after.taken - before.taken).micros()
-  rise = (after.height.units - before.height.units) * (time - before.taken).micros()
-  low = (level.low.units - before.height.units) * gap
-  high = (level.high.units - before.height.units) * gap
-  rise - gap < low <= rise <= high < rise + gap
-}
-
-spec fn micros_from(report: Report, time: Moment) -> Int {
-  (time.micros() - report.taken.micros()).abs()
-}
-
-// Whether a level is a report, give or take 2 cm for each whole hour since or until it.
-spec fn is_drifted(level: Level, report: Report, time: Moment) -> Bool {
-  drift = 2 * (micros_from(report, time) / 3_600_000_000)
-  level.low.units == report.height.units - drift and level.high.units == report.height.units + drift
-}
-
-spec fn is_widened(level: Level, before: Report, after: Report, time: Moment) -> Bool {
-  nearer = if micros_from(before, time) <= micros_from(after, time) { before } else { after }
-  any drift: Level {
-    any line: Level {
-      is_drifted(drift, nearer, time)
-        and is_on_line(line, before, after, time)
-        and level.low == min(drift.low, line.low)
-        and level.high == max(drift.high, line.high)
-    }
-  }
 }
 
 pub fn History.level_at(self, time: Moment) -> Level {
@@ -305,10 +208,10 @@ fn drifted(report: Report, time: Moment) -> Level {
   Level { low: report.height - drift, high: report.height + drift }
 }
 
-// Whether a river could have gone from one report to the other: by a meter, and 10 cm an hour. A
-// mistyped height would otherwise be added to every depth near the gauge.
+// Whether a river could have gone from one report to the other. A mistyped height would otherwise
+// be added to every depth near the gauge.
 pub fn is_plausible(a: Report, b: Report) -> Bool {
-  (a.height - b.height).abs() <= Meters(1) + Meters.units(10) * hours_apart(a.taken, b.taken)
+  (a.height - b.height).abs() <= max_jump + max_hourly_change * hours_apart(a.taken, b.taken)
 }
 
 fn hours_apart(a: Moment, b: Moment) -> Int { (max(a, b) - min(a, b)) / 1h }

@@ -56,21 +56,21 @@ test "a sounding's level covers a crest or a trough within its ten minutes, and 
 test "a gauge has to have reported in the last two days" {
   history = History { reports: [report(0h, 20)] }
   expect History.if_any([]) is none
-  expect history.current_level(at(48h)) == 19.04
-  expect history.current_level(at(48h + 1s)) is none
+  expect history.safe_height_if_reporting(at(48h)) == 19.04
+  expect history.safe_height_if_reporting(at(48h + 1s)) is none
 }
 
 test "the present level is capped by the last report but one, if there is one" {
-  expect History { reports: [report(0h, 23)] }.current_level(at(0h)) == 23
+  expect History { reports: [report(0h, 23)] }.safe_height_if_reporting(at(0h)) == 23
 
   flood = History { reports: [report(0h, 19), report(24h, 20), report(48h, 23)] }
-  expect flood.current_level(at(48h - 5m)) == 20.5  // The gauge's clock is ahead.
-  expect flood.current_level(at(48h)) == 20.5
-  expect flood.current_level(at(58h)) == 20.5
+  expect flood.safe_height_if_reporting(at(48h - 5m)) == 20.5  // The gauge's clock is ahead.
+  expect flood.safe_height_if_reporting(at(48h)) == 20.5
+  expect flood.safe_height_if_reporting(at(58h)) == 20.5
   expect flood.level_in_period(at(48h)) == Level { low: 23, high: 23 }
 
   rise = History { reports: [report(0h, 20), report(24h, 20.6)] }
-  expect rise.current_level(at(34h)) == 20.4
+  expect rise.safe_height_if_reporting(at(34h)) == 20.4
 }
 
 test "a river can move a meter, and 10 cm more each hour" {
