@@ -10,14 +10,15 @@ pub spec fn History.is_reporting(self, now: Moment) -> Bool {
 // which is negative for a fall. The chart goes by way of the gauge's zero, and is proved to add
 // just as much.
 pub spec fn History.least_rise(self, from: Moment, to: Moment) -> Int {
-  @safe_height(to).units - @level_in_period(from).high.units
+  @safe_height(to).units - @levels_in_period(from).possible.high.units
 }
 
 pub proof fn rise_is_never_overstated(history: History, from: Moment, to: Moment) {
   // Doubt about either level never adds water.
   claim every before: Meters {
     every after: Meters {
-      if history.level_in_period(from).allows(before) and history.level_at(to).allows(after) {
+      if history.levels_in_period(from).possible.allows(before)
+          and history.levels_at(to).possible.allows(after) {
         history.least_rise(from, to) <= after.units - before.units
       }
     }
@@ -26,7 +27,13 @@ pub proof fn rise_is_never_overstated(history: History, from: Moment, to: Moment
   // Whatever the rules for levels, water is only added for a rise that the gauge has reported.
   claim if from <= to { has_risen_by(history.reports, history.least_rise(from, to)) }
 
-  rise_was_reported(history, from, to, history.level_at(from), history.level_at(to))
+  rise_was_reported(
+    history,
+    from,
+    to,
+    history.levels_at(from).possible,
+    history.levels_at(to).possible,
+  )
 }
 
 // Whether a level takes in both ends of the ten minutes and each report in them, and is no wider.

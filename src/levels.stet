@@ -26,9 +26,19 @@ pub fn Report.is_current(self, now: Moment) -> Bool { now - @taken <= max_gap }
 // The river stood somewhere in this range. A captain is told the end that gives less water.
 pub data Level { low: Meters, high: Meters }
 
+fn Report.level(self) -> Level { Level { low: @height, high: @height } }
+
 // The narrowest range that takes in both.
 fn Level.joined(self, other: Level) -> Level {
   Level { low: min(@low, other.low), high: max(@high, other.high) }
+}
+
+// `possible` is wherever the river may have stood. `line` is where it stood if it kept to the
+// straight line between its gauge's reports, however far apart they are.
+pub data Levels { possible: Level, line: Level }
+
+fn Levels.joined(self, other: Levels) -> Levels {
+  Levels { possible: @possible.joined(other.possible), line: @line.joined(other.line) }
 }
 
 // One gauge's reports, of which there's at least one.
@@ -50,7 +60,7 @@ pub fn History.safe_height_if_reporting(self, now: Moment) -> Meters? {
 // README.md's present level, which is the height that a captain can count on. A big rise counts
 // once a second report bears it out.
 pub fn History.safe_height(self, now: Moment) -> Meters {
-  claim result <= @level_at(now).low
+  claim result <= @levels_at(now).possible.low
 
   // Whatever the latest report says, it adds half a meter at most to the one before it.
   claim if @reports.size >= 2 {
@@ -58,47 +68,37 @@ pub fn History.safe_height(self, now: Moment) -> Meters {
   }
 
   // Nothing more is taken off.
-  claim result == @level_at(now).low
+  claim result == @levels_at(now).possible.low
     or (@reports.size >= 2 and result.units == @reports[@reports.size - 2].height.units + 50)
 
-  lowest = @level_at(now).low
+  lowest = @levels_at(now).possible.low
   last_but_one = @reports.get(@reports.size - 2) else return lowest
   min(lowest, last_but_one.height + max_lone_rise)
 }
 
 // What a sounding that's dated `start` would show if the gauge stood at zero.
 pub fn History.depth_at_zero(self, depth: Depth, start: Moment) -> Estimate {
-  claim result.least == depth - @level_in_period(start).high
-  claim result.most == depth - @level_in_period(start).low
+  claim result.least == depth - @levels_in_period(start).possible.high
+  claim result.most == depth - @levels_in_period(start).possible.low
 
   // The likely depth is by the middle of the line, rounded down, so no gap changes it.
-  spec on_line = @line_in_period(start)
+  spec on_line = @levels_in_period(start).line
   claim 0 <= 2 * (depth.units - result.likely.units) - on_line.low.units - on_line.high.units <= 1
 
-  (level, line) = (@level_in_period(start), @line_in_period(start))
+  Levels { possible, line } = @levels_in_period(start)
   likely = depth - Meters.units((line.low + line.high).units.ceil_div(2))
-  Estimate { least: depth - level.high, likely, most: depth - level.low }
+  Estimate { least: depth - possible.high, likely, most: depth - possible.low }
 }
 
 // A sounding may be from any time in its ten minutes, so this is all that the river did in them.
-pub fn History.level_in_period(self, start: Moment) -> Level {
-  claim @covers_period(result, start, @level_at(start), @level_at(start + (10m - 1us)))
-
-  @across_period(start, @level_at(start), @level_at(soundings.period_end(start)))
-}
-
-// The same, if the river kept to the straight line between its reports.
-fn History.line_in_period(self, start: Moment) -> Level {
-  claim @covers_period(result, start, @line_at(start), @line_at(start + (10m - 1us)))
-
-  @across_period(start, @line_at(start), @line_at(soundings.period_end(start)))
-}
-
-fn History.across_period(self, start: Moment, at_start: Level, at_end: Level) -> Level {
-  claim @covers_period(result, start, at_start, at_end)
+pub fn History.levels_in_period(self, start: Moment) -> Levels {
+  spec at_start = @levels_at(start)
+  spec at_end = @levels_at(start + (10m - 1us))
+  claim @covers_period(result.possible, start, at_start.possible, at_end.possible)
+  claim @covers_period(result.line, start, at_start.line, at_end.line)
 
   end = soundings.period_end(start)
-  var level = at_start.joined(at_end)
+  var covered = @levels_at(start).joined(@levels_at(end))
   from = @reports.partition_point(report => report.taken < start)
   to = @reports.partition_point(report => report.taken <= end)
 
@@ -106,28 +106,34 @@ fn History.across_period(self, start: Moment, at_start: Level, at_end: Level) ->
   prove every i in 0..@reports.size { (from <= i) == (start <= @reports[i].taken) }
   prove every i in 0..@reports.size { (i < to) == (@reports[i].taken <= end) }
   for i in from..to {
-    level.low = min(level.low, @reports[i].height)
-    level.high = max(level.high, @reports[i].height)
+    reported = @reports[i].level()
+    covered = covered.joined(Levels { possible: reported, line: reported })
   }
 
-  level
+  covered
 }
 
-pub fn History.level_at(self, time: Moment) -> Level {
-  claim result.low <= result.high
-  claim any next in 0..=@reports.size { comes_from(result, @reports, next, time) }
+pub fn History.levels_at(self, time: Moment) -> Levels {
+  claim result.possible.low <= result.possible.high
+  claim any next in 0..=@reports.size { comes_from(result.possible, @reports, next, time) }
 
-  // However far apart two reports are, it takes in the straight line between them.
+  // However far apart two reports are, the line is interpolated, and what's possible takes it in.
   claim every i in 1..@reports.size {
     if @reports[i - 1].taken <= time < @reports[i].taken {
-      takes_in_line(result, @reports[i - 1], @reports[i], time)
+      is_on_line(result.line, @reports[i - 1], @reports[i], time)
     }
   }
 
-  // Between two reports that are close enough, it's interpolated.
+  claim every i in 1..@reports.size {
+    if @reports[i - 1].taken <= time < @reports[i].taken {
+      takes_in_line(result.possible, @reports[i - 1], @reports[i], time)
+    }
+  }
+
+  // Between two reports that are close enough, only the line is possible.
   claim every i in 1..@reports.size {
     if spans(@reports[i - 1], @reports[i], time) {
-      is_on_line(result, @reports[i - 1], @reports[i], time)
+      is_on_line(result.possible, @reports[i - 1], @reports[i], time)
     }
   }
 
@@ -135,15 +141,22 @@ pub fn History.level_at(self, time: Moment) -> Level {
   claim every i in 1..@reports.size {
     (before, after) = (@reports[i - 1], @reports[i])
     if before.taken <= time < after.taken and not spans(before, after, time) {
-      is_widened(result, before, after, time)
+      is_widened(result.possible, before, after, time)
     }
   }
 
-  // Before the first report and after the last, it drifts from that one.
+  // Before the first report and after the last, the line stays at that one, and the river drifts.
   spec first = @reports[0]
   spec last = @reports[@reports.size - 1]
-  claim if time < first.taken { is_drifted(result, first, time) }
-  claim if time >= last.taken { is_drifted(result, last, time) }
+  claim if time < first.taken { is_drifted(result.possible, first, time) }
+  claim if time >= last.taken { is_drifted(result.possible, last, time) }
+  claim if time < first.taken {
+    result.line.low == first.height and result.line.high == first.height
+  }
+
+  claim if time >= last.taken {
+    result.line.low == last.height and result.line.high == last.height
+  }
 
   next = @reports.partition_point(report => report.taken <= time)
 
@@ -151,41 +164,16 @@ pub fn History.level_at(self, time: Moment) -> Level {
   prove every i in 0..next { @reports[i].taken <= @reports[next - 1].taken }
   prove every i in next..@reports.size { @reports[next].taken <= @reports[i].taken }
 
-  if next == 0 { return drifted(@reports[0], time) }
-  before = @reports[next - 1]
-  after = @reports.get(next) else return drifted(before, time)
+  if next == 0 or next == @reports.size {
+    nearest = @reports[max(next - 1, 0)]
+    return Levels { possible: drifted(nearest, time), line: nearest.level() }
+  }
+
+  (before, after) = (@reports[next - 1], @reports[next])
   line = interpolated(before, after, time)
-  if after.taken - before.taken <= max_gap { return line }
-  drifted(if time - before.taken <= after.taken - time { before } else { after }, time).joined(line)
-}
-
-// Where the river stood if it kept to the straight line between its reports.
-fn History.line_at(self, time: Moment) -> Level {
-  // However far apart two reports are, it's interpolated.
-  claim every i in 1..@reports.size {
-    if @reports[i - 1].taken <= time < @reports[i].taken {
-      is_on_line(result, @reports[i - 1], @reports[i], time)
-    }
-  }
-
-  // Before the first report and after the last, it's that one.
-  spec first = @reports[0]
-  spec last = @reports[@reports.size - 1]
-  claim if time < first.taken { result.low == first.height and result.high == first.height }
-  claim if time >= last.taken { result.low == last.height and result.high == last.height }
-
-  next = @reports.partition_point(report => report.taken <= time)
-
-  // The reports are in order, so `time` is in no gap but the one that ends at `next`.
-  prove every i in 0..next { @reports[i].taken <= @reports[next - 1].taken }
-  prove every i in next..@reports.size { @reports[next].taken <= @reports[i].taken }
-
-  if 0 < next < @reports.size {
-    return interpolated(@reports[next - 1], @reports[next], time)
-  }
-
-  nearest = @reports[max(next - 1, 0)]
-  Level { low: nearest.height, high: nearest.height }
+  if after.taken - before.taken <= max_gap { return Levels { possible: line, line } }
+  nearer = if time - before.taken <= after.taken - time { before } else { after }
+  Levels { possible: drifted(nearer, time).joined(line), line }
 }
 
 fn interpolated(before: Report, after: Report, time: Moment) -> Level {
