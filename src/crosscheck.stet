@@ -107,8 +107,13 @@ fn tally_without(by_cell: Map<Cell, List<Reading>>, ignored: Set<Name>) -> Talli
   tallies
 }
 
-// What one boat found in a cell. `latest` is the likely depth of its reading from `visited`.
-data Vote { shallowest: Estimate, latest: Meters, visited: Moment }
+// What one boat found in a cell.
+data Vote { shallowest: Estimate, latest: Pass }
+
+// When a boat sounded a cell, and the likely depth that it found.
+data Pass { taken: Moment, depth: Meters }
+
+fn Pass.new(reading: Reading) -> Pass { Pass { taken: reading.taken, depth: reading.depth.likely } }
 
 fn votes_by_boat(readings: [Reading], ignored: Set<Name>) -> Map<Name, Vote> {
   claim identical(SpecMap.of(result), votes_in(readings, ignored))
@@ -120,7 +125,7 @@ fn votes_by_boat(readings: [Reading], ignored: Set<Name>) -> Map<Name, Vote> {
     prove readings[..at + 1][..at] == readings[..at]
     spec before = SpecMap.of(votes)
     if ignored.has(reading.boat) { continue }
-    first = Vote { shallowest: reading.depth, latest: reading.depth.likely, visited: reading.taken }
+    first = Vote { shallowest: reading.depth, latest: Pass(reading) }
     votes.get_or_insert(reading.boat, first).add(reading)
     prove identical(
       SpecMap.of(votes),
@@ -137,9 +142,9 @@ fn Vote.add(edit self, reading: Reading) {
   @shallowest.least = min(@shallowest.least, reading.depth.least)
   @shallowest.likely = min(@shallowest.likely, reading.depth.likely)
   @shallowest.most = min(@shallowest.most, reading.depth.most)
-  if reading.taken > @visited or (reading.taken == @visited and reading.depth.likely < @latest) {
-    @latest = reading.depth.likely
-    @visited = reading.taken
+  pass = Pass(reading)
+  if pass.taken > @latest.taken or (pass.taken == @latest.taken and pass.depth < @latest.depth) {
+    @latest = pass
   }
 }
 
@@ -154,9 +159,7 @@ fn add_cell(edit tallies: Tallies, by_boat: Map<Name, Vote>) {
 
   if by_boat.size < 2 { return }
   votes = by_boat.entry_list()
-  likely = votes.map(vote => vote.value.shallowest.likely).sorted()
-  least = votes.map(vote => vote.value.shallowest.least).sorted()
-  latest = votes.map(vote => vote.value.latest).sorted()
+  poll = Poll(votes)
   for boat, own in by_boat {
     invariant every other: Name {
       is_one_more(
@@ -166,49 +169,64 @@ fn add_cell(edit tallies: Tallies, by_boat: Map<Name, Vote>) {
       )
     }
 
-    proof counts_in_order(votes, likely, it => it.shallowest.likely, own.shallowest.likely)
-    proof counts_in_order(votes, least, it => it.shallowest.least, own.shallowest.most)
-    proof counts_in_order(votes, latest, it => it.latest, own.latest)
-    prove likely.count(depth => depth < own.shallowest.likely - 1)
-      == votes.count(vote => vote.value.shallowest.likely < own.shallowest.likely - 1)
-    prove latest.count(depth => depth < own.latest - 1)
-      == votes.count(vote => vote.value.latest < own.latest - 1)
-    prove likely.count(depth => depth > own.shallowest.likely + 1)
-      == votes.count(vote => vote.value.shallowest.likely > own.shallowest.likely + 1)
-    prove least.count(depth => depth > own.shallowest.most + 1)
-      == votes.count(vote => vote.value.shallowest.least > own.shallowest.most + 1)
-    tallies.get_or_insert(boat, Tally {}).add_crossing(own, likely, least, latest)
+    proof poll_counts_votes(poll, votes, own)
+    tallies.get_or_insert(boat, Tally {}).add_crossing(own, poll)
   }
 }
 
-// Each list is in order, and has a depth for each boat that sounded the cell, including this one.
-fn Tally.add_crossing(edit self, own: Vote, likely: [Meters], least: [Meters], latest: [Meters]) {
-  proved require likely.size >= 2 and likely.is_sorted() and least.is_sorted()
-  proved require latest.is_sorted()
+// The votes of all the boats in one cell. Each list has a depth for each boat, and is in order so
+// that a crowded cell is quick to count.
+type Poll {
+  likely: List<Meters>,  // the likely depth of its shallowest sounding
+  least: List<Meters>,   // the least that it may have found
+  latest: List<Meters>,  // the likely depth on its latest pass
+}
+  claim @likely.is_sorted() and @least.is_sorted() and @latest.is_sorted()
+
+fn Poll.new(votes: [MapEntry<Name, Vote>]) -> Poll {
+  claim is_poll_of(result, votes)
+
+  Poll {
+    likely: votes.map(vote => vote.value.shallowest.likely).sorted(),
+    least: votes.map(vote => vote.value.shallowest.least).sorted(),
+    latest: votes.map(vote => vote.value.latest.depth).sorted(),
+  }
+}
+
+fn Poll.voters(self) -> Size { @likely.size }
+
+// These two differ in a tie. Two of four voters are most of the others, but not most of all.
+fn Poll.is_most_of_others(self, count: Size) -> Bool { 2 * count > @voters() - 1 }
+
+fn Poll.is_most_of_all(self, count: Size) -> Bool { 2 * count > @voters() }
+
+// `own` is one of the poll's votes.
+fn Tally.add_crossing(edit self, own: Vote, poll: Poll) {
+  proved require poll.voters() >= 2
   claim is_one_more(
     self,
     old self,
     verdict_among(
-      likely.size - 1,
-      likely.count(depth => depth < own.shallowest.likely - 1),
-      latest.count(depth => depth < own.latest - 1),
-      likely.count(depth => depth > own.shallowest.likely + 1),
-      least.count(depth => depth > own.shallowest.most + 1),
+      poll.likely.size - 1,
+      poll.likely.count(depth => depth < own.shallowest.likely - 1),
+      poll.latest.count(depth => depth < own.latest.depth - 1),
+      poll.likely.count(depth => depth > own.shallowest.likely + 1),
+      poll.least.count(depth => depth > own.shallowest.most + 1),
     ),
   )
 
-  others = likely.size - 1
-  found_less = count_shallower(likely, own.shallowest.likely - tolerance)
-  last_found_less = count_shallower(latest, own.latest - tolerance)
-  found_more = count_deeper(likely, own.shallowest.likely + tolerance)
-  if 2 * found_less > others or 2 * last_found_less > others {
+  found_less = count_shallower(poll.likely, own.shallowest.likely - tolerance)
+  last_found_less = count_shallower(poll.latest, own.latest.depth - tolerance)
+  found_more = count_deeper(poll.likely, own.shallowest.likely + tolerance)
+  if poll.is_most_of_others(found_less) or poll.is_most_of_others(last_found_less) {
     @deep += 1
-  } else if 2 * found_more <= others {
+  } else if not poll.is_most_of_others(found_more) {
     @agreeing += 1
-  } else if 2 * count_deeper(least, own.shallowest.most + tolerance) > likely.size {
+  } else {
     // A tie is enough to doubt deep water. To doubt a shoal takes most of all the boats, and a
     // difference that the river's level can't explain.
-    @shallow += 1
+    surely_more = count_deeper(poll.least, own.shallowest.most + tolerance)
+    if poll.is_most_of_all(surely_more) { @shallow += 1 }
   }
 }
 

@@ -9,7 +9,7 @@ spec fn votes_in(readings: [Reading], ignored: Set<Name>) -> SpecMap<Name, Vote>
     ignored.has(reading.boat)
       or (result.get(reading.boat) is some(vote)
         and vote.shallowest.least <= reading.depth.least
-        and vote.visited >= reading.taken)
+        and vote.latest.taken >= reading.taken)
   }
 
   claim every boat: Name {
@@ -20,8 +20,8 @@ spec fn votes_in(readings: [Reading], ignored: Set<Name>) -> SpecMap<Name, Vote>
         })
         and any reading in readings {
           reading.boat == boat
-            and reading.taken == vote.visited
-            and reading.depth.likely == vote.latest
+            and reading.taken == vote.latest.taken
+            and reading.depth.likely == vote.latest.depth
         }
     }
   }
@@ -34,12 +34,12 @@ spec fn votes_in(readings: [Reading], ignored: Set<Name>) -> SpecMap<Name, Vote>
 
 // Of two readings from the same ten minutes, the shallower counts as the latest.
 spec fn vote_after(so_far: Vote?, reading: Reading) -> Vote {
-  (depth, taken) = (reading.depth, reading.taken)
-  vote = so_far else return Vote { shallowest: depth, latest: depth.likely, visited: taken }
-  shallowest = shallower_of(depth, vote.shallowest)
-  if taken < vote.visited { return Vote { ..vote, shallowest } }
-  latest = if taken == vote.visited { min(vote.latest, depth.likely) } else { depth.likely }
-  Vote { shallowest, latest, visited: taken }
+  pass = Pass { taken: reading.taken, depth: reading.depth.likely }
+  vote = so_far else return Vote { shallowest: reading.depth, latest: pass }
+  shallowest = shallower_of(reading.depth, vote.shallowest)
+  if pass.taken < vote.latest.taken { return Vote { ..vote, shallowest } }
+  if pass.taken > vote.latest.taken { return Vote { shallowest, latest: pass } }
+  Vote { shallowest, latest: Pass { ..pass, depth: min(pass.depth, vote.latest.depth) } }
 }
 
 spec fn shallower_of(a: Estimate, b: Estimate) -> Estimate {
@@ -57,7 +57,7 @@ spec fn verdict(votes: SpecMap<Name, Vote>, boat: Name) -> Verdict {
   verdict_among(
     votes.size() - 1,
     votes.entry_list().count(vote => vote.value.shallowest.likely < own.shallowest.likely - 1),
-    votes.entry_list().count(vote => vote.value.latest < own.latest - 1),
+    votes.entry_list().count(vote => vote.value.latest.depth < own.latest.depth - 1),
     votes.entry_list().count(vote => vote.value.shallowest.likely > own.shallowest.likely + 1),
     votes.entry_list().count(vote => vote.value.shallowest.least > own.shallowest.most + 1),
   )

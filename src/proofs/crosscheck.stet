@@ -7,6 +7,29 @@ spec fn is_one_more(tally: Tally, was: Tally, given: Verdict) -> Bool {
     and tally.shallow == was.shallow + Int(given is :shallow)
 }
 
+spec fn is_poll_of(poll: Poll, votes: [MapEntry<Name, Vote>]) -> Bool {
+  is_permutation(poll.likely, votes.map(vote => vote.value.shallowest.likely))
+    and is_permutation(poll.least, votes.map(vote => vote.value.shallowest.least))
+    and is_permutation(poll.latest, votes.map(vote => vote.value.latest.depth))
+}
+
+// Each count that a crossing takes from the poll is that of the votes themselves.
+proof fn poll_counts_votes(poll: Poll, votes: [MapEntry<Name, Vote>], own: Vote) {
+  require is_poll_of(poll, votes)
+  claim poll.likely.count(depth => depth < own.shallowest.likely - 1)
+    == votes.count(vote => vote.value.shallowest.likely < own.shallowest.likely - 1)
+  claim poll.latest.count(depth => depth < own.latest.depth - 1)
+    == votes.count(vote => vote.value.latest.depth < own.latest.depth - 1)
+  claim poll.likely.count(depth => depth > own.shallowest.likely + 1)
+    == votes.count(vote => vote.value.shallowest.likely > own.shallowest.likely + 1)
+  claim poll.least.count(depth => depth > own.shallowest.most + 1)
+    == votes.count(vote => vote.value.shallowest.least > own.shallowest.most + 1)
+
+  counts_in_order(votes, poll.likely, it => it.shallowest.likely, own.shallowest.likely)
+  counts_in_order(votes, poll.least, it => it.shallowest.least, own.shallowest.most)
+  counts_in_order(votes, poll.latest, it => it.latest.depth, own.latest.depth)
+}
+
 // Sorting the votes' depths doesn't change how many are over a meter from a boat's own.
 proof fn counts_in_order(
   votes: [MapEntry<Name, Vote>],
