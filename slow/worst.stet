@@ -5,18 +5,10 @@
 //
 // It takes several minutes. Run it in an empty folder, with the program's path in PROGRAM and a
 // free port in PORT.
-import io
-import net
-import settings
 import tasks
-import time
 import /src/grid { Cell }
-import /test/run { ask, ask_and_stall, gauge_name, Setup, token, with_server }
-import /test/winding { center_json }
+import /test/harness { Found, max_levels_per_gauge, max_soundings, Server, Setup, with_server }
 
-const max_soundings = 2_000_000
-const soundings_per_boat = 250_000
-const upload_size = 5_000
 const gauge_count = 20
 
 // Positions here take the most bytes to print.
@@ -43,41 +35,13 @@ fn winding_track() -> List<Cell> {
 // The cells are sounded in order, over and over, until the server is full.
 data Fill { cells: List<Cell>, now: Moment }
 
-fn Fill.upload(self, first: Int, depth: Int) -> Text {
-  var request = "UPLOAD {upload_size}"
-  for number in first..first + upload_size {
-    taken = time.format(@now - 100h - 10m * (number / @cells.size))
-    request.add("\n{taken} {@cells[number % @cells.size].center_text()} {depth}")
-  }
-
-  request
-}
-
-fn Fill.send_soundings(self, port: net.Port, per_boat: Int, depth: Int) {
-  _ = tasks.map_index(max_soundings / soundings_per_boat, boat => {
-    uploads = List.filled_by(per_boat / upload_size, i => {
-      @upload(boat * soundings_per_boat + i * upload_size, depth)
-    })
-
-    report(port, ["BOAT {token("boat-{boat}")}"] + uploads)
-  })
-}
-
-fn Fill.send_levels(self, port: net.Port) {
-  _ = tasks.map_index(gauge_count, gauge => {
-    levels = List.filled_by(50_000, i => "LEVEL {time.format(@now - 50s * i)} 20")
-    report(port, ["GAUGE {token(gauge_name(gauge))}"] + levels)
-  })
-}
-
-fn report(port: net.Port, requests: [Text]) {
-  if ask(port, requests).first_where(line => line != "OK 0") is some(reply) {
-    panic("a report got {reply}")
-  }
+fn Fill.sounding(self, number: Int, depth: Int) -> Found {
+  taken = @now - 100h - 10m * (number / @cells.size)
+  Found { taken, cell: @cells[number % @cells.size], depth }
 }
 
 // The long replies come last, since they close the connection of the stranger who isn't reading.
-fn check_queries(port: net.Port) {
+fn check_queries(server: Server) {
   for (request, status) in [
     ("DEPTH {start.center_text()}", "OK 1"),
     ("BOATS", "OK "),
@@ -86,27 +50,33 @@ fn check_queries(port: net.Port) {
     ("PLAN a b 4 336 1000", "OK "),
     ("ROUTE a b", "OK "),
   ] {
-    reply = ask(port, ["BOAT {token("boat-0")}", request])[1]
+    reply = server.ask_as_boat(request)[0]
     if not reply.starts_with(status) { panic("{request} got {reply}") }
   }
 }
 
-fn check_fill(port: net.Port, fill: Fill) {
-  middle = center_json(Cell { row: start.row + 1_000, column: start.column + 4_000 })
-  gauges = List.filled_by(gauge_count, i => "\"{gauge_name(i)}\": {middle}").join(", ")
-  ends = "\"a\": {center_json(start)}, \"b\": {center_json(fill.cells[fill.cells.size - 1])}"
-  io.save("river.json", "\{\"gauges\": \{{gauges}}, \"landings\": \{{ends}}}")
-  setup = Setup { data: "data-{fill.cells.size}", memory: "1536M", name_size: 40, gauge_count }
-  with_server(port, :kill, setup, () => {
-    fill.send_levels(port)
-    fill.send_soundings(port, soundings_per_boat, depth: 200)
+fn check_fill(fill: Fill) {
+  setup = Setup {
+    gauge: Cell { row: start.row + 1_000, column: start.column + 4_000 },
+    a: start,
+    b: fill.cells[fill.cells.size - 1],
+    gauge_count,
+    boat_name_size: 40,
+    data: "data-{fill.cells.size}",
+    memory: "1536M",
+  }
 
-    _stalled = ask_and_stall(port, "ROUTE a b")
-    crowd = List.filled_by(6_000, _ => net.connect("127.0.0.1", port))
+  with_server(setup, :kill, server => {
+    times = List.filled_by(max_levels_per_gauge, i => fill.now - 50s * i)
+    _ = tasks.map_index(gauge_count, gauge => server.send_levels(times, gauge))
+    server.send_soundings(number => fill.sounding(number, depth: 200))
+
+    _stalled = server.ask_and_stall("ROUTE a b")
+    crowd = List.filled_by(6_000, _ => server.connect())
     for socket in crowd { _ = Net.write(socket.id(), "DEPTH 0 0\n".repeat(2_000)) }
     _ = tasks.all(
-      () => check_queries(port),
-      () => fill.send_soundings(port, soundings_per_boat, depth: 199),
+      () => check_queries(server),
+      () => server.send_soundings(number => fill.sounding(number, depth: 199)),
     )
     if crowd.any(socket => Net.write(socket.id(), "DEPTH 0 0\n") is not :sent) {
       panic("a stranger's connection was reset")
@@ -115,13 +85,12 @@ fn check_fill(port: net.Port, fill: Fill) {
 }
 
 fn main() {
-  port = settings.port("PORT") else panic("PORT isn't set")
   track = winding_track()
 
   // A list has the most room to spare just after it has grown.
   for passes in [1, 2, 3, 5, 9, 1_025] {
     cells = copy track[..max_soundings.ceil_div(passes)]
-    check_fill(port, Fill { cells, now: Clock.now() })
+    check_fill(Fill { cells, now: Clock.now() })
     Console.print("{passes} to a cell: every query was answered")
   }
 }

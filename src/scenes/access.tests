@@ -22,6 +22,17 @@ test "only a boat can upload soundings" {
   })
 }
 
+test "a connection reports under its latest sign-in" {
+  with_server(() => {
+    for boat in ["ana", "bo"] {
+      expect send("manaus", "BOAT {token_of(boat)}") == "OK 0"
+      upload("manaus", [south(0)])
+    }
+
+    expect send("cy", "BOATS") == "OK 2\nana unchecked 1 0 0\nbo unchecked 1 0 0"
+  })
+}
+
 fn main_on_the_internet() -> u8 {
   with Net = OnePublicAddress {} { main.main() }
 }
