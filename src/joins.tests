@@ -1,19 +1,11 @@
-import ./chart { Water }
+import ./charts { bend, beside, cell_at, chart_of, water }
 import ./grid { Cell }
 import ./shapes
-import ./units { Meters }
-
-// Rows and columns are counted from the start. A step in a row is 55.5 m, and one to the next 62 m.
-fn cell_at(row: Int, column: Int) -> Cell { Cell { row, column: column + 1 } }
-
-fn water(depth: Meters, age: Duration = 0s) -> Water {
-  Water { depth, sounded: Moment.epoch(), visited: Moment.epoch() + 400h - age }
-}
 
 // Every cell that's touched by a line between two of these waypoints is usable, but for the bars.
 fn open_water(waypoints: [Cell], bars: [Cell] = []) -> Chart {
   cells = waypoints.flat_map(from => waypoints.flat_map(to => shapes.touched(from, to)))
-  Map.of(cells.filter(cell => not bars.has(cell)), cell => (cell, water(5)))
+  chart_of(cells.filter(cell => not bars.has(cell)))
 }
 
 fn legs_through(usable: Chart, waypoints: [Cell]) -> List<Leg> {
@@ -54,10 +46,6 @@ test "a last leg that's short is joined to the one before it, even if it's been 
 test "the last leg is joined back just once, though a hairpin leaves it short" {
   expect kept(due_east([0, 4, 7]) + [cell_at(1, 11)], 150) == [1, 3]
 }
-
-// A line from the start to two rows north of it runs along the edge of `beside`.
-const bend: List<Cell> = [cell_at(0, 0), cell_at(1, 1), cell_at(2, 0)]
-const beside = cell_at(1, -1)
 
 test "a joined leg may touch water that's shallower and staler than either of the old ones" {
   var usable = open_water(bend)

@@ -1,13 +1,4 @@
-import ./chart { Water }
-
-// Rows and columns are counted from the start of the way.
-fn cell_at(row: Int, column: Int) -> Cell { Cell { row, column: column + 1 } }
-
-fn water(depth: Meters, age: Duration = 0s) -> Water {
-  Water { depth, sounded: Moment.epoch(), visited: Moment.epoch() + 400h - age }
-}
-
-fn chart_of(cells: [Cell]) -> Chart { Map.of(cells, cell => (cell, water(5))) }
+import ./charts { bend, beside, cell_at, chart_of, water }
 
 fn ends(usable: Chart, way: [Cell]) -> List<Cell> { along(usable, way).map(leg => leg.line.to) }
 
@@ -21,10 +12,6 @@ test "a leg replaces 100 steps at most" {
   expect ends(chart_of(way), way[..101]) == [way[100]]
   expect ends(chart_of(way), way) == [way[100], way[200], way[201]]
 }
-
-// A leg from its first cell to its last runs along the edge of `beside`.
-const bend: List<Cell> = [cell_at(0, 0), cell_at(1, 1), cell_at(2, 0)]
-const beside = cell_at(1, -1)
 
 test "a leg doesn't run along the edge of a cell that isn't usable" {
   expect ends(chart_of(bend), bend) == bend[1..]

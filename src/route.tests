@@ -1,9 +1,5 @@
 import random
-import ./chart { Water }
-
-fn water(depth: Meters) -> Water {
-  Water { depth, sounded: Moment.epoch(), visited: Moment.epoch() }
-}
+import ./charts { water }
 
 // A digit is a cell of that depth, and a dot is unmeasured. Its place in the text is its column.
 fn chart_of(picture: Str) -> Chart {
