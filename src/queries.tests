@@ -9,48 +9,96 @@ const today = Moment.from_seconds(1_800_000_000)
 
 fn cell_at(index: Int) -> Cell { Cell { row: 0, column: 2 * index + 1 } }
 
-// Cells 0 and 1 belong to a gauge where the river has risen 10 cm a day, and cell 2 to one where it
-// has fallen 20 cm a day.
-const two_reaches = River {
-  gauges: [Place { name: "rising", cell: cell_at(0) }, Place { name: "falling", cell: cell_at(3) }],
-  landings: [],
+// ## Building a state
+
+// Every age counts back from `today`, and every length is in centimeters.
+fn report(age: Duration, height: Int) -> Report {
+  Report { taken: today - age, height: Meters.units(height) }
 }
 
-fn state_with_levels() -> State {
-  var state = State.new()
-  for days_ago in 0..=16 {
-    taken = today - 24h * days_ago
-    state.record_level(
-      "rising",
-      Report { taken, height: Meters.units(2_000 - 10 * days_ago) },
-      today,
-    )
-    state.record_level(
-      "falling",
-      Report { taken, height: Meters.units(500 + 20 * days_ago) },
-      today,
-    )
-  }
+// The reports, so many days ago, of a river that has risen evenly to this height.
+fn daily_reports(days_ago: [Int], height: Int = 2_000, daily_rise: Int = 0) -> List<Report> {
+  days_ago.map(days => report(24h * days, height - daily_rise * days))
+}
 
+fn last_days(count: Int) -> List<Int> { List.filled_by(count + 1, days => days) }
+
+// A boat finds one depth in all of these cells.
+data Pass { boat: Int = 0, age: Duration, depth: Int, cells: List<Cell> = [cell_at(0)] }
+
+fn first_cells(count: Int) -> List<Cell> { List.filled_by(count, cell_at) }
+
+// Reports and passes are sent today, unless they've expired by then. Those are sent when they're
+// taken, so that they expire in the store.
+fn time_sent(taken: Moment, lifetime: Duration) -> Moment {
+  if today - taken < lifetime { today } else { taken }
+}
+
+fn State.add_reports(edit self, gauge: Name, reports: [Report]) {
+  for it in reports { @record_level(gauge, it, time_sent(it.taken, 30 * 24h)) }
+}
+
+fn State.add_passes(edit self, river: River, passes: [Pass]) {
+  for pass in passes {
+    (taken, depth) = (today - pass.age, Meters.units(pass.depth))
+    upload = pass.cells.map(cell => some(Sounding { taken, cell, depth }))
+    sent = time_sent(taken, 14 * 24h)
+    expect @record_upload("boat-{pass.boat}", upload, river, sent).is_empty()
+  }
+}
+
+const one_reach = River { gauges: [Place { name: "shore", cell: cell_at(0) }], landings: [] }
+
+fn one_reach_after(reports: [Report], passes: [Pass]) -> State {
+  var state = State.new()
+  state.add_reports("shore", reports)
+  state.add_passes(one_reach, passes)
   state
 }
 
-type Boat = ana | bela | cida
+// The river has risen 10 cm a day in the first half of these cells, and fallen 20 cm a day in the
+// rest.
+fn two_reaches(cell_count: Int) -> River {
+  gauges = [
+    Place { name: "rising", cell: cell_at(0) },
+    Place { name: "falling", cell: cell_at(cell_count - 1) },
+  ]
+  River { gauges, landings: [] }
+}
+
+fn two_reaches_after(river: River, passes: [Pass]) -> State {
+  var state = State.new()
+  state.add_reports("rising", daily_reports(last_days(16), daily_rise: 10))
+  state.add_reports("falling", daily_reports(last_days(16), height: 500, daily_rise: -20))
+  state.add_passes(river, passes)
+  state
+}
+
+// The depth that a captain is told for the first cell of `one_reach`.
+fn depth_told(state: State) -> Int? {
+  draw_chart(state, one_reach, today).get(cell_at(0))?.depth.units
+}
+
+// ## A short route
+
+const short_river = two_reaches(4)
+
+type Boat = Int where 0 <= it <= 2
 type CellIndex = Int where 0 <= it <= 2
 type Days = Int where 0 <= it <= 15
 type Centimeters = Int where 0 <= it <= 900
-type Pass { boat: Boat, cell: CellIndex, days_ago: Days, depth: Centimeters }
+type Visit { boat: Boat, cell: CellIndex, days_ago: Days, depth: Centimeters }
 
 // Three cells are too few crossings for any boat to be doubted.
-fn plain_depth(passes: [Pass]) -> Text {
+fn plain_depth(visits: [Visit]) -> Text {
   var depths = List<Int>()
   for cell in 0..3 {
     daily_rise = if cell < 2 { 10 } else { -20 }
-    fresh = passes.filter(pass => pass.cell == cell and pass.days_ago < 14)
+    fresh = visits.filter(visit => visit.cell == cell and visit.days_ago < 14)
 
     // A rise within a sounding's ten minutes is rounded up to a centimeter, and taken off.
-    corrected = fresh.map(pass => {
-      pass.depth + daily_rise * pass.days_ago - Int(daily_rise > 0 and pass.days_ago > 0)
+    corrected = fresh.map(visit => {
+      visit.depth + daily_rise * visit.days_ago - Int(daily_rise > 0 and visit.days_ago > 0)
     })
 
     least = corrected.min() else return "unmeasured"
@@ -61,21 +109,17 @@ fn plain_depth(passes: [Pass]) -> Text {
   if least <= 0 { "dry" } else { "depth {least / 100}.{(least % 100).zero_pad(2)}" }
 }
 
-test "from uploads to the reply, a route's depth is that of a plain version" (passes: List<Pass>) {
-  var state = state_with_levels()
-  for pass in passes {
-    taken = today - 24h * pass.days_ago
-    sounding = Sounding { taken, cell: cell_at(pass.cell), depth: Meters.units(pass.depth) }
+test "from uploads to the reply, a route's depth is that of a plain version" (visits: List<Visit>) {
+  passes = visits.map(it => {
+    Pass { boat: it.boat, age: 24h * it.days_ago, depth: it.depth, cells: [cell_at(it.cell)] }
+  })
 
-    // It's uploaded when it's taken, so that it can expire in the store.
-    expect state.record_upload(pass.boat.name, [sounding], two_reaches, taken).is_empty()
-  }
-
-  answer = deepest_route(state, two_reaches, cell_at(0), cell_at(2), today)[0] catch reason {
+  state = two_reaches_after(short_river, passes)
+  answer = deepest_route(state, short_river, cell_at(0), cell_at(2), today)[0] catch reason {
     reason.name
   }
 
-  expect answer == plain_depth(passes)
+  expect answer == plain_depth(visits)
 }
 
 test "one boat's track is a route, whatever its heading" {
@@ -86,32 +130,20 @@ test "one boat's track is a route, whatever its heading" {
     Position { latitude: Degrees.units(north), longitude: Degrees.units(east) }.cell()
   })
 
-  var state = state_with_levels()
-  upload = track.map(cell => some(Sounding { taken: today, cell, depth: 7 }))
-  expect state.record_upload("ana", upload, two_reaches, today).is_empty()
-  expect deepest_route(state, two_reaches, track[0], track[99], today)[0] == "depth 7.00"
+  state = two_reaches_after(short_river, [Pass { age: 0h, depth: 700, cells: track }])
+  expect deepest_route(state, short_river, track[0], track[99], today)[0] == "depth 7.00"
 }
 
 // ## A whole fleet
 
-// These are the gauges of `two_reaches`, moved so that each has half of the fleet's row.
-const fleet_river = River {
-  gauges: [
-    Place { name: "rising", cell: cell_at(0) },
-    Place { name: "falling", cell: cell_at(fleet.cell_count - 1) },
-  ],
-  landings: [],
-}
+const fleet_river = two_reaches(fleet.cell_count)
 
-fn state_after(samples: [Sample]) -> State {
-  var state = state_with_levels()
-  for sample in samples {
-    taken = today - 24h * sample.days_ago
-    sounding = Sounding { taken, cell: cell_at(sample.cell), depth: Meters.units(sample.depth) }
-    expect state.record_upload("boat-{sample.boat}", [sounding], fleet_river, taken).is_empty()
-  }
+fn fleet_after(samples: [Sample]) -> State {
+  passes = samples.map(it => {
+    Pass { boat: it.boat, age: 24h * it.days_ago, depth: it.depth, cells: [cell_at(it.cell)] }
+  })
 
-  state
+  two_reaches_after(fleet_river, passes)
 }
 
 fn lines_for(cell: Int, spot: fleet.Spot) -> List<Text> {
@@ -121,7 +153,7 @@ fn lines_for(cell: Int, spot: fleet.Spot) -> List<Text> {
 
 fn check_fleet(seed: u64) {
   samples = fleet.sail(seed)
-  (state, records) = (state_after(samples), fleet.records_of(samples))
+  (state, records) = (fleet_after(samples), fleet.records_of(samples))
 
   var standings = List<Text>()
   for boat, it in records {
@@ -179,7 +211,7 @@ test "standings don't change while nothing is reported and nothing expires" (
   silence: Hours,
 ) {
   samples = fleet.sail(seed).map(sample => Sample { ..sample, days_ago: sample.days_ago % 4 })
-  state = state_after(samples)
+  state = fleet_after(samples)
   expect boats(state, fleet_river, today + 1h * silence) == boats(state, fleet_river, today)
 }
 
@@ -205,8 +237,6 @@ test "the same holds for fleets in which boats get every standing, and shoals ar
 
 // ## A gauge that misses reports
 
-const one_reach = River { gauges: [Place { name: "shore", cell: cell_at(0) }], landings: [] }
-
 // In centimeters an hour. It's as fast as NOTES.md's margins allow.
 type HourlyRise = Int where -2 <= it <= 2
 type FreshDays = Int where 0 <= it <= 13
@@ -215,20 +245,14 @@ type Trip { days_ago: FreshDays, error: Int = 0 }
 
 // Boats sound the same ten cells, which are 10 m deep today. The gauge reports on these days alone.
 fn boats_after(trips: [Trip], hourly_rise: HourlyRise, reported: [Days]) -> List<Text> {
-  var state = State.new()
-  for days_ago in reported {
-    height = Meters.units(2_000 - 24 * days_ago * hourly_rise)
-    state.record_level("shore", Report { taken: today - 24h * days_ago, height }, today)
-  }
+  daily_rise = 24 * hourly_rise
+  passes = List.filled_by(trips.size, boat => {
+    Trip { days_ago, error } = trips[boat]
+    depth = 1_000 - daily_rise * days_ago + error
+    Pass { boat, age: 24h * days_ago, depth, cells: first_cells(10) }
+  })
 
-  for boat, trip in trips {
-    taken = today - 24h * trip.days_ago
-    depth = Meters.units(1_000 - 24 * trip.days_ago * hourly_rise + trip.error)
-    upload = List.filled_by(10, cell => some(Sounding { taken, cell: cell_at(cell), depth }))
-    expect state.record_upload("boat-{boat}", upload, one_reach, today).is_empty()
-  }
-
-  boats(state, one_reach, today)
+  boats(one_reach_after(daily_reports(reported, daily_rise: daily_rise), passes), one_reach, today)
 }
 
 test "whichever reports a gauge misses, a true sounder is never counted as shallow" (
@@ -257,20 +281,16 @@ test "on a steady river, missed reports neither accuse a true sounder nor excuse
 }
 
 test "a true sounder isn't counted as shallow because the river rose fast in a long gap" {
-  var state = State.new()
-  for (age, height) in [(49h, Meters(20)), (0h, Meters(24))] {
-    state.record_level("shore", Report { taken: today - age, height }, today)
-  }
-
-  passes: List<(Name, Duration, Meters)> = [("ana", 24h, 6.04), ("bela", 0h, 8), ("cida", 0h, 8)]
-  for (boat, age, depth) in passes {
-    upload =
-      List.filled_by(10, at => some(Sounding { taken: today - age, cell: cell_at(at), depth }))
-    expect state.record_upload(boat, upload, one_reach, today).is_empty()
-  }
-
+  state = one_reach_after(
+    [report(49h, 2_000), report(0h, 2_400)],
+    [
+      Pass { boat: 0, age: 24h, depth: 604, cells: first_cells(10) },
+      Pass { boat: 1, age: 0h, depth: 800, cells: first_cells(10) },
+      Pass { boat: 2, age: 0h, depth: 800, cells: first_cells(10) },
+    ],
+  )
   expect boats(state, one_reach, today)
-    == ["ana confirmed 10 0 0", "bela confirmed 10 0 0", "cida confirmed 10 0 0"]
+    == ["boat-0 confirmed 10 0 0", "boat-1 confirmed 10 0 0", "boat-2 confirmed 10 0 0"]
 }
 
 type GapDays = Int where 1 <= it <= 12
@@ -282,21 +302,14 @@ type Crossing { boat: Crew, minutes_ago: FreshMinutes, error: SounderError }
 // Boats sound one cell, which is too few for any to be left out of the vote. `heights` has the
 // river's for each day back from today, and the gauge reports on these days alone.
 fn tallies_after(crossings: [Crossing], heights: [Int], reported: [Int]) -> Tallies {
-  var state = State.new()
-  for days_ago in reported {
-    report = Report { taken: today - 24h * days_ago, height: Meters.units(heights[days_ago]) }
-    state.record_level("shore", report, today)
-  }
-
-  for it in crossings {
+  reports = reported.map(days_ago => report(24h * days_ago, heights[days_ago]))
+  passes = crossings.map(it => {
     (day, minutes) = (it.minutes_ago / 1_440, it.minutes_ago % 1_440)
     height = heights[day] + (heights[day + 1] - heights[day]) * minutes / 1_440
-    depth = Meters.units(height + it.error)
-    sounding = Sounding { taken: today - 1m * it.minutes_ago, cell: cell_at(0), depth }
-    expect state.record_upload("boat-{it.boat}", [sounding], one_reach, today).is_empty()
-  }
+    Pass { boat: it.boat, age: 1m * it.minutes_ago, depth: height + it.error }
+  })
 
-  chart.tallies_of(state.evidence(one_reach, today))
+  chart.tallies_of(one_reach_after(reports, passes).evidence(one_reach, today))
 }
 
 test "a gap never changes how a crossing counts, except to leave a shallow one uncounted" (
@@ -330,25 +343,15 @@ test "whatever anyone found before, a boat that now reads deep is doubted and op
   excess: Excess,
   others: Others,
 ) {
-  var state = State.new()
-  for days_ago in 0..=14 {
-    state.record_level("shore", Report { taken: today - 24h * days_ago, height: 20 }, today)
-  }
+  latest = List.filled_by(others + 1, boat => (boat, 0, 500 + excess * Int(boat == 0)))
+  before =
+    earlier.map(((boat, days_ago, found)) => (boat % (others + 1), Int(days_ago), Int(found)))
+  passes = (latest + before).map(((boat, days_ago, found)) => {
+    cells = first_cells(if boat == 0 { 11 } else { 10 })
+    Pass { boat, age: 24h * days_ago, depth: found, cells }
+  })
 
-  var passes = List.filled_by(others + 1, boat => (boat, 0, 500 + excess * Int(boat == 0)))
-  for (boat, days_ago, found) in earlier { passes.push((boat % (others + 1), days_ago, found)) }
-  for (boat, days_ago, found) in passes {
-    upload = List.filled_by(if boat == 0 { 11 } else { 10 }, at => {
-      some(Sounding {
-        taken: today - 24h * days_ago,
-        cell: cell_at(at),
-        depth: Meters.units(found),
-      })
-    })
-
-    expect state.record_upload("boat-{boat}", upload, one_reach, today).is_empty()
-  }
-
+  state = one_reach_after(daily_reports(last_days(14)), passes)
   expect boats(state, one_reach, today)[0] == "boat-0 doubted 0 10 0"
   expect depth(state, one_reach, cell_at(10), today) fails :unmeasured
 }
@@ -371,19 +374,13 @@ test "however the river moves, a captain is never told of more water than there 
   reports: List<(Minute, Stage)>,
   sounded: Second,
 ) {
-  start = today - 30m
-  var stages = Map.of_pairs([(0, 50), (30, 50)]), state = State.new()
+  var stages = Map.of_pairs([(0, 50), (30, 50)])
   for (minute, stage) in reports { stages[minute] = stage }
-  for minute, stage in stages {
-    report = Report { taken: start + 1m * minute, height: Meters.units(stage) }
-    state.record_level("shore", report, today)
-  }
 
-  // The bed is 5 m below the gauge's zero.
-  depth = Meters.units(500 + stage_at(stages, sounded))
-  sounding = Sounding { taken: start + 1s * sounded, cell: cell_at(0), depth }
-  expect state.record_upload("ana", [sounding], one_reach, today).is_empty()
-  told = draw_chart(state, one_reach, today)[cell_at(0)].depth.units
+  // The bed is 5 m below the gauge's zero, and minute 30 is today.
+  pass = Pass { age: 30m - 1s * sounded, depth: 500 + stage_at(stages, sounded) }
+  state = one_reach_after(stages.map((minute, stage) => report(30m - 1m * minute, stage)), [pass])
+  told = depth_told(state) else panic("the cell is charted")
   expect told <= 500 + stages[30]
 
   // Nor is more taken off than the river moved in the sounding's ten minutes, and what only the
@@ -391,7 +388,7 @@ test "however the river moves, a captain is never told of more water than there 
   last_but_one = stages.keys().sorted()[stages.size - 2]
   present = min(stages[30], stages[last_but_one] + 50)
   period = List.filled_by(11, minute => stage_at(stages, sounded / 600 * 600 + 60 * minute))
-  expect period.any(stage => told >= depth.units + present - stage)
+  expect period.any(stage => told >= pass.depth + present - stage)
 }
 
 // ## A river that moves fast while its gauge is down
@@ -405,8 +402,8 @@ test "however long a gauge's gaps, a captain is told of no more water than the l
   gaps: List<(GapHours, FastRise)>,
   sounded: SecondsAgo,
 ) {
-  start = today - 45 * 24h
-  var minute = 45 * 24 * 60 - 1, stage = 20_000
+  span = 45 * 24h
+  var minute = span / 1m - 1, stage = 20_000
   var stages = Map.of_pairs([(minute + 1, stage), (minute, stage)])
   for (hours, rise) in gaps + [(700, 1), (700, 1)] {
     minutes = min(60 * hours, minute)
@@ -415,17 +412,11 @@ test "however long a gauge's gaps, a captain is told of no more water than the l
     stages[minute] = stage
   }
 
-  var state = State.new()
-  for at, height in stages {
-    report = Report { taken: start + 1m * at, height: Meters.units(height) }
-    state.record_level("shore", report, report.taken)
-  }
-
+  reports = stages.map((at, height) => report(span - 1m * at, height))
+  var state = one_reach_after(reports, [Pass { age: 1s * sounded, depth: 10_000 }])
   _ = state.sweep(today, stages.size)
-  sounding = Sounding { taken: today - 1s * sounded, cell: cell_at(0), depth: 100 }
-  expect state.record_upload("ana", [sounding], one_reach, today).is_empty()
-  told = draw_chart(state, one_reach, today)[cell_at(0)].depth.units
-  expect told <= 10_000 + 20_000 - stage_at(stages, (sounding.taken - start) / 1s)
+  told = depth_told(state) else panic("the cell is charted")
+  expect told <= 10_000 + 20_000 - stage_at(stages, span / 1s - sounded)
 }
 
 // ## A gauge that sends a wrong level
@@ -441,21 +432,16 @@ test "whatever a gauge's latest report says, a captain is told half a meter too 
   earlier_by: List<(Hours, Bool)>,
   sounded: SecondsAgo,
 ) {
-  wrong = Report { taken: today - 1m * wrong_at, height: Meters.units(2_000 + typo) }
-  var reports: List<Report> = [wrong]
+  var reports: List<Report> = [report(1m * wrong_at, 2_000 + typo)]
   for (hours, arrives_first) in earlier_by {
-    report = Report { taken: wrong.taken - 1m - 1h * hours, height: 20 }
-    reports.insert(if arrives_first { 0 } else { reports.size }, report)
+    true_report = report(1m * wrong_at + 1m + 1h * hours, 2_000)
+    reports.insert(if arrives_first { 0 } else { reports.size }, true_report)
   }
 
-  var state = State.new()
-  for report in reports {
-    state.record_level("shore", report, today) catch :jump {}
+  var state = one_reach_after([], [Pass { age: 1s * sounded, depth: 200 }])
+  for it in reports {
+    state.record_level("shore", it, today) catch :jump {}
   }
 
-  sounding = Sounding { taken: today - 1s * sounded, cell: cell_at(0), depth: 2 }
-  expect state.record_upload("ana", [sounding], one_reach, today).is_empty()
-  if draw_chart(state, one_reach, today).get(cell_at(0)) is some(water) {
-    expect water.depth <= 2.5
-  }
+  if depth_told(state) is some(told) { expect told <= 250 }
 }
