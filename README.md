@@ -1,21 +1,28 @@
 # Today's Channel Through the Sandbars
 
-A TCP server that collects riverboats' soundings and shore gauges' levels. It corrects the soundings
-to the river's present level, checks boats against each other, lets evidence expire after 14 days,
-and tells a captain the way with the most water between two landings, or plans a passage in legs.
+Sandbars on the Amazon move faster than charts are printed. This TCP server finds today's channel from
+what the boats themselves have measured. Boats upload their *soundings*, which are depths with a time and
+a position, and gauges on the shore report the river's level. The server corrects each sounding to the
+present level, checks boats against each other where their tracks cross, and lets evidence expire after
+14 days. A captain can then ask for the way with the most water between two landings, or for a plan of
+straight legs to steer.
+
+Read [Limits](#limits) before you rely on an answer.
 
 ## Run it
-Build it with `stet build`. The river file names the gauges and landings. Put each landing on the
-water where boats tie up, since a route has to start and end in a cell that's been sounded.
+The server needs a river file, such as [river.example.json](river.example.json), which names the gauges
+and the landings. It also needs a token for each boat and gauge that may report. This builds it and starts
+it, from the project's top:
 
+    stet build
     export BOAT_TOKENS=ana:example-token-for-ana GAUGE_TOKENS=manaus:example-token-for-manaus
-    tmp/main --listen 127.0.0.1:9000 --river river.example.json --data data
+    STET_MEMORY=1536M tmp/main --listen 127.0.0.1:9000 --river river.example.json --data data
 
-Each variable is a list of `name:token`, with commas between. Use random tokens of 16 bytes or more.
-They travel unencrypted, so use a tunnel on a network that you don't trust.
+It prints a few [warnings](#what-the-first-start-prints), and is ready once it says
+`listening on 127.0.0.1:9000`.
 
-Then, in another bash, play a gauge, a boat and a captain. The river has dropped 30 cm since
-yesterday's soundings:
+Now, in another bash, play a gauge, a boat and a captain. (This uses GNU `date`.) The river has dropped
+30 cm since yesterday's soundings:
 
     yesterday=$(date -u -d '1 day ago' +%FT%TZ) now=$(date -u +%FT%TZ)
     exec 3<> /dev/tcp/127.0.0.1/9000
@@ -26,7 +33,8 @@ yesterday's soundings:
       'ROUTE market fuel-barge' >&3
     head -12 <&3
 
-After five `OK 0`, it prints this, give or take ten minutes in the ages:
+After five `OK 0`, it prints the route below, though the ages may be up to ten minutes more. The map is
+divided into *cells* about 55 m square, and each `via` is one of them, with its depth today.
 
     OK 6
     depth 2.90
@@ -36,12 +44,12 @@ After five `OK 0`, it prints this, give or take ten minutes in the ages:
     via -3.14275 -60.02325 2.90 24h00m 24h00m
     via -3.14325 -60.02300 5.50 24h00m 24h00m
 
-To get legs that you can steer, for a boat that needs 2.50 m of water:
+Next, ask for legs that you can steer, for a boat that needs 2.50 m of water:
 
     echo 'PLAN market fuel-barge 2.50' >&3
     head -8 <&3
 
-That's 55 m due east, and then 62 m on a heading of 153:
+The plan is to go 55 m due east, and then 62 m on a heading of 153:
 
     OK 7
     depth 2.90
@@ -57,10 +65,43 @@ joined. Here they stay as they are, since one straight leg would touch a cell th
 
 A boat that needs 3 m gets `ERR shallow -3.14275 -60.02325 2.90 24h00m 24h00m`.
 
+### Settings
+- **The river file** has a latitude and a longitude for each gauge and landing. Put each landing on the
+  water where boats tie up, since a route has to start and end in a cell that's been sounded. The name of
+  a boat, a gauge or a landing is 1 to 40 of `a-z`, `0-9`, `_` and `-`.
+- **`BOAT_TOKENS` and `GAUGE_TOKENS`** are each a list of `name:token`, with commas between. Use random
+  tokens of 16 bytes or more. Each gauge that has a token must be in the river file.
+- **`--data`** names the folder that holds the reports, which is `data` if you leave it out.
+- **Give it 1.5 GB of memory,** as `STET_MEMORY=1536M`, and 6 MB more for each gauge after the twentieth.
+  The system's own buffers for sockets come on top, so leave room for them in a container.
+
+### What the first start prints
+None of these lines means that anything has failed.
+
+| The line begins | What it means |
+|-|-|
+| `app: WARNING: the data folder has no store` | The server is starting with no reports, which is right the first time. From then on, set `DATA_THERE=1`, so that a mistyped folder or a missing disk stops it from starting empty. |
+| `journal: state wasn't in data` | It has made a new, empty store in that folder. |
+| `backup: the server doesn't know of any backup` | It hasn't been told of a copy of the data on another machine. It says so at each start until you set `BACKUP_SENT` as the line explains, or to `none` if you need no backup. |
+| `memory: the limit is 1536 MB` | This repeats the limit that you gave it in `STET_MEMORY`. |
+
+### Exit codes
+Ctrl-C or SIGTERM stops the server cleanly.
+
+| Code | What it means |
+|-|-|
+| 0 | It stopped cleanly. |
+| 1 | It failed for a reason that isn't listed here, such as a port that's in use. |
+| 2 | A setting is bad, such as a river file that's missing or a name that isn't allowed. |
+| 3 | Another server is using the data folder. That one isn't disturbed. |
+| 4 | The data is damaged. |
+| 101, 102, 143 | These come from Stet itself, after a panic outside any request, when memory runs out, and when a shutdown interrupts a write. |
+
 ## The protocol
-A request is a line of words, of up to 512 bytes. The reply is `OK n` and then n lines, or `ERR word`
-([refusal.stet](src/refusal.stet) explains each word). Times are RFC 3339, positions are degrees with
-up to 9 decimals, and lengths are meters with up to 2.
+A request is a line of words, of up to 512 bytes. It ends with a line feed, which may follow a carriage
+return. Commands are in capitals. The reply is `OK n` and then n lines, or else one line that begins with
+`ERR` and [a word](#errors). Times are RFC 3339, positions are degrees with up to 9 decimals, and lengths
+are meters with up to 2.
 
 | Request | From | The reply's lines |
 |-|-|-|
@@ -75,14 +116,36 @@ up to 9 decimals, and lengths are meters with up to 2.
 | `BOATS` | a boat or a gauge | `name standing agreeing deep shallow`, for boats whose tracks cross another's. The numbers count cells. |
 
 `CELL` is the latitude and longitude of a cell's center, its depth now, the age of the sounding that
-gives that depth, and how long ago a trusted boat last sounded it. `stalest` is the route's cell that
-has gone longest without one.
+gives that depth, and how long ago a trusted boat last sounded it. The depth is negative if the bed is out
+of the water. `stalest` is the route's cell that has gone longest without a trusted boat's sounding.
 
-A boat reports depth from the surface, and not from its keel, from 0 to 200 m. Cells are about 55 m
-square, and a sounding every 25 m leaves an unbroken track.
+A boat reports depth from the surface, and not from its keel, from 0 to 200 m. A sounding every 25 m
+leaves an unbroken track.
 
 `OK` means that a report is on disk. After `ERR down` or no reply it may not be, so send it again,
-which is always safe. The server closes the connection after `down`, `unknown`, `token` and `denied`.
+which is always safe.
+
+### Errors
+The server closes the connection after the first four, and keeps it open after the rest. A skipped line
+of an upload is listed with `bad`, `future`, `expired` or `no_gauge`.
+
+| Word | Why |
+|-|-|
+| `unknown` | The line is empty or too long, isn't a command, has the wrong number of words, or has a bad count for `UPLOAD`. |
+| `token` | The token is wrong. |
+| `denied` | The connection hasn't signed in as the kind of sender that the request needs. |
+| `down` | The report couldn't be saved. |
+| `bad` | A value is malformed or out of range. |
+| `future` | The time hasn't come yet. |
+| `expired` | The sounding is 14 days old, or the level is 30 days old. |
+| `jump` | The level is too far from the gauge's report before or after it. |
+| `no_gauge` | The position is too far from every gauge. |
+| `no_landing` | There's no landing of that name. |
+| `unmeasured` | The cell isn't charted, or no chain of charted cells joins the two ends. |
+| `dry` | Every measured way for a `ROUTE` crosses a bar that's out of the water. |
+| `shallow`, `stale` | Every way for a `PLAN` has too little water, or is too old. |
+| `full` | The sender's quota, or the server's, is used up. |
+| `busy` | The server can't do it now, so try again. One that has no room for a new connection says this and closes it. |
 
 ### Planning a passage
 `from` and `to` are each a landing, or a position as one word, `latitude,longitude`. `need` is the water
@@ -108,9 +171,6 @@ can only follow `hours`. A bad value gets `ERR bad`, ahead of `ERR no_landing`.
   111 km, and one of longitude is that times the cosine of the leg's middle latitude. `distance` adds up
   the printed lengths. `depth`, `shallowest` and `stalest` cover the start and all that the legs touch.
 
-**Legs allow nothing for a boat's beam or drift.** One may pass within a meter of a bar, or of water
-that nobody has measured.
-
 If there's no way, the reply is the first of these that applies, and the connection stays open:
 
 | Reply | Why | The cell |
@@ -126,79 +186,103 @@ If there's no way, the reply is the first of these that applies, and the connect
   will do. Until then captains get only 0.50 m of the rise, and repeating the same time doesn't count.
 
 ## How it decides
-- **Level.** A cell follows its nearest gauge, which must be within 250 km. Its water counts as
-  unmeasured while that gauge has been silent for over 48 hours. Boats and gauges may report in
-  either order.
+- **Level.** A cell follows its nearest gauge, which must be within 250 km. Boats and gauges may report
+  in either order.
 - **Gaps.** Between reports at most 48 hours apart, the level is the straight line from one to the
   other. In a longer gap it's a range, which takes in both that line and the nearer report, give or
-  take 2 cm for each whole hour. A captain is told the end with less water. The limit: a crest that
-  rose past that range and fell again within the gap isn't seen. And a gauge that's silent for 30 days
-  is forgotten, so there's no line across that gap.
+  take 2 cm for each whole hour. A captain is told the end with less water.
 - **Rises.** The present level is never taken as more than 0.50 m above the gauge's last report but
   one, by their times. So a big rise counts in full only once a second report bears it out, and a fall
-  counts at once. A gauge with one report has no such cap, and `GAUGES` shows what was reported. The
-  limit: a typo among the earlier reports is still believed.
-- **Boats.** A boat is trusted until it has crossed others in 10 cells. From then on it's `confirmed`
-  and trusted while it agrees in most of them, `reads_shallow` if it's outvoted as too shallow in
-  three quarters, and otherwise `doubted`. A tie outvotes nobody, and its deeper boats count as deep.
-  Only a trusted boat's soundings open a cell to routes. A standing comes only from unexpired
-  soundings, so a boat whose sounder is repaired recovers within 14 days.
+  counts at once. A gauge with one report has no such cap, and `GAUGES` shows what was reported.
+- **Boats.** A *crossing* is a cell that a boat and at least one other have sounded. A boat is `unchecked`
+  and trusted until 10 of its crossings count. From then on it's `confirmed` and trusted while it agrees
+  in most of them, `reads_shallow` if it's outvoted as too shallow in three quarters, and otherwise
+  `doubted`. A tie outvotes nobody, and its deeper boats count as deep. A standing comes only from
+  unexpired soundings, so a boat whose sounder is repaired recovers within 14 days.
 - **A sounder that breaks.** A crossing is judged by each boat's shallowest sounding in the cell. It's
-  also deep if the boat's latest there is over 1 m deeper than the latest of most of the others. The
-  limit: her earlier, true passes still count for her in cells where she hasn't been since.
+  also deep if the boat's latest there is over 1 m deeper than the latest of most of the others.
 - **Crossings in a gap.** Boats are compared as if the river had followed the straight line between two
   reports, however far apart they are. But a shallow crossing is counted only if it would be shallow
-  wherever the river stood in its range. The limit: a gap can leave a shallow sounder trusted, so that
-  its track opens water, and it still votes when the others are judged.
+  wherever the river stood in its range.
+- **The chart.** A cell is *charted*, or counts as measured, if a trusted boat sounded it less than 14
+  days ago and its gauge has reported in the last 48 hours. Routes and plans use no other cells.
 - **Depth.** A cell is as deep as its shallowest unexpired sounding, from any boat. A sounding is set
   aside only if its boat `reads_shallow` and a `confirmed` boat has sounded the cell since, in a later
-  ten minutes. The limit: two sounders that are wrong alike confirm each other, and can still outvote
-  a true one.
+  ten minutes.
 
-NOTES.md has the finer rules.
+[NOTES.md](NOTES.md) has the finer rules, and those that must always hold.
 
 ## Limits
+### Soundings and legs
+- **Legs allow nothing for a boat's beam or drift.** One may pass within a meter of a bar, or of water
+  that nobody has measured.
 - A sounding lasts 14 days everywhere, even in a reach where the bars move faster.
-- The nearest gauge is the nearest in a straight line, which at a confluence may be on the other
-  river. Tides aren't modeled.
+- A number with too many decimals is `bad`, and isn't rounded. So that line of an upload is skipped, and a
+  captain isn't told of its shoal. Nor is a captain told of a shoal in an upload that got `ERR full`.
 - One shallow reading can close a cell. A 0 from a sounder that lost the bottom can't be told from a
   new bar, and nobody can withdraw it.
+
+### The river's level
+- The nearest gauge is the nearest in a straight line, which at a confluence may be on the other
+  river. Tides aren't modeled.
+- A crest that rose past a long gap's range, and fell again within the gap, isn't seen. A gauge that's
+  silent for 30 days is forgotten, so there's no line across that gap.
+- A typo among a gauge's earlier reports is believed. A mistyped level that's sent again with a later time
+  bears itself out.
+- A very fast fall is refused as a jump, even if it's true.
+- A new gauge takes over its cells without the old one's history.
+
+### Checking boats
+- Two sounders that are wrong alike confirm each other, and can outvote a true one.
+- One boat under two names votes twice, and can confirm itself.
+- A doubted boat is trusted again when its crossings expire.
+- When a boat's sounder breaks, her earlier, true passes still count for her in cells where she hasn't
+  been since.
+- A gauge's gap can leave a shallow sounder trusted, so that its track opens water, and it still votes
+  when the others are judged.
+- A bar that moves, or a sounder stuck at 0, can get true boats doubted where they have few other
+  crossings.
+
+### Tokens and privacy
+- Tokens travel unencrypted, so use a tunnel on a network that you don't trust.
+- A token can't have a space. Writing `token:name` for `name:token` may print the token, or take it as a
+  name.
 - Anyone can read routes and plans, which show where and when boats have passed, without their names.
 
-It holds 2,000,000 unexpired soundings, and 250,000 for one boat, counting one for each boat, cell and
-ten minutes. Past that, an upload gets `ERR full` until some expire, and a new shoal in it isn't shown. So
-does a gauge's level once it has 50,000 from the last 30 days, so have it report at most once a minute.
-
-`ROUTE`, `PLAN`, `DEPTH` and `BOATS` each work from all the soundings, one query at a time, and one that
-waits 30 s in all for its turn gets `ERR busy`. A signed-in boat or gauge waits for two strangers' queries
-at most, however many are waiting.
-
-Replies of over 8 KB share 100 MB while they wait to be read, which is enough for the longest. When a new
-one doesn't fit, room is made by resetting clients that have taken nothing for 2 s, the longest stalled
-first. A stranger's reply gives way to a boat's or a gauge's even if it's being read, and never the other
-way around. If that wouldn't make room, nobody is reset, and the new query gets `ERR busy`.
-
-On a full server a query took 0.6 to 4 s, or up to 13 s for a plan of 2 million legs along one winding
-track, with or without `shortest`.
-
-**Give it 1.5 GB,** as `STET_MEMORY=1536M`, and 6 MB more for each gauge after the twentieth. It allows
-4,096 connections for each GB. The worst load ([worst.stet](slow/worst.stet)) has a full server, the longest
-names, plan and route, 20 gauges with full quotas, an unread route, nearly every connection waiting with
-queries, and every sounding being uploaded again. That passed with 1.2 GB, and failed with 1 GB. Without
-that crowd and those uploads, 1 GB was enough for each fill that was tried, unread replies included. The
-system's own buffers for sockets come on top, so leave room for them in a container.
+### Storage, time and memory
+- The server holds 2,000,000 unexpired soundings, and 250,000 for one boat, counting one for each boat,
+  cell and ten minutes. Past that, an upload gets `ERR full` until some expire.
+- A gauge's level gets `ERR full` once it has 50,000 from the last 30 days, so have it report at most once
+  a minute.
+- A boat has to read its replies while it sends a long backlog. Otherwise the server stops reading, and
+  resets the connection after 60 s.
+- `ROUTE`, `PLAN`, `DEPTH` and `BOATS` each work from all the soundings, one query at a time, and one that
+  waits 30 s in all for its turn gets `ERR busy`. A signed-in boat or gauge waits for two strangers'
+  queries at most, however many are waiting.
+- On a full server a query took 0.6 to 4 s, or up to 13 s for a plan of 2 million legs along one winding
+  track, with or without `shortest`.
+- Replies of over 8 KB share 100 MB while they wait to be read, which is enough for the longest. When a
+  new one doesn't fit, room is made by resetting clients that have taken nothing for 2 s, the longest
+  stalled first. A stranger's reply gives way to a boat's or a gauge's even if it's being read, and never
+  the other way around. If that wouldn't make room, nobody is reset, and the new query gets `ERR busy`.
+- The server allows 4,096 connections for each GB of its memory.
+- The 1.5 GB is for the worst load ([worst.stet](slow/worst.stet)). That has a full server, the longest
+  names, plan and route, 20 gauges with full quotas, an unread route, nearly every connection waiting with
+  queries, and every sounding being uploaded again. It passed with 1.2 GB, and failed with 1 GB. Without
+  that crowd and those uploads, 1 GB was enough for each fill that was tried, unread replies included.
 
 ## What's proved
-These hold for all inputs and all stored data, whenever the server answers. That it does answer isn't
-proved: a query that runs out of memory gets no reply. The proofs take the word of Stet's libraries for
-what the store, the token check and a connection do.
+Stet's compiler proves claims about the code, and `stet prove` checks them. The ones below hold for all
+inputs and all stored data, whenever the server answers. That it does answer isn't proved: a query that
+runs out of memory gets no reply. The proofs take the word of Stet's libraries for what the store, the
+token check and a connection do.
 
 **Who reports** ([talk.stet](src/talk.stet), [access.stet](src/access.stet))
 - A report is stored only under the name that the connection's latest sign-in gave, which is the owner
   of its token: a boat for soundings, and a gauge for a level. So after a failed sign-in nothing is
   stored. `BOATS` isn't answered without a sign-in.
 
-**What's stored** ([state.stet](src/state.stet))
+**What's stored** ([state.stet](src/state.stet), and its parts in [src/state/](src/state))
 - An upload gets `OK` only once the store has confirmed it. Each line is then listed as skipped, or
   stored at no more than its depth. A line is skipped only if it's unreadable, in the future, expired
   or far from every gauge.
@@ -210,7 +294,8 @@ what the store, the token check and a connection do.
   checked on every write too.
 - A level that gets `OK` is stored, and isn't removed until it's 30 days old.
 
-**The river's level** ([levels.stet](src/levels.stet), [river.stet](src/river.stet))
+**The river's level** ([levels.stet](src/levels.stet), [level_rules.stet](src/level_rules.stet),
+[river.stet](src/river.stet))
 - A cell follows its nearest gauge within 2.25 degrees (250 km), and uses all of that gauge's stored
   reports.
 - The level at any time is a range, worked out just as "Gaps" above and NOTES.md say. Between two stored
@@ -223,7 +308,7 @@ what the store, the token check and a connection do.
   the present level. A past sounding never gains more than the biggest rise between any two of the
   gauge's stored reports, which may both be older than it.
 
-**Boats** ([voting.stet](src/voting.stet))
+**Boats** ([crosscheck.stet](src/crosscheck.stet), [voting.stet](src/voting.stet))
 - Every boat's counts and standing are exactly what the rules here and in NOTES.md give, for any
   number of boats.
 - A boat `reads_shallow` only if, in at least 8 cells, two other boats both found over a meter more,
@@ -232,8 +317,8 @@ what the store, the token check and a connection do.
   vote there.
 
 **The chart** ([chart.stet](src/chart.stet), [queries.stet](src/queries.stet))
-- A cell is *charted*, or counts as measured, exactly when a trusted boat sounded it less than 14 days
-  ago and its gauge has reported in the last 48 hours.
+- A cell is charted exactly when a trusted boat sounded it less than 14 days ago and its gauge has
+  reported in the last 48 hours.
 - Its depth is that of one corrected sounding, and never an average. No unexpired sounding there shows
   less once it's corrected, unless its boat `reads_shallow` and a `confirmed` boat has been there since.
 
@@ -267,40 +352,53 @@ what the store, the token check and a connection do.
 - The room that's granted to unread replies never adds up to more than its limit
   ([unread.stet](src/unread.stet)). That each long reply asks for its room is only tested.
 
-### Where the proofs stop
-No proof can show that the reports are true, or that the real river kept within a level's range. That a
-gauge's reports come from the store in order is checked at each query. The rest is only tested:
-- Reading the river file, requests and an upload's lines, finding a landing by its name, and writing
-  positions, lengths and ages as text.
-- A leg's heading and length, a plan's distance, and that the cell in `ERR shallow` or `ERR stale` isn't
-  up a dead end.
-- That a query is given the latest saved data, and that queries, reports and the removal of old data are
-  given the present time.
-- That confirmed reports survive a crash, a power loss or a failing disk, and that uploads made at
-  the same time all count.
-- That a gap counts each crossing as the line's own reports would, or leaves a shallow one uncounted,
-  and that a rise within a sounding's ten minutes isn't counted twice.
-- That a right token is accepted, that a level which jumps is refused, and that expired data is removed
-  and fills no quota.
-- That the report which begins a long gap is kept past 30 days while a sounding may need it.
-- That a sounding is set aside whenever the rule allows. That no other is set aside is proved.
-- The order in which queries take turns, how long they wait, and which unread reply gives way.
-- The replies to `LANDINGS`, `GAUGES` and `BOATS`, the `ERR` lines, and when a connection is closed.
-- That a stranger's replies and the log give away no token, and the replies no boat's name.
-- That a query doesn't crash while it draws the chart, looks at the cells that a leg touches, does
-  arithmetic on positions and costs, or writes its reply. The rest of each search is proved not to.
-- How much time and memory a query takes.
+## What's only tested
+No proof or test can show that the reports are true, or that the real river kept within a level's range.
+That a gauge's reports come from the store in order is checked at each query. The rest is only tested:
+- The river file, requests and an upload's lines are read correctly, and a landing is found by its name.
+  Positions, lengths and ages are written correctly as text.
+- A leg's heading and length are right, and so is a plan's distance. The cell in `ERR shallow` or
+  `ERR stale` isn't up a dead end.
+- A query is given the latest saved data. Queries, reports and the removal of old data are given the
+  present time.
+- Confirmed reports survive a crash, a power loss or a failing disk, and uploads made at the same time all
+  count.
+- A gap counts each crossing as the line's own reports would, or leaves a shallow one uncounted. A rise
+  within a sounding's ten minutes isn't counted twice.
+- A right token is accepted, and a level that jumps is refused. Expired data is removed, and fills no quota.
+- The report that begins a long gap is kept past 30 days while a sounding may need it.
+- A sounding is set aside whenever the rule allows. That no other is set aside is proved.
+- Queries take turns and wait, and unread replies give way, as "Limits" says.
+- The replies to `LANDINGS`, `GAUGES` and `BOATS` and the `ERR` lines are right, and a connection is closed
+  when it should be.
+- The server exits with 0, 2 and 3 as its table says. The other codes have no test.
+- A stranger's replies give away no token and no boat's name, and a token that a client sends isn't logged.
+- A query doesn't crash while it draws the chart, looks at the cells that a leg touches, does arithmetic on
+  positions and costs, or writes its reply. The rest of each search is proved not to.
+- A full server answers in the memory that "Settings" asks for. The times in "Limits" are only measured.
 
 The tests also compare the replies with a plain version's, for drawn fleets with faulty sounders
 ([fleet.tests](src/fleet.tests)), and the plans for drawn patches of river
-([plan.tests](src/plan.tests)). All of their data is made up. slow/worst.stet takes several minutes, so
-the gate doesn't run it. After a change that could take memory, build it with `stet build`, and run it in
-an empty folder, with the server's path in `PROGRAM` and a free port in `PORT`.
+([plan.tests](src/plan.tests)). All of their data is made up.
 
-## The code
-In src/, `talk` handles a connection, with `protocol` and `access`. `state` stores reports as they
-came, and `sweep` removes old ones. `queries` answers from them: `levels` and `crosscheck` feed
-`chart`, and `route` searches it. `plan` searches its usable part, `legs` straightens that way, and
-`joins` joins the short legs. `turns` decides whose query runs next, and `unread` sends the replies.
-`voting` has the rules that
-`crosscheck` is proved to follow, and src/proofs/ has the lemmas.
+## Working on it
+A change has to pass `stet prove --thorough`, and then `stet test --thorough --scripts`.
+
+In src/, `talk` handles a connection, with `protocol` and `access`. `turns` decides whose query runs next,
+and `unread` sends the replies. `state` stores reports as they came, and has a part each for uploads,
+gauges' reports, expiry and a query's evidence. `sweep` has it remove old rows every ten minutes.
+
+`queries` answers from that evidence. `levels` and `crosscheck` feed `chart`, and `route` searches it.
+`plan` searches its usable part, `legs` straightens that way, and `joins` joins the short legs.
+`level_rules` and `voting` have the rules that `levels` and `crosscheck` are proved to follow, and
+src/proofs/ has the lemmas.
+
+Each module's tests are beside it. Those in src/scenes/ run the whole server on a simulated machine, with
+a file for each subject, and [scene.tests](src/scenes/scene.tests) sets the scene for them all. The scripts
+in test/ put the built server under load, by way of [harness.stet](test/harness.stet).
+
+slow/worst.stet takes several minutes, so those commands don't run it. Run it after any change that could
+take memory:
+
+    stet build && stet build slow/worst.stet -o tmp/worst
+    (top=$PWD; cd "$(mktemp -d)" && PROGRAM=$top/tmp/main PORT=9100 "$top/tmp/worst")
