@@ -177,6 +177,8 @@ fn draw_at_zero(evidence: Evidence) -> Chart {
   }
 
   chart = chart_of(by_cell, crosscheck.tally_boats(by_cell))
+
+  // Each sounding's reading is among its cell's, so it limits the depth unless it's set aside.
   prove every (boat, sounding) in evidence.soundings {
     if evidence.reading_of(boat, sounding) is some(reading)
         and chart.get(sounding.cell) is some(water) {

@@ -150,6 +150,7 @@ pub fn survey(usable: Chart, line: Line, least_depth: Meters) -> Leg? {
       min(line.from.row, line.to.row) <= cell.row <= max(line.from.row, line.to.row)
     }
   } by {
+    // Each point of the line is between its ends, so the rows below have all that it meets.
     grid.meets_between_ends(line, cell)
   }
 
